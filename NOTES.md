@@ -1,0 +1,16 @@
+# Notes
+
+## Open questions
+- **Should an unscheduled scene hold up approval?** It does if the order would destroy a state that
+  it needs, since nothing else would stop the haircut from being filmed first. Otherwise it doesn't.
+- **Should a day that runs over its limit hold up approval?** It doesn't. It's shown in red, and the
+  scenes that end after the limit put their episodes at risk.
+- **Can a scene be unmarked as filmed?** No, since "filmed scenes stay fixed". Marking one asks first.
+
+## Rules that must always hold
+1. No order that I've approved needs an earlier state after an irreversible change.
+2. A day's length includes every scene, every reset and every location move, in whole minutes.
+3. A scene that's been filmed stays fixed: its day, its place in the order and its tags.
+4. An episode is ready only when all of its scenes are shot, and I'm warned if it may miss its broadcast.
+5. A daily sheet names every filmed scene that each of its scenes must match, and no other.
+6. I don't lose work: moving a scene never drops or doubles one, and what I change is saved, or I'm told that it isn't.
