@@ -1,0 +1,74 @@
+// A subject is one thing whose state has to match between scenes, such as an actor's hair or a
+// window. Its states are in story order, and a state's position counts the changes that lead to it.
+import ./units { Minutes, Name }
+
+pub table Kind | washes_off: Bool {
+  hair         | false
+  makeup       | true
+  set          | false
+}
+
+// The change from one state to the next. It's irreversible if `undo_minutes` is none.
+pub data Change { to: Name, minutes: Minutes, undo_minutes: Minutes? }
+
+// The time to go straight from one state to another, in place of the changes between them.
+pub data Shortcut { from: Name, to: Name, minutes: Minutes }
+
+pub data Subject {
+  name: Name,
+  kind: Kind,
+  first_state: Name,
+  changes: List<Change> = [],
+  shortcuts: List<Shortcut> = [],
+}
+
+pub fn Change.is_irreversible(self) -> Bool { @undo_minutes is none }
+
+pub fn Subject.state(self, position: Size) -> Name {
+  require position <= @changes.size
+
+  if position == 0 { @first_state } else { @changes[position - 1].to }
+}
+
+pub fn Subject.states(self) -> List<Name> { List.filled_by(@changes.size + 1, at => @state(at)) }
+
+pub fn Subject.position(self, state: Str) -> Size? {
+  claim if result is some(at) { at <= @changes.size and @state(at) == state }
+  claim (result is none) == (@first_state != state and @changes.all(change => change.to != state))
+
+  if @first_state == state { return 0 }
+  (try @changes.find_where(change => change.to == state)) + 1
+}
+
+// Returns how long it takes to get from one state to another, or none if that can't be done.
+pub fn Subject.minutes_between(self, from: Size, to: Size) -> Int? {
+  require from <= @changes.size and to <= @changes.size
+
+  // Not even a shortcut gets back past an irreversible change.
+  claim (result is none) == any at in to..from { @changes[at].undo_minutes is none }
+  claim if result is some(minutes) { minutes >= 0 }
+
+  if to < from and @changes[to..from].any(change => change.is_irreversible()) { return none }
+  if from == to { return 0 }
+  shortcut = @shortcuts.first_where(each => each.from == @state(from) and each.to == @state(to))
+  if shortcut is some(direct) { return direct.minutes }
+  if from < to { return @changes[from..to].sum(change => Int(change.minutes)) }
+  @changes[to..from].filter_map(change => change.undo_minutes).sum(minutes => Int(minutes))
+}
+
+// Returns the state that it's in the next morning. Makeup washes off as far as it can.
+pub fn Subject.overnight(self, position: Size) -> Size {
+  require position <= @changes.size
+
+  claim result <= position
+  claim every at in result..position { @changes[at].undo_minutes is not none }
+  claim if @kind is :makeup {
+    result == 0 or @changes[result - 1].undo_minutes is none
+  } else {
+    result == position
+  }
+
+  if not @kind.washes_off { return position }
+  lasting = @changes[..position].find_last_where(change => change.is_irreversible()) else return 0
+  lasting + 1
+}
