@@ -1,0 +1,115 @@
+// Finds where a shooting order needs a state that an irreversible change has already destroyed.
+//
+// An order lists its unscheduled scenes last. They could be filmed in any order among themselves,
+// so they can suffer from a change but don't cause one.
+import ./scene { Scene }
+import ./subject { Subject }
+
+// The scene at `needed_at` needs a subject as it was before one of its changes, which the scene at
+// `made_at` has made. Both are places in the order. They're equal if a scene undoes it on camera.
+pub data Clash { subject: Size, change: Size, made_at: Size, needed_at: Size }
+
+spec fn is_after(subject: Subject, change: Int, state: Str) -> Bool {
+  subject.position(state) is some(position) and position > change
+}
+
+spec fn is_before(subject: Subject, change: Int, state: Str) -> Bool {
+  subject.position(state) is some(position) and position <= change
+}
+
+spec fn shows_after(scene: Scene, subject: Subject, change: Int) -> Bool {
+  scene.tags.get(subject.name) is some(tag)
+    and (is_after(subject, change, tag.opens) or is_after(subject, change, tag.closes))
+}
+
+spec fn shows_before(scene: Scene, subject: Subject, change: Int) -> Bool {
+  scene.tags.get(subject.name) is some(tag)
+    and (is_before(subject, change, tag.opens) or is_before(subject, change, tag.closes))
+}
+
+spec fn undoes(scene: Scene, subject: Subject, change: Int) -> Bool {
+  scene.tags.get(subject.name) is some(tag)
+    and is_after(subject, change, tag.opens)
+    and is_before(subject, change, tag.closes)
+}
+
+spec fn never_goes_back(order: [Scene], subject: Subject, change: Int) -> Bool {
+  every later in 0..order.size {
+    not undoes(order[later], subject, change) and every earlier in 0..later {
+      not (order[earlier].day is not none
+        and shows_after(order[earlier], subject, change)
+        and shows_before(order[later], subject, change))
+    }
+  }
+}
+
+spec fn keeps_changes(order: [Scene], subject: Subject) -> Bool {
+  every change in 0..subject.changes.size {
+    subject.changes[change].undo_minutes is not none or never_goes_back(order, subject, change)
+  }
+}
+
+// No scene needs an earlier state after an irreversible change.
+pub spec fn is_possible(subjects: [Subject], order: [Scene]) -> Bool {
+  every subject in subjects { keeps_changes(order, subject) }
+}
+
+// Returns the positions of the subject's states as the scene opens and closes, if it's in the
+// scene.
+pub fn positions(scene: Scene, subject: Subject) -> (Size, Size)? {
+  tag = try scene.tags.get(subject.name)
+  opens = subject.position(tag.opens) else panic("a plan's tags name its subjects' states")
+  closes = subject.position(tag.closes) else panic("a plan's tags name its subjects' states")
+  (opens, closes)
+}
+
+// Returns `(made_at, needed_at)` for each scene that needs this change to be undone.
+fn reversals(order: [Scene], subject: Subject, change: Size) -> List<(Size, Size)> {
+  claim result.is_empty() == never_goes_back(order, subject, change)
+
+  var found = List<(Size, Size)>()
+  var made_at: Size? = none
+  for at, scene in order {
+    invariant found.is_empty() == never_goes_back(order[..at], subject, change)
+    invariant (made_at is none) == every earlier in 0..at {
+      order[earlier].day is none or not shows_after(order[earlier], subject, change)
+    }
+
+    (opens, closes) = positions(scene, subject) else continue
+    if made_at is some(first) and min(opens, closes) <= change {
+      found.push((first, at))
+    } else if closes <= change < opens {
+      found.push((at, at))
+    }
+
+    if made_at is none and scene.day is not none and max(opens, closes) > change { made_at = at }
+  }
+
+  found
+}
+
+pub fn clashes(subjects: [Subject], order: [Scene]) -> List<Clash> {
+  claim result.is_empty() == is_possible(subjects, order)
+
+  var found = List<Clash>()
+  for index, subject in subjects {
+    for change in 0..subject.changes.size {
+      if not subject.changes[change].is_irreversible() { continue }
+      for (made_at, needed_at) in reversals(order, subject, change) {
+        found.push(Clash { subject: index, change, made_at, needed_at })
+      }
+    }
+  }
+
+  found
+}
+
+// Says what's wrong, as in "1-2 needs hair long, but it's cut for good in 1-5".
+pub fn Clash.explain(self, subjects: [Subject], order: [Scene]) -> Text {
+  subject = subjects[@subject]
+  needer = order[@needed_at]
+  (opens, closes) = positions(needer, subject) else panic("a clash is about a scene's tag")
+  needed = subject.state(min(opens, closes))
+  made = subject.changes[@change].to
+  "{needer.id} needs {subject.name} {needed}, but it's {made} for good in {order[@made_at].id}"
+}
