@@ -1,5 +1,6 @@
 // Small productions that the tests share.
 import time { Date }
+import ./plan { Day, Episode, Plan, Route }
 import ./scene { Scene, SceneId, Tag }
 import ./subject { Change, Shortcut, Subject }
 
@@ -46,3 +47,21 @@ pub fn scene_on(day: Int, name: Str, tags: Str = "", location: Str = "studio") -
 
   made
 }
+
+// Has five-hour days from 11 to 14 January. Episode 1 has to be shot by the 13th, and 2 by the
+// 19th.
+pub fn plan_of(scenes: [Scene]) -> Plan {
+  Plan {
+    subjects: [hair(), face()],
+    episodes: [
+      Episode { number: 1, airs: january(15), editing_days: 2 },
+      Episode { number: 2, airs: january(21), editing_days: 2 },
+    ],
+    days: List.filled_by(4, at => Day { date: january(11 + at), call: 8 * 60, limit: 300 }),
+    routes: [Route { from: "studio", to: "river", minutes: 35 }],
+    usual_move_minutes: 50,
+    scenes: copy scenes,
+  }
+}
+
+pub fn ids(scenes: [Scene]) -> Text { scenes.map(each => "{each.id}").join(" ") }

@@ -6,6 +6,12 @@ pub const minutes_per_day = 1440
 // How long one scene, change or move takes. Each happens within a filming day.
 pub type Minutes = Int where 0 <= it <= minutes_per_day
 
+// A time of day, in minutes after midnight.
+pub type CallTime = Int where 0 <= it < minutes_per_day
+
+// Why a change wasn't made, in a sentence for the user.
+pub data Refusal { reason: Text }
+
 // A name is one line of text, so that it can't disturb the screen or a sheet.
 pub type Name = Text where is_name(it), "must be one line, and not blank"
 

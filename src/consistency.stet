@@ -1,0 +1,121 @@
+// Checks that a plan makes sense, by itself and beside the scenes that are already filmed. Every
+// edit and every saved file comes through here, so the other modules can rely on these rules.
+import unicode
+import ./continuity
+import ./plan { Plan, day_rank }
+import ./scene { Scene }
+import ./subject { Subject }
+import ./units { Refusal }
+
+pub fn check(plan: Plan, filmed: [Scene]) {
+  check_calendar(plan)
+  check_routes(plan)
+  if repeated_name(plan.subjects.map(subject => subject.name)) is some(name) {
+    fail Refusal { reason: "There's already a subject called {name}." }
+  }
+
+  for subject in plan.subjects { check_subject(subject) }
+  for scene in filmed { check_scene(plan, scene, "{scene.id}, which is filmed,") }
+  for scene in plan.scenes { check_scene(plan, scene, "{scene.id}") }
+  check_order(filmed, plan.scenes)
+  if continuity.clashes(plan.subjects, filmed).first() is some(clash) {
+    fail Refusal {
+      reason: "The filmed scenes rule that out: {clash.explain(plan.subjects, filmed)}.",
+    }
+  }
+}
+
+fn first_repeat<T: Key + Copy + Owned>(items: [T]) -> Size? {
+  var seen = Set<T>()
+  for at, item in items {
+    if seen.has(item) { return at }
+    seen.add(item)
+  }
+
+  none
+}
+
+fn repeated_name(names: [Text]) -> Text? {
+  names[try first_repeat(names.map(name => unicode.name_key(name)))]
+}
+
+fn check_calendar(plan: Plan) {
+  dates = plan.days.map(day => day.date.day_number())
+  if first_repeat(dates) is some(at) {
+    fail Refusal { reason: "{plan.days[at].date} is already a filming day." }
+  }
+
+  numbers = plan.episodes.map(episode => episode.number)
+  if first_repeat(numbers) is some(at) {
+    fail Refusal { reason: "There's already an episode {numbers[at]}." }
+  }
+
+  if not dates.is_sorted() or not numbers.is_sorted() {
+    fail Refusal { reason: "The days and the episodes have to be in order." }
+  }
+}
+
+fn check_routes(plan: Plan) {
+  ends = plan.routes.map(route => [route.from, route.to].sorted())
+  if first_repeat(ends) is some(at) {
+    fail Refusal { reason: "The move between {ends[at].join(" and ")} has two times." }
+  }
+}
+
+fn check_subject(subject: Subject) {
+  if repeated_name(subject.states()) is some(state) {
+    fail Refusal { reason: "{subject.name} already has a state called {state}." }
+  }
+
+  for shortcut in subject.shortcuts {
+    if subject.position(shortcut.from) is none
+        or subject.position(shortcut.to) is none
+        or shortcut.from == shortcut.to {
+      fail Refusal { reason: "A shortcut has to join two different states of {subject.name}." }
+    }
+  }
+
+  if first_repeat(subject.shortcuts.map(shortcut => (shortcut.from, shortcut.to))) is not none {
+    fail Refusal { reason: "{subject.name} has the same shortcut twice." }
+  }
+}
+
+// `who` names the scene at the start of a sentence.
+fn check_scene(plan: Plan, scene: Scene, who: Str) {
+  if not plan.episodes.any(episode => episode.number == scene.id.episode) {
+    fail Refusal { reason: "{who} needs there to be an episode {scene.id.episode}." }
+  }
+
+  if scene.day is some(date) and not plan.days.any(day => day.date == date) {
+    fail Refusal { reason: "{who} needs {date} to be a filming day." }
+  }
+
+  for name, tag in scene.tags {
+    subject = plan.subjects.first_where(each => each.name == name)
+      else fail Refusal { reason: "{who} is tagged with {name}." }
+    if subject.position(tag.opens) is none or subject.position(tag.closes) is none {
+      fail Refusal { reason: "{who} is tagged with {name}: {tag}." }
+    }
+  }
+}
+
+fn check_order(filmed: [Scene], waiting: [Scene]) {
+  ids = filmed.map(scene => scene.id) + waiting.map(scene => scene.id)
+  if first_repeat(ids) is some(at) {
+    fail Refusal { reason: "There's already a scene {ids[at]}." }
+  }
+
+  if filmed.first_where(scene => scene.day is none) is some(undated) {
+    fail Refusal { reason: "{undated.id} is filmed, but has no day." }
+  }
+
+  if filmed.last()?.day is some(reached)
+      and waiting.any(scene => day_rank(scene.day) < day_rank(reached)) {
+    fail Refusal { reason: "Filming has reached {reached}, so nothing can be scheduled before it." }
+  }
+
+  ranks = filmed.map(scene => day_rank(scene.day)) + waiting.map(scene => day_rank(scene.day))
+  if not ranks.is_sorted() {
+    fail Refusal { reason: "The scenes have to be in the order of their days." }
+  }
+}

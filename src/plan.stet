@@ -1,0 +1,58 @@
+// Everything about a production that can still change. An edit here doesn't have to leave the plan
+// consistent, since a Production checks each plan before it takes it.
+import time { Date }
+import ./scene { Number, Scene }
+import ./subject { Subject }
+import ./units { CallTime, Minutes, Name }
+
+// `limit` is the longest that the crew may work.
+pub data Day { date: Date, call: CallTime, limit: Minutes }
+
+// `editing_days` is how long before its broadcast an episode's last scene has to be shot.
+pub data Episode { number: Number, airs: Date, editing_days: Size }
+
+// The time to move the crew between two locations, in either direction.
+pub data Route { from: Name, to: Name, minutes: Minutes }
+
+pub data Plan {
+  subjects: List<Subject> = [],
+  episodes: List<Episode> = [],
+  days: List<Day> = [],
+  routes: List<Route> = [],
+  // The time for a move that has no route of its own.
+  usual_move_minutes: Minutes = 60,
+  // The scenes that aren't filmed yet, in shooting order, with the unscheduled ones last.
+  scenes: List<Scene> = [],
+}
+
+pub fn Route.joins(self, a: Str, b: Str) -> Bool {
+  (@from == a and @to == b) or (@from == b and @to == a)
+}
+
+// Sorts days by date, and puts unscheduled scenes after them all.
+pub fn day_rank(day: Date?) -> Int {
+  if day is some(date) { date.day_number() } else { Int.max_value() }
+}
+
+// Adds a scene after the others on its day.
+pub fn Plan.add_scene(edit self, take added: Scene) {
+  claim is_permutation(@scenes, old @scenes + [added])
+
+  at = @scenes.find_where(other => day_rank(other.day) > day_rank(added.day)) else @scenes.size
+  @scenes.insert(at, added)
+}
+
+// Moves a scene to the end of a day, or unschedules it if `day` is none.
+pub fn Plan.move_scene(edit self, at: Size, day: Date?) {
+  require at < @scenes.size
+
+  // No scene is lost or doubled, and only this one's day changes.
+  claim is_permutation(
+    @scenes,
+    (old @scenes)[..at] + (old @scenes)[at + 1..] + [Scene { ..(old @scenes)[at], day }],
+  )
+
+  var moved = @scenes.remove(at)
+  moved.day = day
+  @add_scene(moved)
+}
