@@ -1,0 +1,79 @@
+// A production is what's been filmed, the plan for the rest, and whether that plan is approved.
+// Only this module can change those, so its claims hold whatever the interface does.
+import ./consistency
+import ./continuity { is_possible }
+import ./plan { Plan }
+import ./scene { Scene }
+import ./units { Refusal }
+
+pub type Production {
+  // In the order that they were shot.
+  pub readonly filmed: List<Scene>,
+  pub readonly plan: Plan,
+  pub readonly is_approved: Bool,
+}
+  // No approved order needs an earlier state after an irreversible change.
+  claim if @is_approved { is_possible(@plan.subjects, @filmed + @plan.scenes) }
+  // Filmed scenes stay fixed.
+  claim every method {
+    (old @filmed).size <= @filmed.size and identical(@filmed[..(old @filmed).size], old @filmed)
+  }
+
+pub fn Production.new(take plan: Plan, take filmed: List<Scene> = []) -> Production {
+  consistency.check(plan, filmed)
+  Production { filmed, plan, is_approved: false }
+}
+
+// Every scene, filmed or not, in shooting order.
+pub fn Production.order(self) -> List<Scene> { @filmed + @plan.scenes }
+
+// Replaces the plan, which then has to be approved again.
+pub fn Production.revise(edit self, take plan: Plan) {
+  claim if succeeds { identical(@plan, old plan) and not @is_approved }
+  claim if fails { identical(self, old self) }
+
+  consistency.check(plan, @filmed)
+  @is_approved = false
+  @plan = plan
+}
+
+pub fn Production.approve(edit self) {
+  claim succeeds == is_possible(@plan.subjects, @filmed + @plan.scenes)
+  claim @is_approved == succeeds
+  claim identical(@plan, old @plan) and identical(@filmed, old @filmed)
+
+  order = @order()
+  if continuity.clashes(@plan.subjects, order).first() is some(clash) {
+    fail Refusal { reason: "Can't approve: {clash.explain(@plan.subjects, order)}." }
+  }
+
+  @is_approved = true
+}
+
+// Returns the scene that's to be filmed next, or says why there isn't one.
+pub fn Production.next_to_film(self) -> Scene {
+  next = @plan.scenes.first() else fail Refusal { reason: "There are no scenes left to film." }
+  if next.day is none {
+    fail Refusal { reason: "None of the scenes that are left has a day." }
+  }
+
+  if not @is_approved {
+    fail Refusal { reason: "Approve the order before filming from it." }
+  }
+
+  next
+}
+
+pub fn Production.film_next(edit self) {
+  claim succeeds == (old @is_approved and (old @plan).scenes.first()?.day is not none)
+  claim if succeeds { @filmed.size == old @filmed.size + 1 } else { identical(self, old self) }
+  claim identical(@filmed + @plan.scenes, old @filmed + old @plan.scenes)
+
+  // Filming a scene never leaves another that can't be filmed.
+  claim if succeeds {
+    @is_approved and is_possible(@plan.subjects, @filmed + @plan.scenes)
+  }
+
+  _ = @next_to_film()
+  @filmed.push(@plan.scenes.remove(0))
+}
