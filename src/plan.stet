@@ -29,6 +29,10 @@ pub fn Route.joins(self, a: Str, b: Str) -> Bool {
   (@from == a and @to == b) or (@from == b and @to == a)
 }
 
+pub fn Plan.move_minutes(self, from: Str, to: Str) -> Minutes {
+  @routes.first_where(route => route.joins(from, to))?.minutes else @usual_move_minutes
+}
+
 // Sorts days by date, and puts unscheduled scenes after them all.
 pub fn day_rank(day: Date?) -> Int {
   if day is some(date) { date.day_number() } else { Int.max_value() }
