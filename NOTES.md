@@ -14,3 +14,10 @@
 4. An episode is ready only when all of its scenes are shot, and I'm warned if it may miss its broadcast.
 5. A daily sheet names every filmed scene that each of its scenes must match, and no other.
 6. I don't lose work: moving a scene never drops or doubles one, and what I change is saved, or I'm told that it isn't.
+
+## Other rules
+- A subject is in its first state when filming begins. A scene that doesn't tag it leaves it alone.
+- A reset that can't be done adds no time, and later resets are counted as if it had been done. So lengths after a clash are provisional.
+- One scene, change or move takes at most 1,440 minutes, and so does a day's limit.
+- A change can't be made irreversible once the filmed scenes have undone it.
+- Nothing can be scheduled on a day before that of the last filmed scene.
