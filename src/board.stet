@@ -1,0 +1,55 @@
+// The board's screen: the lanes, the details of the selected scene, and their keys.
+import extra/term_ui as ui
+import extra/tui
+import ./app { App }
+import ./lanes
+import ./styles
+import ./wording
+
+const detail_rows = 4
+
+pub fn show(edit app: App) {
+  if is_pressed(:left, 'h') { app.move_cursor(-1, 0) }
+  if is_pressed(:right, 'l') { app.move_cursor(1, 0) }
+  if is_pressed(:up, 'k') { app.move_cursor(0, -1) }
+  if is_pressed(:down, 'j') { app.move_cursor(0, 1) }
+  if ui.is_pressed(:home) { app.move_cursor(-app.lane_count(), 0) }
+  if ui.is_pressed(:end) { app.move_cursor(app.lane_count(), 0) }
+
+  ui.canvas((edit frame) => lanes.draw(edit frame, app))
+  ui.separator()
+  details(app)
+}
+
+fn is_pressed(arrow: tui.Key, letter: Char) -> Bool {
+  ui.is_pressed(arrow) or ui.is_pressed(:char(letter))
+}
+
+pub fn details(app: App) {
+  ui.column(height: :fixed(detail_rows), padding: (1, 0), () => {
+    at = app.selected() else return
+    scene = app.schedule.order[at]
+    filmed = if app.schedule.entries[at].is_filmed { " · filmed" } else { "" }
+    ui.label(
+      "{scene.id} {scene.title} · {scene.location} · {scene.minutes} min{filmed}",
+      style: styles.heading,
+    )
+    for clash in app.schedule.clashes.filter(each => each.needed_at == at) {
+      ui.text(
+        "✗ {clash.explain(app.production.plan.subjects, app.schedule.order)}",
+        style: styles.bad,
+      )
+    }
+
+    if not scene.tags.is_empty() {
+      ui.text(scene.tags.map((name, tag) => "{name}: {tag}").join(" · "))
+    }
+
+    if app.schedule.days.get(app.lane - 1) is some(day) {
+      ui.text(
+        wording.preparation(day.timetable.slots[app.row], scene).join(" · "),
+        style: styles.work,
+      )
+    }
+  })
+}

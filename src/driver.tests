@@ -1,0 +1,42 @@
+// Drives the interface with no terminal, as a user would.
+import extra/term_ui as ui
+import extra/tui { Frame }
+import ./app { App }
+import ./fixtures { january }
+import ./production { Production }
+import ./sample
+import ./view
+
+pub const up = "\x1b[A"
+pub const down = "\x1b[B"
+pub const right = "\x1b[C"
+pub const left = "\x1b[D"
+pub const home = "\x1b[H"
+pub const end = "\x1b[F"
+
+pub data Driver { app: App, session: ui.Session }
+
+pub fn Driver.new(take production: Production, size: (Int, Int) = (80, 24)) -> Driver {
+  Driver { app: App(production, january(11)), session: ui.Session.new(size) }
+}
+
+// Opens the sample on its first day, which is Monday 11 January.
+pub fn on_sample(size: (Int, Int) = (80, 24)) -> Driver {
+  Driver(Production(sample.drama(january(11))), size)
+}
+
+pub fn Driver.render(edit self) -> Frame {
+  @session.render((edit provider) => with ui.View = edit provider { view.show(edit @app) })
+}
+
+// Types the keys, and returns the text on the screen.
+pub fn Driver.press(edit self, keys: Str) -> Text {
+  @session.send_keys(keys, uses_alt: false)
+  @render().text()
+}
+
+// Returns the id of the scene that's selected on the board.
+pub fn Driver.selected(self) -> Text {
+  at = @app.selected() else return "none"
+  "{@app.schedule.order[at].id}"
+}
