@@ -21,3 +21,6 @@
 - One scene, change or move takes at most 1,440 minutes, and so does a day's limit.
 - A change can't be made irreversible once the filmed scenes have undone it.
 - Nothing can be scheduled on a day before that of the last filmed scene.
+- Any change to the plan withdraws approval, even one that's then undone. Filming doesn't.
+- Only the next scene of an approved order can be marked as filmed. If the crew shot another, move that one up and approve again. A scene can be marked on a day that isn't its own, after a warning.
+- Undo goes back 100 changes, but not past a filming or the start of the session.

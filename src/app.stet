@@ -1,8 +1,18 @@
 // The state of the interface, and what the user can do to it. There are no ports here, so the
 // caller says what day it is.
 import time { Date }
+import ./plan { Plan }
 import ./production { Production }
+import ./scene { SceneId }
 import ./schedule { Schedule }
+import ./units { Refusal }
+
+const undo_steps = 100
+
+// A message about the last key. The next key clears it.
+pub data Notice { text: Text, is_refusal: Bool = false }
+
+pub type Dialog = confirm_filming
 
 pub data App {
   // These are frozen because the event loop copies the App at each key.
@@ -12,6 +22,10 @@ pub data App {
   // The cursor on the board. Lane 0 has the unscheduled scenes, and the days follow it.
   lane: Size = 0,
   row: Size = 0,
+  // The plans to go back to, with the latest last.
+  history: List<Frozen<Plan>> = [],
+  notice: Notice? = none,
+  dialog: Dialog? = none,
 }
 
 // The cursor starts on the next scene to film.
@@ -56,4 +70,113 @@ pub fn App.select(edit self, at: Size) {
 pub fn App.move_cursor(edit self, lanes: Int, rows: Int) {
   @lane = (@lane + lanes).clamp(0, @lane_count() - 1)
   @row = (@row + rows).clamp(0, max(@lane_scenes(@lane).size - 1, 0))
+}
+
+// Does what the user asked, or shows why it can't be done.
+pub fn App.attempt(edit self, action: fn(edit App) fails Refusal) {
+  action(edit self) catch refusal { @notice = Notice { text: refusal.reason, is_refusal: true } }
+}
+
+// Every change to the production comes through here, so that the schedule is never stale.
+fn App.adopt(edit self, take production: Production) {
+  @schedule = Frozen.of(Schedule(production, @today))
+  @production = Frozen.of(production)
+  @move_cursor(0, 0)
+}
+
+fn App.set_plan(edit self, take plan: Plan) {
+  var revised: Production = @production
+  revised.revise(plan)
+  @adopt(revised)
+}
+
+// Edits the plan, in a way that can be undone. If the edit is refused, nothing changes.
+pub fn App.revise(edit self, change: fn(edit Plan) fails Refusal) {
+  before = Frozen.of(@production.plan)
+  var plan = copy @production.plan
+  change(edit plan)
+  if plan == @production.plan { return }
+  @set_plan(plan)
+  @history.push(before)
+  if @history.size > undo_steps { _ = @history.remove(0) }
+}
+
+pub fn App.undo(edit self) {
+  earlier = @history.pop() else fail Refusal { reason: "There's nothing to undo." }
+  followed = @selected().map(at => @schedule.order[at].id)
+  @set_plan(earlier)
+  if followed is some(id) { @select_id(id) }
+  @notice = Notice { text: "Undone." }
+}
+
+// Puts the cursor on this scene, if there is one.
+pub fn App.select_id(edit self, id: SceneId) {
+  if @schedule.order.find_where(scene => scene.id == id) is some(at) { @select(at) }
+}
+
+// Returns the selected scene's index in the plan, and refuses one that's filmed.
+pub fn App.selected_in_plan(self) -> Size {
+  at = @selected() else fail Refusal { reason: "There's no scene here." }
+  Size.of(at - @production.filmed.size)
+    else fail Refusal { reason: "{@schedule.order[at].id} is filmed, so it stays fixed." }
+}
+
+pub fn App.move_to_day(edit self, day: Date?) {
+  at = @selected_in_plan()
+  id = @production.plan.scenes[at].id
+  @revise((edit plan) => plan.move_scene(at, day))
+  @select_id(id)
+}
+
+// Moves the selected scene one lane to the left or the right, past any days that are over.
+pub fn App.move_sideways(edit self, step: Int) {
+  _ = @selected_in_plan()
+  first_open = max(@lane_of(@production.filmed.last()?.day), 1)
+  var lane = @lane + step
+  if 0 < lane < first_open {
+    lane = if step > 0 { first_open } else { 0 }
+  }
+
+  if lane >= @lane_count() { fail Refusal { reason: "There's no later filming day." } }
+  if lane >= 0 { @move_to_day(@lane_date(lane)) }
+}
+
+// Swaps the selected scene with the one above or below it.
+pub fn App.move_in_lane(edit self, step: Int) {
+  at = @selected_in_plan()
+  neighbor = @lane_scenes(@lane).get(@row + step) else return
+  if neighbor < @production.filmed.size {
+    fail Refusal { reason: "{@schedule.order[neighbor].id} is filmed, so it stays fixed." }
+  }
+
+  @revise((edit plan) => plan.scenes.swap(at, at + step))
+  @move_cursor(0, step)
+}
+
+// If the order is refused, the cursor goes to a scene that's impossible.
+pub fn App.approve(edit self) {
+  if @schedule.clashes.first() is some(clash) { @select(clash.needed_at) }
+  var approved: Production = @production
+  approved.approve()
+  @adopt(approved)
+  @notice = Notice { text: "The order is approved." }
+}
+
+// Filming can't be undone, so this asks first.
+pub fn App.ask_to_film(edit self) {
+  at = @selected_in_plan()
+  next = @production.next_to_film()
+  if at != 0 {
+    fail Refusal { reason: "{next.id} is next in the order. Film it first, or move it later." }
+  }
+
+  @dialog = :confirm_filming
+}
+
+pub fn App.film(edit self) {
+  var advanced: Production = @production
+  advanced.film_next()
+  @adopt(advanced)
+  @history.clear()  // The earlier plans have this scene as still to be filmed.
+  if not @production.plan.scenes.is_empty() { @select(@production.filmed.size) }
 }

@@ -6,6 +6,8 @@ import ./lanes
 import ./styles
 import ./wording
 
+pub const hints = [("HJKL", "move"), ("a", "approve"), ("f", "filmed")]
+
 const detail_rows = 4
 
 pub fn show(edit app: App) {
@@ -15,6 +17,12 @@ pub fn show(edit app: App) {
   if is_pressed(:down, 'j') { app.move_cursor(0, 1) }
   if ui.is_pressed(:home) { app.move_cursor(-app.lane_count(), 0) }
   if ui.is_pressed(:end) { app.move_cursor(app.lane_count(), 0) }
+  if is_shifted(:left, 'H') { app.attempt((edit it) => it.move_sideways(-1)) }
+  if is_shifted(:right, 'L') { app.attempt((edit it) => it.move_sideways(1)) }
+  if is_shifted(:up, 'K') { app.attempt((edit it) => it.move_in_lane(-1)) }
+  if is_shifted(:down, 'J') { app.attempt((edit it) => it.move_in_lane(1)) }
+  if ui.is_pressed(:char('a')) { app.attempt((edit it) => it.approve()) }
+  if ui.is_pressed(:char('f')) { app.attempt((edit it) => it.ask_to_film()) }
 
   ui.canvas((edit frame) => lanes.draw(edit frame, app))
   ui.separator()
@@ -23,6 +31,10 @@ pub fn show(edit app: App) {
 
 fn is_pressed(arrow: tui.Key, letter: Char) -> Bool {
   ui.is_pressed(arrow) or ui.is_pressed(:char(letter))
+}
+
+fn is_shifted(arrow: tui.Key, capital: Char) -> Bool {
+  ui.is_pressed(arrow, mods: :shift) or ui.is_pressed(:char(capital))
 }
 
 pub fn details(app: App) {

@@ -1,4 +1,4 @@
-import ./driver { Driver, down, end, home, left, on_sample, right, up }
+import ./driver { Driver, down, end, home, left, on_approved_sample, on_sample, right, up }
 import ./fixtures { plan_of, scene_on }
 import ./production { Production }
 import ./scene { Scene }
@@ -50,4 +50,70 @@ test "Korean titles keep the lanes straight" {
   row = user.press("").lines().first_where(line => line.contains("• 1-1 한강"))
     else panic("it's drawn")
   expect tui.display_width(row.cut_text("60 │").0) == 49
+}
+
+test "moving a scene recalculates the days and the episodes" {
+  var user = on_sample()
+  screen = user.press("jjjLLL")
+  expect user.selected() == "1-4" and user.lane() == "3-2 3-3 1-4"
+  expect screen.contains("505/600 min") and screen.contains("at risk: 1, 3")
+  expect user.lengths() == [310, 550, 440, 335 + 60 + 110, 40 + 30 + 150]
+}
+
+test "a scene moves up and down its lane, and in and out of the unscheduled one" {
+  var user = on_sample()
+  _ = user.press("KJJJJ")
+  expect user.lane() == "1-3 2-1 1-4 1-1"
+  _ = user.press("\x1b[1;2AHH")
+  expect user.lane() == "3-5 1-1" and user.selected() == "1-1"
+  expect user.press("LLLLLL").contains("There's no later filming day.")
+}
+
+test "an impossible order is refused, and is approved once the flashback comes before the haircut" {
+  var user = on_sample()
+  expect user.press("a").contains("Can't approve: 3-2 needs") and user.selected() == "3-2"
+  expect user.press("HKKa").contains("Can't approve")
+  expect user.press("Ka").contains("✓ Approved")
+  expect user.press("K").contains("✓ Approved")
+  expect user.press("J").contains("✗ Draft")
+}
+
+test "undo goes back a move at a time" {
+  var user = on_sample()
+  _ = user.press("LLKuu")
+  expect user.lane() == "1-2 2-2 2-3 1-5 1-1"
+  expect user.press("uu").contains("nothing to undo")
+  expect user.app.production == on_sample().app.production
+}
+
+test "filming needs an approved order, its next scene and a yes" {
+  expect on_sample().press("f").contains("Approve the order before filming")
+  var user = on_approved_sample()
+  expect user.press("jf").contains("1-1 is next in the order")
+  expect user.press("kf").contains("Mark 1-1 as filmed?")
+  expect not user.press("n").contains("✓ 1-1")
+  expect user.press("fy").contains("✓ 1-1") and user.selected() == "1-3"
+}
+
+test "filming warns if the scene isn't on today's lane" {
+  var user = on_approved_sample()
+  expect not user.press("f").contains("isn't today")
+  expect user.press("yfyfyfyf").contains("isn't today")
+}
+
+test "a filmed scene can't be moved, passed or undone" {
+  var user = on_approved_sample()
+  _ = user.press("fy")
+  before = user.app.production
+  expect user.press(each("K", "kH", "kJ", "kK", "kL", "kf"))
+    .contains("1-1 is filmed, so it stays fixed")
+  expect user.press("u").contains("nothing to undo") and user.app.production == before
+}
+
+test "a scene skips the days that are over" {
+  var user = on_approved_sample()
+  _ = user.press("fy".repeat(5) + "H")
+  expect user.lane() == "3-5 2-2"
+  _ = user.press("L")
+  expect user.lane() == "1-2 2-3 1-5 3-2 2-2"
 }

@@ -40,3 +40,17 @@ pub fn Driver.selected(self) -> Text {
   at = @app.selected() else return "none"
   "{@app.schedule.order[at].id}"
 }
+
+// Moves the flashback to the second day and approves the order. The cursor ends on the first scene.
+pub fn on_approved_sample() -> Driver {
+  var user = on_sample()
+  _ = user.press("lllHHahkkkk")
+  user
+}
+
+// Lists the scenes in the selected lane.
+pub fn Driver.lane(self) -> Text {
+  @app.lane_scenes(@app.lane).map(at => "{@app.schedule.order[at].id}").join(" ")
+}
+
+pub fn Driver.lengths(self) -> List<Int> { @app.schedule.days.map(day => day.timetable.length) }

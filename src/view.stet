@@ -3,10 +3,16 @@ import extra/term_ui as ui
 import extra/tui { Run }
 import ./app { App }
 import ./board
+import ./dialogs
 import ./styles
 
 // This runs again after every key or timer, so the state changes only inside a handler.
 pub fn show(edit app: App) {
+  ui.intercept_keys(_ => {
+    app.notice = none
+    false
+  })
+
   ui.row(padding: (1, 0), () => {
     ui.label("Shooting Out of Order", style: styles.heading, width: :fill)
     ui.styled_text([order_status(app)], wraps: false)
@@ -15,8 +21,20 @@ pub fn show(edit app: App) {
   ui.row(padding: (1, 0), () => ui.styled_text(episode_summary(app), wraps: false))
   ui.separator()
   board.show(edit app)
-  if ui.is_pressed(:char('q'), help: "quit") { ui.quit() }
-  ui.key_help()
+  footer(app)
+  if ui.is_pressed(:char('u')) { app.attempt((edit it) => it.undo()) }
+  if ui.is_pressed(:char('q')) { ui.quit() }
+  dialogs.show(edit app)
+}
+
+fn footer(app: App) {
+  ui.column(padding: (1, 0), () => {
+    if app.notice is some(notice) {
+      ui.text(notice.text, style: if notice.is_refusal { styles.bad } else { styles.good })
+    } else {
+      dialogs.key_hints(board.hints[..] + [("u", "undo"), ("q", "quit")])
+    }
+  })
 }
 
 fn order_status(app: App) -> Run {

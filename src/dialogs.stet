@@ -1,0 +1,41 @@
+// The boxes that open over a screen, and take every key until they're closed.
+import extra/term_ui as ui
+import extra/tui { Run }
+import ./app { App }
+import ./styles
+import ./wording
+
+pub fn show(edit app: App) {
+  match app.dialog else return {
+    :confirm_filming => confirm_filming(edit app)
+  }
+}
+
+// Lists keys, each with what it does.
+pub fn key_hints(hints: [(Str, Str)]) {
+  ui.styled_text(
+    hints.flat_map(((key, action)) => [
+      Run { text: key, style: styles.accent },
+      Run { text: " {action}  " },
+    ]),
+    wraps: false,
+  )
+}
+
+fn confirm_filming(edit app: App) {
+  next = app.production.plan.scenes.first() else panic("this opens only for a scene to film")
+  date = next.day else panic("a scene to film has a day")
+  ui.dialog("film", "Mark {next.id} as filmed?", gap: 1, () => {
+    ui.text("Its day, its place and its tags will be fixed. This can't be undone.")
+    if date != app.today {
+      ui.text("It's on {wording.short_date(date)}, which isn't today.", style: styles.work)
+    }
+
+    key_hints([("y", "filmed"), ("n", "not yet")])
+    if ui.is_pressed(:char('n')) or ui.is_pressed(:escape) { app.dialog = none }
+    if ui.is_pressed(:char('y')) {
+      app.dialog = none
+      app.attempt((edit it) => it.film())
+    }
+  })
+}
