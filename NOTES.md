@@ -24,3 +24,5 @@
 - Any change to the plan withdraws approval, even one that's then undone. Filming doesn't.
 - Only the next scene of an approved order can be marked as filmed. If the crew shot another, move that one up and approve again. A scene can be marked on a day that isn't its own, after a warning.
 - Undo goes back 100 changes, but not past a filming or the start of the session.
+- "Today" is the date in Seoul, whatever the computer's time zone.
+- A production.json that says it's approved, but whose order is impossible, opens as a draft. Any other mistake in it stops the program, and the file is left alone.

@@ -19,6 +19,9 @@ pub data App {
   production: Frozen<Production>,
   schedule: Frozen<Schedule>,
   today: Date,
+  // Counts the changes to the production, so that main knows when to save it.
+  revision: Int = 0,
+  save_problem: Text? = none,
   // The cursor on the board. Lane 0 has the unscheduled scenes, and the days follow it.
   lane: Size = 0,
   row: Size = 0,
@@ -81,7 +84,14 @@ pub fn App.attempt(edit self, action: fn(edit App) fails Refusal) {
 fn App.adopt(edit self, take production: Production) {
   @schedule = Frozen.of(Schedule(production, @today))
   @production = Frozen.of(production)
+  @revision += 1
   @move_cursor(0, 0)
+}
+
+pub fn App.set_today(edit self, today: Date) {
+  if today == @today { return }
+  @today = today
+  @schedule = Frozen.of(Schedule(@production, today))
 }
 
 fn App.set_plan(edit self, take plan: Plan) {

@@ -32,7 +32,7 @@ pub fn face() -> Subject {
 
 pub fn january(day: Int) -> Date { Date.of(2027, 1, day) else panic("January has 31 days") }
 
-pub fn id(text: Str) -> SceneId { SceneId.parse(text) else panic("{text} isn't a scene's id") }
+pub fn id(text: Str) -> SceneId { SceneId.read(text) else panic("{text} isn't a scene's id") }
 
 // Makes an hour's scene on a day in January, or an unscheduled one if `day` is 0. Tags are written
 // as in "hair=long>cut face=bare".

@@ -1,49 +1,121 @@
-// shooting
+// shooting FOLDER [--sample]
 //
-// Schedules a drama's scenes among its filming days.
+// Schedules a drama's scenes among its filming days. Each change is saved in FOLDER as it's made.
 import cli
 import io
 import screen_io { ScreenIo }
+import system
 import terminal
 import time { Date }
 import extra/term_ui as ui
 import ./app { App }
+import ./plan { Plan }
 import ./production { Production }
 import ./sample
+import ./storage
+import ./units { Refusal }
 import ./view
 
-// Schedules a drama's scenes among its filming days.
-data Options is cli.Cli {}
+// Schedules a drama's scenes among its filming days, and keeps the production in FOLDER.
+data Options {
+  folder: cli.File,
+  sample: Bool,  // if FOLDER has no production yet, start with a sample drama
+}
+
+Options is cli.Cli { folder as "FOLDER" }
 
 // How long the program has to finish after a signal such as SIGTERM.
 const time_to_stop = 5s
 
+// How often it looks at the date, and tries a failed save again.
+const tick = 5s
+
+type Failure { message: LogLine }
+
+// `saved_revision` is the revision of the production that the folder holds.
+type State { app: App, saved_revision: Int }
+
 // Korea is nine hours ahead of UTC all year.
 fn today_in_seoul() -> Date { time.date(Clock.now() + 9h) }
 
+fn open(folder: Path, wants_sample: Bool) -> Production {
+  production = (storage.load(folder) else Production(
+    if wants_sample { sample.drama(today_in_seoul()) } else { Plan {} }
+  )) catch e {
+    reason: LogLine = match e {
+      io.Error(problem) => "{problem}"
+      Refusal(refusal) => "{system.unquoted_line(refusal.reason)}"
+    }
+
+    fail Failure { message: "can't read production.json: {reason}" }
+  }
+
+  // Saving at once shows a folder that can't be written before any work is put into it.
+  storage.save(folder, production) catch e { fail Failure { message: "can't save: {e}" } }
+  production
+}
+
+fn save_changes(folder: Path, edit state: State) {
+  if state.saved_revision == state.app.revision { return }
+  storage.save(folder, state.app.production)
+  state.saved_revision = state.app.revision
+  state.app.save_problem = none
+}
+
+// Work goes on after a save fails, with a warning that stays until one succeeds.
+fn keep_up(folder: Path, edit state: State) {
+  is_due = ui.every("tick", tick)
+  if is_due { state.app.set_today(today_in_seoul()) }
+  if ui.has_changed("revision", "{state.app.revision}") or is_due {
+    save_changes(folder, edit state) catch e { state.app.save_problem = "{e}" }
+  }
+}
+
 // Takes over the terminal, runs the view until it ends, and then puts the terminal back.
-fn run_on_screen(edit app: App) -> ui.Ending {
+fn run_on_screen(folder: Path, edit state: State) -> ui.Ending {
+  options = ui.Options { uses_mouse: false, uses_alt: false }
   (ending, received) = terminal.full_screen(time_to_stop, screen => with ScreenIo = screen.io() {
-    ui.run(edit app, (edit draft, edit provider) => with ui.View = edit provider {
-      view.show(edit draft)
+    ui.run(edit state, options, (edit draft, edit provider) => with ui.View = edit provider {
+      view.show(edit draft.app)
+      keep_up(folder, edit draft)
     })
-  })
+  }) catch e {
+    fail Failure { message: "can't use the terminal: {e}" }
+  }
 
   // If a signal stopped the program, it exits by that signal once main has returned.
   if received is some(signal) { Signals.exit_with_signal(signal) }
   ending
 }
 
-fn main() -> u8 {
-  _ = cli.read<Options>("shooting") catch e { return cli.report(e) }
-  today = today_in_seoul()
-  var app =
-    App(Production(sample.drama(today)) catch _ { panic("the sample is consistent") }, today)
-  ending = run_on_screen(edit app) catch e {
-    return io.report(1, "shooting: can't use the terminal: {e}")
+fn run(folder: Path, wants_sample: Bool) -> ui.Ending {
+  io.make_folders(folder) catch e { fail Failure { message: "can't make the folder: {e}" } }
+
+  // Two copies would each save over the other's changes.
+  _lock = io.lock("{folder}/", 0s) catch e {
+    if e.reason is :busy {
+      fail Failure { message: "that production is open in another window" }
+    }
+
+    fail Failure { message: "can't lock the folder: {e}" }
   }
 
-  // Save the user's work however it ended, but act on what they chose only after a quit.
+  var state = State { app: App(open(folder, wants_sample), today_in_seoul()), saved_revision: 0 }
+  ending = run_on_screen(folder, edit state)
+  save_changes(folder, edit state) catch e {
+    Console.print(storage.encode(state.app.production))
+    fail Failure { message: "can't save, so production.json is printed above: {e}" }
+  }
+
+  ending
+}
+
+fn main() -> u8 {
+  options = cli.read<Options>("shooting") catch e { return cli.report(e) }
+  ending = run(options.folder.path(), options.sample) catch failure {
+    return io.report(1, "shooting: {failure.message}")
+  }
+
   match ending {
     :quit => 0
     :interrupted => 130  // as a shell reports Ctrl-C

@@ -1,37 +1,113 @@
-// These tests run the real main on a fake terminal. Time is simulated, so waiting takes no time.
-import sockets { FakeSignals }
-import system { FakeEnv, FakeLog, FakeStdin, FakeStdout }
-import unix { FakeTerminal }
-
-with Env = FakeEnv.new(),
-  Log = FakeLog.new(),
-  Signals = FakeSignals.new(),
-  Stdin = FakeStdin { input: [], stays_open: true },
-  Stdout, Console = FakeStdout.new(),
-  Terminal = FakeTerminal.new()
-
-test "q quits, and the terminal is put back" {
-  // If the q were lost, the program would rightly keep running.
-  run_as_written()
-  Stdin.after(2s, "q")
-  expect main() == 0 and Terminal.mode is :normal
-  expect Stdout.out.contains("Unscheduled")
+// These tests run the real main on a simulated machine, where waiting takes no time.
+import tasks
+import extra/tui
+import server/scenarios {
+  HostProcess, becomes_true, read_file, run_command, start_command, write_file,
 }
 
-test "Ctrl-C isn't a success" {
-  run_as_written()
-  Stdin.after(1s, "\x03")
-  expect main() == 130
+// These keys mend the sample's clash, approve it, and go back to its first scene.
+const mend_and_approve = "lllHHahkkkk"
+
+fn screen(program: HostProcess) -> Text {
+  var pane = tui.Pane.new(80, 24, 0)
+  _ = pane.push(program.terminal_output().bytes)
+  pane.frame(0).text()
 }
 
-test "the terminal is put back after SIGTERM" {
-  run_as_written()  // If the signal were lost, the program would rightly keep running.
-  Signals.after(1s, :term)
-  _ = main()
-  expect Terminal.mode is :normal and Signals.exit_signal == :term
+// Types the keys, and waits for the screen to show the text.
+fn press(program: HostProcess, keys: Str, expected: Str) {
+  program.type_text(keys)
+  expect becomes_true(10s, () => screen(program).contains(expected))
 }
 
-test "it says so if there's no terminal" {
-  Terminal.attached = false
-  expect main() == 1 and Log.lines.any(line => line.contains("can't use the terminal"))
+fn start_on(arguments: Str) -> HostProcess {
+  program = start_command(arguments, has_terminal: true)
+  expect becomes_true(10s, () => screen(program).contains("Unscheduled"))
+  program
+}
+
+test "what's on the screen is saved, however the program ends" with scenarios {
+  scenarios.run(main, autostart: false, () => {
+    first = start_on("drama --sample")
+    press(first, mend_and_approve + "fy", "✓ 1-1")
+    match each("quit", "interrupt", "term", "power") {
+      "quit" => {
+        first.type_text("q")
+        expect first.wait_for_exit(1s) == 0
+      }
+      "interrupt" => {
+        first.type_text("\x03")
+        expect first.wait_for_exit(1s) == 130
+      }
+      "term" => {
+        first.signal(:term)
+        _ = first.wait_for_exit(10s)
+      }
+      else => scenarios.power_loss()
+    }
+
+    second = start_on("drama --sample")
+    expect screen(second).contains("✓ 1-1") and screen(second).contains("✓ Approved")
+  })
+}
+
+test "a second copy can't open the same production" with scenarios {
+  scenarios.run(main, autostart: false, () => {
+    first = start_on("drama --sample")
+    second = start_command("drama", has_terminal: true)
+    press(first, mend_and_approve, "✓ Approved")
+    expect second.wait_for_exit(1s) == 1 and second.stderr().contains("open in another window")
+  })
+}
+
+test "a save that fails is shown until it's been made" with scenarios {
+  scenarios.run(main, autostart: false, () => {
+    program = start_on("drama --sample")
+    scenarios.set_disk_fault(:full)
+    press(program, mend_and_approve, "Not saved")
+    scenarios.set_disk_fault(:ok)
+    expect becomes_true(10s, () => not screen(program).contains("Not saved"))
+    expect read_file("drama/production.json") is some(saved) and storage.decode(saved).is_approved
+  })
+}
+
+test "work that can't be saved is printed at the end" with scenarios {
+  scenarios.run(main, autostart: false, () => {
+    program = start_on("drama --sample")
+    scenarios.set_disk_fault(:full)
+    program.type_text(mend_and_approve + "q")
+    expect program.wait_for_exit(10s) == 1 and program.stdout().contains(`"is_approved": true`)
+  })
+}
+
+test "a file that isn't a production is left alone" with scenarios {
+  scenarios.run(main, autostart: false, () => {
+    write_file("drama/production.json", "shopping list")
+    ended = run_command("drama --sample", has_terminal: true)
+    expect ended.exit_code == 1 and ended.stderr.contains("can't read production.json")
+    expect read_file("drama/production.json") == "shopping list"
+  })
+}
+
+test "it says so if there's no terminal" with scenarios {
+  scenarios.run(main, autostart: false, () => {
+    ended = run_command("drama")
+    expect ended.exit_code == 1 and ended.stderr.contains("can't use the terminal")
+  })
+}
+
+test "scenes that weren't filmed become overdue at midnight" with scenarios {
+  scenarios.run(main, autostart: false, () => {
+    program = start_on("drama --sample")
+    scenarios.move_clock(24h)
+    press(program, "", "at risk: 1, 2, 3")
+  })
+}
+
+test "the date changes at midnight in Seoul" {
+  midnight = time.date(Clock.now() + 48h).start_of_day() - 9h
+  _ = tasks.sleep(midnight - 1s - Clock.now())
+  before = today_in_seoul()
+  _ = tasks.sleep(1s)
+  expect time.days_between(before, today_in_seoul()) == 1
 }

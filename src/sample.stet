@@ -105,7 +105,7 @@ fn Row.to_scene(self, cast: [Subject], today: Date) -> Scene {
   }
 
   Scene {
-    id: SceneId.parse(@id) else panic("the sample's ids are well formed"),
+    id: SceneId.read(@id) else panic("the sample's ids are well formed"),
     title: @title,
     location: @location,
     minutes: @minutes,

@@ -29,6 +29,7 @@ pub fn show(edit app: App) {
 
 fn footer(app: App) {
   ui.column(padding: (1, 0), () => {
+    if app.save_problem is some(problem) { ui.text("Not saved: {problem}", style: styles.bad) }
     if app.notice is some(notice) {
       ui.text(notice.text, style: if notice.is_refusal { styles.bad } else { styles.good })
     } else {

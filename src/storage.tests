@@ -1,0 +1,38 @@
+import ./fixtures { plan_of, scene_on }
+
+fn underway() -> Production {
+  var production = Production(plan_of([
+    scene_on(11, "1-1", "hair=long face=bare>bruised"),
+    scene_on(12, "1-2A", "hair=curled", location: "한강"),
+    scene_on(12, "1-3", "hair=dyed"),
+    scene_on(0, "2-1"),
+  ]))
+  production.approve()
+  production.film_next()
+  production
+}
+
+test "a production reads back as it was, approved or not" {
+  var production = underway()
+  expect decode(encode(production)) == production
+  production.revise(production.plan)
+  expect decode(encode(production)) == production
+}
+
+test "an approval in the file doesn't count if the order is impossible" {
+  edited = encode(underway()).replace(`"closes": "curled"`, `"closes": "cut"`)
+  expect decode(edited).is_approved
+  expect not decode(edited.replace(`"opens": "dyed"`, `"opens": "long"`)).is_approved
+}
+
+test "a file that's been edited into nonsense is refused" {
+  (old_text, new_text) = each(
+    (`"minutes": 60`, `"minutes": 1.5`),
+    (`"minutes": 60`, `"minutes": -1`),
+    (`"opens": "dyed"`, `"opens": "green"`),
+    (`"1-3"`, `"1-1"`),
+    (`"한강"`, `"\u001b[2J"`),
+    (`"routes"`, `"roots"`),
+  )
+  expect decode(encode(underway()).replace(old_text, new_text)) fails Refusal { .. }
+}

@@ -1,0 +1,15 @@
+#!/usr/bin/env python3
+"""Mends the sample's order in the built program, films a scene, and checks what's saved."""
+import json
+
+from keyboard import Program
+
+program = Program("drama", "--sample")
+program.press("a", "Can't approve")
+program.press("HHa", "Approved")
+program.press("hkkkkfy", "✓ 1-1")
+program.quit()
+
+with open("drama/production.json", encoding="utf-8") as file:
+    saved = json.load(file)
+assert saved["is_approved"] and [scene["id"] for scene in saved["filmed"]] == ["1-1"], saved
