@@ -26,3 +26,4 @@
 - Undo goes back 100 changes, but not past a filming or the start of the session.
 - "Today" is the date in Seoul, whatever the computer's time zone.
 - A production.json that says it's approved, but whose order is impossible, opens as a draft. Any other mistake in it stops the program, and the file is left alone.
+- The saved sheets are always those of the last approved order, so a draft doesn't change them. The sheet of a day that's been dropped is removed at the next approval.

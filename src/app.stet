@@ -5,6 +5,7 @@ import ./plan { Plan }
 import ./production { Production }
 import ./scene { SceneId }
 import ./schedule { Schedule }
+import ./sheet
 import ./units { Refusal }
 
 const undo_steps = 100
@@ -12,7 +13,7 @@ const undo_steps = 100
 // A message about the last key. The next key clears it.
 pub data Notice { text: Text, is_refusal: Bool = false }
 
-pub type Dialog = confirm_filming
+pub type Dialog = confirm_filming | sheet(Text)
 
 pub data App {
   // These are frozen because the event loop copies the App at each key.
@@ -169,7 +170,13 @@ pub fn App.approve(edit self) {
   var approved: Production = @production
   approved.approve()
   @adopt(approved)
-  @notice = Notice { text: "The order is approved." }
+  @notice = Notice { text: "The order is approved, and its daily sheets go in the sheets folder." }
+}
+
+pub fn App.show_sheet(edit self) {
+  shooting = @schedule.days.get(@lane - 1)
+    else fail Refusal { reason: "Only a filming day has a sheet." }
+  @dialog = :sheet(sheet.text(@production, @schedule, shooting))
 }
 
 // Filming can't be undone, so this asks first.

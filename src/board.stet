@@ -6,7 +6,7 @@ import ./lanes
 import ./styles
 import ./wording
 
-pub const hints = [("HJKL", "move"), ("a", "approve"), ("f", "filmed")]
+pub const hints = [("HJKL", "move"), ("a", "approve"), ("f", "filmed"), ("s", "sheet")]
 
 const detail_rows = 4
 
@@ -23,6 +23,7 @@ pub fn show(edit app: App) {
   if is_shifted(:down, 'J') { app.attempt((edit it) => it.move_in_lane(1)) }
   if ui.is_pressed(:char('a')) { app.attempt((edit it) => it.approve()) }
   if ui.is_pressed(:char('f')) { app.attempt((edit it) => it.ask_to_film()) }
+  if ui.is_pressed(:char('s')) { app.attempt((edit it) => it.show_sheet()) }
 
   ui.canvas((edit frame) => lanes.draw(edit frame, app))
   ui.separator()

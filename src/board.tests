@@ -117,3 +117,9 @@ test "a scene skips the days that are over" {
   _ = user.press("L")
   expect user.lane() == "1-2 2-3 1-5 3-2 2-2"
 }
+
+test "the selected day's sheet can be read on the screen" {
+  var user = on_approved_sample()
+  expect user.press("fys").contains("Must match: 1-1")
+  expect user.press("qhs").contains("Only a filming day has a sheet.")
+}

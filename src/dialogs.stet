@@ -8,6 +8,7 @@ import ./wording
 pub fn show(edit app: App) {
   match app.dialog else return {
     :confirm_filming => confirm_filming(edit app)
+    :sheet(page) => read_page(edit app, "Daily sheet", page)
   }
 }
 
@@ -37,5 +38,18 @@ fn confirm_filming(edit app: App) {
       app.dialog = none
       app.attempt((edit it) => it.film())
     }
+  })
+}
+
+fn read_page(edit app: App, title: Str, page: Str) {
+  lines = page.lines()
+  ui.dialog("page", title, width: :fixed(84), height: :fill, () => {
+    ui.scroll_list(
+      "lines",
+      lines.size,
+      at => ui.text(if lines[at].is_empty() { " " } else { lines[at] }),
+    )
+    key_hints([("↑↓", "scroll"), ("Esc", "close")])
+    if ui.is_pressed(:escape) or ui.is_pressed(:char('q')) { app.dialog = none }
   })
 }

@@ -38,10 +38,10 @@ type State { app: App, saved_revision: Int }
 // Korea is nine hours ahead of UTC all year.
 fn today_in_seoul() -> Date { time.date(Clock.now() + 9h) }
 
-fn open(folder: Path, wants_sample: Bool) -> Production {
-  production = (storage.load(folder) else Production(
-    if wants_sample { sample.drama(today_in_seoul()) } else { Plan {} }
-  )) catch e {
+fn open(folder: Path, wants_sample: Bool) -> App {
+  today = today_in_seoul()
+  production = (storage.load(folder)
+      else Production(if wants_sample { sample.drama(today) } else { Plan {} })) catch e {
     reason: LogLine = match e {
       io.Error(problem) => "{problem}"
       Refusal(refusal) => "{system.unquoted_line(refusal.reason)}"
@@ -50,14 +50,16 @@ fn open(folder: Path, wants_sample: Bool) -> Production {
     fail Failure { message: "can't read production.json: {reason}" }
   }
 
-  // Saving at once shows a folder that can't be written before any work is put into it.
-  storage.save(folder, production) catch e { fail Failure { message: "can't save: {e}" } }
-  production
+  // Saving at once finishes any sheets that a crash left stale, and shows a folder that can't be
+  // written before any work is put into it.
+  var app = App(production, today)
+  storage.save(folder, app.production, app.schedule) catch e { app.save_problem = "{e}" }
+  app
 }
 
 fn save_changes(folder: Path, edit state: State) {
-  if state.saved_revision == state.app.revision { return }
-  storage.save(folder, state.app.production)
+  if state.saved_revision == state.app.revision and state.app.save_problem is none { return }
+  storage.save(folder, state.app.production, state.app.schedule)
   state.saved_revision = state.app.revision
   state.app.save_problem = none
 }
@@ -100,7 +102,7 @@ fn run(folder: Path, wants_sample: Bool) -> ui.Ending {
     fail Failure { message: "can't lock the folder: {e}" }
   }
 
-  var state = State { app: App(open(folder, wants_sample), today_in_seoul()), saved_revision: 0 }
+  var state = State { app: open(folder, wants_sample), saved_revision: 0 }
   ending = run_on_screen(folder, edit state)
   save_changes(folder, edit state) catch e {
     Console.print(storage.encode(state.app.production))

@@ -111,3 +111,49 @@ test "the date changes at midnight in Seoul" {
   _ = tasks.sleep(1s)
   expect time.days_between(before, today_in_seoul()) == 1
 }
+
+// Returns the texts of the sample's sheets, in order of date.
+fn sheets() -> List<Text> {
+  today = today_in_seoul()
+  [0, 1, 2, 3, 4].filter_map(days => read_file("drama/sheets/{try today.plus_days(days)}.txt"))
+}
+
+test "sheets are saved on approval, follow the filming, and ignore drafts" with scenarios {
+  scenarios.run(main, autostart: false, () => {
+    write_file("drama/sheets/2001-01-01.txt", "a day that was dropped")
+    write_file("drama/sheets/notes.txt", "mine")
+    program = start_on("drama --sample")
+    expect sheets().is_empty()
+
+    press(program, mend_and_approve, "✓ Approved")
+    expect sheets().size == 5 and not sheets().any(page => page.contains("Must match"))
+    expect read_file("drama/sheets/2001-01-01.txt") is none
+    expect read_file("drama/sheets/notes.txt") == "mine"
+
+    press(program, "fy", "✓ 1-1")
+    approved = sheets()
+    expect approved[1].contains("Must match: 1-1")
+    press(program, "L", "Draft")
+    expect sheets() == approved
+  })
+}
+
+test "whatever fails while it saves, the next run opens a whole order, with its sheets"
+    with scenarios {
+  scenarios.run(main, autostart: false, () => {
+    first = start_on("drama --sample")
+    press(first, mend_and_approve, "✓ Approved")
+    simulate(() => {
+      first.type_text("fyq")
+      _ = first.wait_for_exit(1m)
+    })
+
+    was_saved = first.exit_code() == 0
+    scenarios.power_loss()
+
+    second = start_on("drama")
+    is_filmed = screen(second).contains("✓ 1-1")
+    expect screen(second).contains("✓ Approved") and (is_filmed or not was_saved)
+    expect sheets().size == 5 and sheets()[1].contains("Must match: 1-1") == is_filmed
+  })
+}

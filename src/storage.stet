@@ -1,9 +1,12 @@
-// Keeps a production in its folder, as production.json.
+// Keeps a production in its folder, as production.json and a sheet in sheets/ for each day.
 import io
 import json { Json }
+import time { Date }
 import ./plan { Plan }
 import ./production { Production }
 import ./scene { Scene }
+import ./schedule { Schedule }
+import ./sheet
 import ./units { Refusal }
 
 // The file may have been edited by hand, so it's read into this record and then checked.
@@ -33,14 +36,35 @@ pub fn decode(contents: [u8]) -> Production {
 }
 
 // Returns none if nothing has been saved there yet.
-pub fn load(folder: Path) -> Production? {
-  contents = io.read("{folder}/production.json") catch io.Error { reason: :missing, .. } {
-    return none
-  }
+pub fn load(folder: Path) -> Production? { decode(try read_if_there("{folder}/production.json")) }
 
-  decode(contents)
+pub fn save(folder: Path, production: Production, schedule: Schedule) {
+  claim if succeeds { io.save returned _ }
+
+  // The crew never gets a sheet for an order that isn't approved.
+  claim if not production.is_approved { save_sheets never called }
+
+  io.save("{folder}/production.json", encode(production))
+  if production.is_approved { save_sheets("{folder}/sheets", production, schedule) }
 }
 
-pub fn save(folder: Path, production: Production) {
-  io.save("{folder}/production.json", encode(production))
+// Brings the sheets up to date. One that's already right isn't touched.
+fn save_sheets(sheets: Path, production: Production, schedule: Schedule) {
+  io.make_folders(sheets)
+  for shooting in schedule.days {
+    path: Path = "{sheets}/{shooting.day.date}.txt"
+    page = sheet.text(production, schedule, shooting)
+    if read_if_there(path) is some(saved) and saved == page.bytes { continue }
+    io.save(path, page)
+  }
+
+  // The sheet for a day that's been dropped would send the crew to film it.
+  for name in io.list_names(sheets) {
+    date = Date.parse(name.strip_suffix(".txt") else continue) else continue
+    if not schedule.days.any(shooting => shooting.day.date == date) { io.remove("{sheets}/{name}") }
+  }
+}
+
+fn read_if_there(path: Path) -> List<u8>? {
+  io.read(path) catch io.Error { reason: :missing, .. } { none }
 }

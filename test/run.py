@@ -1,6 +1,7 @@
 #!/usr/bin/env python3
 """Mends the sample's order in the built program, films a scene, and checks what's saved."""
 import json
+import pathlib
 
 from keyboard import Program
 
@@ -13,3 +14,6 @@ program.quit()
 with open("drama/production.json", encoding="utf-8") as file:
     saved = json.load(file)
 assert saved["is_approved"] and [scene["id"] for scene in saved["filmed"]] == ["1-1"], saved
+
+pages = [path.read_text(encoding="utf-8") for path in sorted(pathlib.Path("drama/sheets").iterdir())]
+assert len(pages) == 5 and "Must match: 1-1" in pages[1], pages
