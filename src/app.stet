@@ -1,6 +1,7 @@
 // The state of the interface, and what the user can do to it. There are no ports here, so the
 // caller says what day it is.
 import time { Date }
+import ./form { Form }
 import ./plan { Plan }
 import ./production { Production }
 import ./scene { SceneId }
@@ -13,7 +14,12 @@ const undo_steps = 100
 // A message about the last key. The next key clears it.
 pub data Notice { text: Text, is_refusal: Bool = false }
 
-pub type Dialog = confirm_filming | sheet(Text)
+pub table Screen | title: Str {
+  board          | "Board"
+  episodes       | "Episodes"
+}
+
+pub type Dialog = confirm_filming | sheet(Text) | form(Form)
 
 pub data App {
   // These are frozen because the event loop copies the App at each key.
@@ -23,6 +29,9 @@ pub data App {
   // Counts the changes to the production, so that main knows when to save it.
   revision: Int = 0,
   save_problem: Text? = none,
+  screen: Screen = :board,
+  // The cursor on a screen that's a list.
+  item: Size = 0,
   // The cursor on the board. Lane 0 has the unscheduled scenes, and the days follow it.
   lane: Size = 0,
   row: Size = 0,
@@ -74,6 +83,10 @@ pub fn App.select(edit self, at: Size) {
 pub fn App.move_cursor(edit self, lanes: Int, rows: Int) {
   @lane = (@lane + lanes).clamp(0, @lane_count() - 1)
   @row = (@row + rows).clamp(0, max(@lane_scenes(@lane).size - 1, 0))
+}
+
+pub fn App.go_to(edit self, screen: Screen) {
+  if screen != @screen { (@screen, @item) = (screen, 0) }
 }
 
 // Does what the user asked, or shows why it can't be done.

@@ -2,6 +2,8 @@
 import extra/term_ui as ui
 import extra/tui { Run }
 import ./app { App }
+import ./episodes
+import ./form { Field, Form }
 import ./styles
 import ./wording
 
@@ -9,6 +11,7 @@ pub fn show(edit app: App) {
   match app.dialog else return {
     :confirm_filming => confirm_filming(edit app)
     :sheet(page) => read_page(edit app, "Daily sheet", page)
+    :form(form) => fill_in(edit app, form)
   }
 }
 
@@ -52,4 +55,44 @@ fn read_page(edit app: App, title: Str, page: Str) {
     key_hints([("↑↓", "scroll"), ("Esc", "close")])
     if ui.is_pressed(:escape) or ui.is_pressed(:char('q')) { app.dialog = none }
   })
+}
+
+fn fill_in(edit app: App, take form: Form) {
+  var is_entered = false, is_canceled = false
+  label_width = 2 + (form.fields.map(field => tui.display_width(field.label)).max() else 0)
+  ui.dialog("form", form.title, width: :fixed(66), gap: 1, () => {
+    ui.column(
+      () => for edit field in form.fields {
+        ui.row(() => {
+          style = if ui.has_focus(field.label) { styles.accent } else { styles.plain }
+          ui.label(field.label, style: style, width: :fixed(label_width))
+          if input(edit field) { is_entered = true }
+        })
+      }
+    )
+    if form.problem is some(problem) { ui.text(problem, style: styles.bad) }
+    key_hints([("↑↓", "field"), ("Ctrl-U", "clear"), ("Enter", "save"), ("Esc", "cancel")])
+    if ui.is_pressed(:escape) { is_canceled = true }
+  })
+
+  app.dialog = if is_canceled { none } else { :form(form) }
+  if is_entered {
+    submit(edit app, form) catch refusal {
+      app.dialog = :form(Form { ..form, problem: refusal.reason })
+      return
+    }
+
+    app.dialog = none
+  }
+}
+
+// Returns true at Enter.
+fn input(edit field: Field) -> Bool {
+  ui.text_input(field.label, edit field.value, placeholder: field.hint)
+}
+
+fn submit(edit app: App, form: Form) {
+  match form.target {
+    :episode(at) => episodes.submit(edit app, at, form.fields)
+  }
 }

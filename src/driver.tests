@@ -3,6 +3,7 @@ import extra/term_ui as ui
 import extra/tui { Frame }
 import ./app { App }
 import ./fixtures { january }
+import ./plan { Plan }
 import ./production { Production }
 import ./sample
 import ./view
@@ -13,6 +14,7 @@ pub const right = "\x1b[C"
 pub const left = "\x1b[D"
 pub const home = "\x1b[H"
 pub const end = "\x1b[F"
+pub const escape = "\x1b"
 
 pub data Driver { app: App, session: ui.Session }
 
@@ -54,3 +56,17 @@ pub fn Driver.lane(self) -> Text {
 }
 
 pub fn Driver.lengths(self) -> List<Int> { @app.schedule.days.map(day => day.timetable.length) }
+
+pub fn on_nothing() -> Driver { Driver(Production(Plan {})) }
+
+// Opens a form with these keys, types the values over its first fields, and presses Enter.
+pub fn Driver.fill(edit self, keys: Str, values: [Str]) -> Text {
+  @press(keys + values.map(value => "\x15{value}").join("\t") + "\r")
+}
+
+// Returns the row of the screen that has this text, with its runs of spaces made single.
+pub fn Driver.row_with(edit self, text: Str) -> Text {
+  screen = @press("")
+  row = screen.lines().first_where(line => line.contains(text)) else return screen
+  row.words().list().join(" ")
+}

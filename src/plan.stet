@@ -60,3 +60,9 @@ pub fn Plan.move_scene(edit self, at: Size, day: Date?) {
   moved.day = day
   @add_scene(moved)
 }
+
+// Replaces the episode at this index, or adds one if that's none.
+pub fn Plan.put_episode(edit self, at: Size?, episode: Episode) {
+  if at is some(index) { @episodes[index] = episode } else { @episodes.push(episode) }
+  @episodes.sort_by(each => each.number)
+}

@@ -8,3 +8,4 @@ pub const accent = Style { color: :cyan, bold: true }
 pub const good = Style { color: :green }
 pub const work = Style { color: :yellow }
 pub const bad = Style { color: :red, bold: true }
+pub const current = Style { color: :cyan, bold: true, underline: true }

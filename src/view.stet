@@ -1,9 +1,10 @@
 // The frame around every screen: the state of the order above, and the keys below.
 import extra/term_ui as ui
 import extra/tui { Run }
-import ./app { App }
+import ./app { App, Screen }
 import ./board
 import ./dialogs
+import ./episodes
 import ./styles
 
 // This runs again after every key or timer, so the state changes only inside a handler.
@@ -14,17 +15,39 @@ pub fn show(edit app: App) {
   })
 
   ui.row(padding: (1, 0), () => {
-    ui.label("Shooting Out of Order", style: styles.heading, width: :fill)
+    ui.styled_text(tabs(app), wraps: false, width: :fill)
     ui.styled_text([order_status(app)], wraps: false)
   })
 
   ui.row(padding: (1, 0), () => ui.styled_text(episode_summary(app), wraps: false))
   ui.separator()
-  board.show(edit app)
+  match app.screen {
+    :board => board.show(edit app)
+    :episodes => episodes.show(edit app)
+  }
+
   footer(app)
+  for at, screen in Screen.all {
+    if ui.is_pressed(:char(Char('1' + u8(at)))) { app.go_to(screen) }
+  }
+
   if ui.is_pressed(:char('u')) { app.attempt((edit it) => it.undo()) }
   if ui.is_pressed(:char('q')) { ui.quit() }
   dialogs.show(edit app)
+}
+
+fn tabs(app: App) -> List<Run> {
+  Screen.all.map(screen => Run {
+    text: " {Int(screen) + 1} {screen.title} ",
+    style: if screen == app.screen { styles.current } else { styles.plain },
+  })
+}
+
+fn hints(screen: Screen) -> [(Str, Str)] {
+  match screen {
+    :board => board.hints
+    :episodes => episodes.hints
+  }
 }
 
 fn footer(app: App) {
@@ -33,7 +56,7 @@ fn footer(app: App) {
     if app.notice is some(notice) {
       ui.text(notice.text, style: if notice.is_refusal { styles.bad } else { styles.good })
     } else {
-      dialogs.key_hints(board.hints[..] + [("u", "undo"), ("q", "quit")])
+      dialogs.key_hints(hints(app.screen) + [("u", "undo"), ("q", "quit")])
     }
   })
 }

@@ -1,0 +1,45 @@
+import ./driver { down, escape, on_approved_sample, on_nothing, on_sample }
+
+const screen_key = "2"
+
+test "each episode has its outlook, and the selected one lists its risks" {
+  var user = on_sample()
+  screen = user.press(screen_key + down + down)
+  expect user.row_with("Sat 16 Jan") == "1 Sat 16 Jan 3 days 0/5 Tue 12 Jan On track, 1 day spare"
+  expect screen.contains("1 impossible: 3-2") and screen.contains("1 unscheduled: 3-5")
+}
+
+test "an episode is ready when its last scene is filmed" {
+  var user = on_approved_sample()
+  expect not user.press("fy".repeat(7)).contains("ready")
+  expect user.press("fy" + screen_key).contains("ready: 1")
+  expect user.row_with("Sat 16 Jan").ends_with("5/5 Tue 12 Jan Ready")
+}
+
+test "an earlier broadcast puts an episode at risk" {
+  var user = on_sample()
+  expect user.fill(screen_key + "e", ["1", "2027-01-14"]).contains("at risk: 1, 3")
+  expect user.row_with("too late") == "2 too late to edit: 1-2 1-5"
+}
+
+test "episodes are added in order, and only one with no scenes can be removed" {
+  var user = on_nothing()
+  _ = user.fill(screen_key + "n", ["5"])
+  _ = user.fill("n", ["2", "2027-03-01", "0"])
+  expect user.row_with("Mon 1 Mar") == "2 Mon 1 Mar 0 days 0/0 At risk: no scenes"
+  expect user.press("").contains("at risk: 2, 5") and user.press("x").contains("at risk: 5")
+  expect on_sample().press(screen_key + "x").contains("1-1 needs there to be an episode 1.")
+}
+
+test "a form that's refused stays open, and Esc leaves everything as it was" {
+  var user = on_sample()
+  (values, reason) = each(
+    (["2", "2027-02-01", "1"], "There's already an episode 2."),
+    (["0", "2027-02-01", "1"], "Number has to be 1 or more."),
+    (["4", "2027-02-30", "1"], "Air date has to be a date"),
+    (["4", "2027-02-01", "-1"], "Days to edit has to be a count"),
+    (["4", "2027-02-01", "1.5"], "Days to edit has to be a whole number"),
+  )
+  expect user.fill(screen_key + "n", values).contains(reason)
+  expect not user.press(escape).contains("New episode") and user.app.revision == 0
+}
