@@ -27,3 +27,5 @@
 - "Today" is the date in Seoul, whatever the computer's time zone.
 - A production.json that says it's approved, but whose order is impossible, opens as a draft. Any other mistake in it stops the program, and the file is left alone.
 - The saved sheets are always those of the last approved order, so a draft doesn't change them. The sheet of a day that's been dropped is removed at the next approval.
+- A day that gets a new date takes its scenes with it. A day that's removed leaves them unscheduled.
+- A location is known by its name, whatever its case, so there's no list of them to keep up.

@@ -19,7 +19,7 @@ pub table Screen | title: Str {
   episodes       | "Episodes"
 }
 
-pub type Dialog = confirm_filming | sheet(Text) | form(Form)
+pub type Dialog = confirm_filming | sheet(Text) | form(Form) | pick_day(Size)
 
 pub data App {
   // These are frozen because the event loop copies the App at each key.
@@ -55,7 +55,7 @@ pub fn App.lane_date(self, lane: Size) -> Date? {
   if lane == 0 { none } else { @schedule.days[lane - 1].day.date }
 }
 
-fn App.lane_of(self, day: Date?) -> Size {
+pub fn App.lane_of(self, day: Date?) -> Size {
   date = day else return 0
   1 + (@schedule.days.find_where(each => each.day.date == date) else panic("a scene's day exists"))
 }

@@ -2,11 +2,19 @@
 import extra/term_ui as ui
 import extra/tui
 import ./app { App }
+import ./day_editing
 import ./lanes
+import ./scene_editing
 import ./styles
 import ./wording
 
-pub const hints = [("HJKL", "move"), ("a", "approve"), ("f", "filmed"), ("s", "sheet")]
+pub const hints = [
+  ("HJKL", "move"),
+  ("n", "new"),
+  ("a", "approve"),
+  ("f", "filmed"),
+  ("s", "sheet"),
+]
 
 const detail_rows = 4
 
@@ -24,14 +32,21 @@ pub fn show(edit app: App) {
   if ui.is_pressed(:char('a')) { app.attempt((edit it) => it.approve()) }
   if ui.is_pressed(:char('f')) { app.attempt((edit it) => it.ask_to_film()) }
   if ui.is_pressed(:char('s')) { app.attempt((edit it) => it.show_sheet()) }
+  if ui.is_pressed(:char('m')) { app.attempt((edit it) => day_editing.pick(edit it)) }
+  if ui.is_pressed(:char('n')) { scene_editing.add(edit app) }
+  if is_pressed(:enter, 'e') { app.attempt((edit it) => scene_editing.change(edit it)) }
+  if ui.is_pressed(:char('x')) { app.attempt((edit it) => scene_editing.remove(edit it)) }
+  if ui.is_pressed(:char('N')) { day_editing.add(edit app) }
+  if ui.is_pressed(:char('E')) { app.attempt((edit it) => day_editing.change(edit it)) }
+  if ui.is_pressed(:char('X')) { app.attempt((edit it) => day_editing.remove(edit it)) }
 
   ui.canvas((edit frame) => lanes.draw(edit frame, app))
   ui.separator()
   details(app)
 }
 
-fn is_pressed(arrow: tui.Key, letter: Char) -> Bool {
-  ui.is_pressed(arrow) or ui.is_pressed(:char(letter))
+fn is_pressed(key: tui.Key, letter: Char) -> Bool {
+  ui.is_pressed(key) or ui.is_pressed(:char(letter))
 }
 
 fn is_shifted(arrow: tui.Key, capital: Char) -> Bool {

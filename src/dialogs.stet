@@ -2,8 +2,10 @@
 import extra/term_ui as ui
 import extra/tui { Run }
 import ./app { App }
+import ./day_editing
 import ./episodes
 import ./form { Field, Form }
+import ./scene_editing
 import ./styles
 import ./wording
 
@@ -12,6 +14,7 @@ pub fn show(edit app: App) {
     :confirm_filming => confirm_filming(edit app)
     :sheet(page) => read_page(edit app, "Daily sheet", page)
     :form(form) => fill_in(edit app, form)
+    :pick_day(lane) => day_editing.show_picker(edit app, lane)
   }
 }
 
@@ -94,5 +97,7 @@ fn input(edit field: Field) -> Bool {
 fn submit(edit app: App, form: Form) {
   match form.target {
     :episode(at) => episodes.submit(edit app, at, form.fields)
+    :day(at) => day_editing.submit(edit app, at, form.fields)
+    :scene(at) => scene_editing.submit(edit app, at, form.fields)
   }
 }

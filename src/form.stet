@@ -1,11 +1,11 @@
 // A form's fields, and reading what was typed in them. A field refuses a value by its label.
 import time { Date }
 import unicode
-import ./scene { Number }
-import ./units { Refusal }
+import ./scene { Number, SceneId }
+import ./units { CallTime, Minutes, Name, Refusal, minutes_per_day }
 
-// What a form changes. A none means that it adds a new one.
-pub type Target = episode(Size?)
+// What a form changes, by its index in the plan. A none means that it adds a new one.
+pub type Target = episode(Size?) | day(Size?) | scene(Size?)
 
 // `hint` is shown while the field is empty.
 pub data Field { label: Text, value: Text = "", hint: Text = "" }
@@ -27,3 +27,31 @@ pub fn Field.count(self) -> Size { Size.of(@integer()) else fail @refusal("a cou
 pub fn Field.date(self) -> Date {
   Date.parse(@typed()) else fail @refusal("a date, as in 2027-01-31")
 }
+
+// A Mac may send Hangul as separate letters, which are joined here into syllables.
+pub fn Field.name(self) -> Name {
+  Name.of(unicode.nfc(@typed())) else fail @refusal("a line of text")
+}
+
+pub fn Field.minutes(self) -> Minutes {
+  Minutes.of(@integer()) else fail @refusal("from 0 to {minutes_per_day}")
+}
+
+pub fn Field.scene_id(self) -> SceneId {
+  SceneId.read(@typed()) else fail @refusal("an episode and a number, as in 3-12 or 3-12A")
+}
+
+pub fn Field.call_time(self) -> CallTime {
+  read_call_time(@typed()) else fail @refusal("a time of day, as in 07:30")
+}
+
+fn read_call_time(text: Str) -> CallTime? {
+  (hours, some(minutes)) = text.cut(':') else return none
+  if minutes.size != 2 { return none }
+  hour = try time.Hour.of(try hours.parse_digits(10))
+  minute = try time.MinuteOrSecond.of(try minutes.parse_digits(10))
+  hour * 60 + minute
+}
+
+expect read_call_time("7:05") == 425 and read_call_time("23:59") == 1439
+expect read_call_time(each("", "7", "7:5", "24:00", "07:60", "-1:00")) is none

@@ -66,3 +66,28 @@ pub fn Plan.put_episode(edit self, at: Size?, episode: Episode) {
   if at is some(index) { @episodes[index] = episode } else { @episodes.push(episode) }
   @episodes.sort_by(each => each.number)
 }
+
+// Replaces the day at this index, or adds one if that's none. A day takes its scenes to a new date.
+pub fn Plan.put_day(edit self, at: Size?, day: Day) {
+  if at is some(index) {
+    @move_all(@days[index].date, day.date)
+    @days[index] = day
+  } else {
+    @days.push(day)
+  }
+
+  @days.sort_by(each => each.date.day_number())
+}
+
+// The day's scenes become unscheduled.
+pub fn Plan.remove_day(edit self, at: Size) { @move_all(@days.remove(at).date, none) }
+
+fn Plan.move_all(edit self, from: Date, to: Date?) {
+  claim @scenes.size == old @scenes.size
+
+  for edit each in @scenes {
+    if each.day == from { each.day = to }
+  }
+
+  @scenes.sort_by(each => day_rank(each.day))
+}
