@@ -91,3 +91,23 @@ fn Plan.move_all(edit self, from: Date, to: Date?) {
 
   @scenes.sort_by(each => day_rank(each.day))
 }
+
+// The scenes' tags follow a subject to its new name.
+pub fn Plan.rename_subject(edit self, at: Size, name: Name) {
+  was = replace(edit @subjects[at].name, name)
+  for edit each in @scenes {
+    each.tags =
+      Map.of_pairs(each.tags.map((key, tag) => (if key == was { name } else { key }, tag)))
+  }
+}
+
+// The scenes' tags follow a state to its new name.
+pub fn Plan.rename_state(edit self, at: Size, position: Size, name: Name) {
+  was = copy @subjects[at].state(position)
+  @subjects[at].rename_state(position, name)
+  for edit each in @scenes {
+    edit tag = each.tags.get(@subjects[at].name) else continue
+    if tag.opens == was { tag.opens = name }
+    if tag.closes == was { tag.closes = name }
+  }
+}

@@ -1,6 +1,6 @@
 // A subject is one thing whose state has to match between scenes, such as an actor's hair or a
 // window. Its states are in story order, and a state's position counts the changes that lead to it.
-import ./units { Minutes, Name }
+import ./units { Minutes, Name, Refusal }
 
 pub table Kind | washes_off: Bool {
   hair         | false
@@ -71,4 +71,45 @@ pub fn Subject.overnight(self, position: Size) -> Size {
   if not @kind.washes_off { return position }
   lasting = @changes[..position].find_last_where(change => change.is_irreversible()) else return 0
   lasting + 1
+}
+
+// Its shortcuts follow a state to its new name.
+pub fn Subject.rename_state(edit self, position: Size, name: Name) {
+  was = copy @state(position)
+  if position == 0 { @first_state = name } else { @changes[position - 1].to = name }
+  for edit shortcut in @shortcuts {
+    if shortcut.from == was { shortcut.from = name }
+    if shortcut.to == was { shortcut.to = name }
+  }
+}
+
+// Joins the changes on either side of a state, so that removing it can't make anything reversible.
+pub fn Subject.remove_state(edit self, position: Size) {
+  require position <= @changes.size
+
+  if position == 0 { fail Refusal { reason: "A subject keeps its first state." } }
+  if position < @changes.size {
+    @changes[position] = @changes[position - 1].then(@changes[position])
+  }
+
+  removed = @changes.remove(position - 1)
+  @shortcuts.retain(shortcut => shortcut.from != removed.to and shortcut.to != removed.to)
+}
+
+fn Change.then(self, next: Change) -> Change {
+  claim if succeeds {
+    result.is_irreversible() == (@is_irreversible() or next.is_irreversible())
+  }
+
+  var joined = Change { to: next.to, minutes: total(@minutes, next.minutes), undo_minutes: none }
+  if @undo_minutes is some(first) and next.undo_minutes is some(second) {
+    joined.undo_minutes = total(first, second)
+  }
+
+  joined
+}
+
+fn total(first: Minutes, second: Minutes) -> Minutes {
+  Minutes.of(first + second)
+    else fail Refusal { reason: "That would leave a change that takes over a day." }
 }

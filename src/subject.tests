@@ -26,3 +26,16 @@ test "only makeup washes off overnight, and only as far as it can" {
   expect face().overnight(2) == 0 and hair().overnight(1) == 1
   expect Subject { ..hair(), kind: :makeup }.overnight(3) == 2
 }
+
+test "removing a state keeps the times between the others, and what can't be undone" {
+  var subject = hair()
+  subject.remove_state(2)
+  expect subject.states() == ["long", "curled", "dyed"]
+  expect subject.minutes_between(1, 2) == 105 and subject.minutes_between(2, 1) is none
+  subject = face()
+  subject.remove_state(1)
+  expect subject.minutes_between(1, 0) == 20 and subject.minutes_between(0, 1) == 25
+  subject.remove_state(1)
+  expect subject.shortcuts.is_empty()
+  expect subject.remove_state(0) fails Refusal { .. }
+}
