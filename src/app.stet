@@ -17,6 +17,7 @@ pub data Notice { text: Text, is_refusal: Bool = false }
 pub table Screen | title: Str {
   board          | "Board"
   episodes       | "Episodes"
+  states         | "States"
 }
 
 pub type Dialog = confirm_filming | sheet(Text) | form(Form) | pick_day(Size)

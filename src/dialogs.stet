@@ -6,6 +6,7 @@ import ./day_editing
 import ./episodes
 import ./form { Field, Form }
 import ./scene_editing
+import ./states
 import ./styles
 import ./wording
 
@@ -91,7 +92,19 @@ fn fill_in(edit app: App, take form: Form) {
 
 // Returns true at Enter.
 fn input(edit field: Field) -> Bool {
-  ui.text_input(field.label, edit field.value, placeholder: field.hint)
+  if field.choices.is_empty() {
+    return ui.text_input(field.label, edit field.value, placeholder: field.hint)
+  }
+
+  var is_entered = false
+  ui.control(copy field.label, has_focus => {
+    ui.label("◂ {field.value} ▸", style: tui.Style { reverse: has_focus })
+    if ui.is_pressed(:left) { field.choose(-1) }
+    if ui.is_pressed(:right) { field.choose(1) }
+    if ui.is_pressed(:enter) { is_entered = true }
+  })
+
+  is_entered
 }
 
 fn submit(edit app: App, form: Form) {
@@ -99,5 +112,9 @@ fn submit(edit app: App, form: Form) {
     :episode(at) => episodes.submit(edit app, at, form.fields)
     :day(at) => day_editing.submit(edit app, at, form.fields)
     :scene(at) => scene_editing.submit(edit app, at, form.fields)
+    :subject(at) => states.submit_subject(edit app, at, form.fields)
+    :new_state(subject, after) => states.submit_new_state(edit app, subject, after, form.fields)
+    :state(subject, position) => states.submit_state(edit app, subject, position, form.fields)
+    :shortcut(subject, at) => states.submit_shortcut(edit app, subject, at, form.fields)
   }
 }

@@ -5,12 +5,25 @@ import ./scene { Number, SceneId }
 import ./units { CallTime, Minutes, Name, Refusal, minutes_per_day }
 
 // What a form changes, by its index in the plan. A none means that it adds a new one.
-pub type Target = episode(Size?) | day(Size?) | scene(Size?)
+pub type Target =
+  | episode(Size?)
+  | day(Size?)
+  | scene(Size?)
+  | subject(Size?)
+  | new_state(subject: Size, after: Size)
+  | state(subject: Size, position: Size)
+  | shortcut(subject: Size, at: Size?)
 
-// `hint` is shown while the field is empty.
-pub data Field { label: Text, value: Text = "", hint: Text = "" }
+// `hint` is shown while the field is empty. If there are `choices`, the value is one of them.
+pub data Field { label: Text, value: Text = "", hint: Text = "", choices: List<Text> = [] }
 
 pub data Form { title: Text, target: Target, fields: List<Field>, problem: Text? = none }
+
+// Moves to the next choice or the one before, going round at the ends.
+pub fn Field.choose(edit self, step: Int) {
+  at = @choices.find(@value) else panic("a field's value is one of its choices")
+  @value = @choices[(at + step).floor_mod(@choices.size)]
+}
 
 fn Field.typed(self) -> Str { unicode.trim(@value) }
 
@@ -35,6 +48,15 @@ pub fn Field.name(self) -> Name {
 
 pub fn Field.minutes(self) -> Minutes {
   Minutes.of(@integer()) else fail @refusal("from 0 to {minutes_per_day}")
+}
+
+pub const never_word = "never"
+
+pub fn Field.minutes_or_never(self) -> Minutes? {
+  if @typed().equals_no_case_ascii(never_word) { return none }
+  @minutes() catch _ {
+    fail @refusal("from 0 to {minutes_per_day}, or {never_word}")
+  }
 }
 
 pub fn Field.scene_id(self) -> SceneId {

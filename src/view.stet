@@ -5,6 +5,7 @@ import ./app { App, Screen }
 import ./board
 import ./dialogs
 import ./episodes
+import ./states
 import ./styles
 
 // This runs again after every key or timer, so the state changes only inside a handler.
@@ -24,6 +25,7 @@ pub fn show(edit app: App) {
   match app.screen {
     :board => board.show(edit app)
     :episodes => episodes.show(edit app)
+    :states => states.show(edit app)
   }
 
   footer(app)
@@ -47,6 +49,7 @@ fn hints(screen: Screen) -> [(Str, Str)] {
   match screen {
     :board => board.hints
     :episodes => episodes.hints
+    :states => states.hints
   }
 }
 

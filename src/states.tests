@@ -1,0 +1,42 @@
+import ./driver { down, left, on_approved_sample, on_nothing, on_sample, right }
+
+const screen_key = "3"
+
+test "a subject is built up a state at a time" {
+  var user = on_nothing()
+  _ = user.press(screen_key + "N지우 얼굴\t{right}\t민낯\r")
+  _ = user.fill("n", ["멍", "40", "15"])
+  _ = user.fill("n", ["문신", "90", "Never"])
+  expect user.row_with("지우 얼굴") == "지우 얼굴 makeup, washes off overnight"
+  expect user.row_with("멍") == "↓ 멍 40 min, 15 min to undo"
+  expect user.row_with("문신") == "↓ 문신 90 min, can't be undone"
+}
+
+test "whether a change can be undone has to be said" {
+  expect on_sample()
+    .fill(screen_key + "n", ["bob", "30"])
+    .contains("Minutes to undo has to be from 0 to 1440, or never.")
+}
+
+test "a wig makes the flashback possible, at the cost of its resets" {
+  var user = on_sample()
+  screen = user.fill(screen_key + down + down + "e", ["short", "40", "55"])
+  expect not screen.contains("impossible") and user.lengths()[3] == 335 + 55
+  expect user.press("1ll").contains("Ji-woo's hair: long → short")
+}
+
+test "a shortcut changes the lengths, but can't undo what can't be undone" {
+  var user = on_sample()
+  _ = user.press(screen_key + "c\t\t5\r")
+  expect user.lengths()[3] == 335 - 60
+  screen = user.press("c{right}\t{left}{left}\t5\r")
+  expect screen.contains("but it can't be done") and screen.contains("1 impossible")
+  expect not user.press(down.repeat(5) + "x").contains("but it can't be done")
+}
+
+test "what scenes are tagged with can't be removed, or renamed once they're filmed" {
+  expect on_sample().press(screen_key + "x").contains("1-1 is tagged with Ji-woo's hair.")
+  expect on_sample().press(screen_key + down + down + "x").contains("2-4 is tagged with")
+  expect on_sample().fill(screen_key + "e", ["Her hair"]).contains("Her hair  hair")
+  expect on_approved_sample().fill("fy{screen_key}e", ["Her hair"]).contains("1-1, which is filmed")
+}
