@@ -7,6 +7,7 @@ import ./production { Production }
 import ./scene { SceneId }
 import ./schedule { Schedule }
 import ./sheet
+import ./tagging
 import ./units { Refusal }
 
 const undo_steps = 100
@@ -20,7 +21,7 @@ pub table Screen | title: Str {
   states         | "States"
 }
 
-pub type Dialog = confirm_filming | sheet(Text) | form(Form) | pick_day(Size)
+pub type Dialog = confirm_filming | sheet(Text) | form(Form) | pick_day(Size) | tags(tagging.Draft)
 
 pub data App {
   // These are frozen because the event loop copies the App at each key.

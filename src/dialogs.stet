@@ -8,6 +8,7 @@ import ./form { Field, Form }
 import ./scene_editing
 import ./states
 import ./styles
+import ./tagging
 import ./wording
 
 pub fn show(edit app: App) {
@@ -16,6 +17,7 @@ pub fn show(edit app: App) {
     :sheet(page) => read_page(edit app, "Daily sheet", page)
     :form(form) => fill_in(edit app, form)
     :pick_day(lane) => day_editing.show_picker(edit app, lane)
+    :tags(draft) => tagging.show(edit app, draft)
   }
 }
 
