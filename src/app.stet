@@ -19,6 +19,7 @@ pub table Screen | title: Str {
   board          | "Board"
   episodes       | "Episodes"
   states         | "States"
+  moves          | "Moves"
 }
 
 pub type Dialog = confirm_filming | sheet(Text) | form(Form) | pick_day(Size) | tags(tagging.Draft)

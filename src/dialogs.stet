@@ -5,6 +5,7 @@ import ./app { App }
 import ./day_editing
 import ./episodes
 import ./form { Field, Form }
+import ./moves
 import ./scene_editing
 import ./states
 import ./styles
@@ -118,5 +119,6 @@ fn submit(edit app: App, form: Form) {
     :new_state(subject, after) => states.submit_new_state(edit app, subject, after, form.fields)
     :state(subject, position) => states.submit_state(edit app, subject, position, form.fields)
     :shortcut(subject, at) => states.submit_shortcut(edit app, subject, at, form.fields)
+    :move(between) => moves.submit(edit app, between, form.fields)
   }
 }

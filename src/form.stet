@@ -13,6 +13,8 @@ pub type Target =
   | new_state(subject: Size, after: Size)
   | state(subject: Size, position: Size)
   | shortcut(subject: Size, at: Size?)
+  // Here a none means the usual move.
+  | move((Name, Name)?)
 
 // `hint` is shown while the field is empty. If there are `choices`, the value is one of them.
 pub data Field { label: Text, value: Text = "", hint: Text = "", choices: List<Text> = [] }

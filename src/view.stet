@@ -5,6 +5,7 @@ import ./app { App, Screen }
 import ./board
 import ./dialogs
 import ./episodes
+import ./moves
 import ./states
 import ./styles
 
@@ -26,6 +27,7 @@ pub fn show(edit app: App) {
     :board => board.show(edit app)
     :episodes => episodes.show(edit app)
     :states => states.show(edit app)
+    :moves => moves.show(edit app)
   }
 
   footer(app)
@@ -50,6 +52,7 @@ fn hints(screen: Screen) -> [(Str, Str)] {
     :board => board.hints
     :episodes => episodes.hints
     :states => states.hints
+    :moves => moves.hints
   }
 }
 
