@@ -20,6 +20,7 @@ pub table Screen | title: Str {
   episodes       | "Episodes"
   states         | "States"
   moves          | "Moves"
+  chart          | "Continuity"
 }
 
 pub type Dialog = confirm_filming | sheet(Text) | form(Form) | pick_day(Size) | tags(tagging.Draft)
@@ -86,6 +87,12 @@ pub fn App.select(edit self, at: Size) {
 pub fn App.move_cursor(edit self, lanes: Int, rows: Int) {
   @lane = (@lane + lanes).clamp(0, @lane_count() - 1)
   @row = (@row + rows).clamp(0, max(@lane_scenes(@lane).size - 1, 0))
+}
+
+// Selects the scene before or after in the shooting order. From an empty lane it selects the first.
+pub fn App.step_through_order(edit self, step: Int) {
+  at = if @selected() is some(from) { from + step } else { 0 }
+  if 0 <= at < @schedule.order.size { @select(at) }
 }
 
 pub fn App.go_to(edit self, screen: Screen) {

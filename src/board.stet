@@ -48,7 +48,7 @@ pub fn show(edit app: App) {
   details(app)
 }
 
-fn is_pressed(key: tui.Key, letter: Char) -> Bool {
+pub fn is_pressed(key: tui.Key, letter: Char) -> Bool {
   ui.is_pressed(key) or ui.is_pressed(:char(letter))
 }
 

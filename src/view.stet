@@ -3,6 +3,7 @@ import extra/term_ui as ui
 import extra/tui { Run }
 import ./app { App, Screen }
 import ./board
+import ./chart
 import ./dialogs
 import ./episodes
 import ./moves
@@ -28,6 +29,7 @@ pub fn show(edit app: App) {
     :episodes => episodes.show(edit app)
     :states => states.show(edit app)
     :moves => moves.show(edit app)
+    :chart => chart.show(edit app)
   }
 
   footer(app)
@@ -53,6 +55,7 @@ fn hints(screen: Screen) -> [(Str, Str)] {
     :episodes => episodes.hints
     :states => states.hints
     :moves => moves.hints
+    :chart => chart.hints
   }
 }
 

@@ -6,10 +6,12 @@ import ./units { minutes_per_day }
 
 const weekdays = ["Mon", "Tue", "Wed", "Thu", "Fri", "Sat", "Sun"]
 
-// As in "Mon 11 Jan".
-pub fn short_date(date: Date) -> Text {
-  "{weekdays[date.weekday() - 1]} {date.day} {time.month_names[date.month - 1].first_bytes(3)}"
+pub fn day_and_month(date: Date) -> Text {
+  "{date.day} {time.month_names[date.month - 1].first_bytes(3)}"
 }
+
+// As in "Mon 11 Jan".
+pub fn short_date(date: Date) -> Text { "{weekdays[date.weekday() - 1]} {day_and_month(date)}" }
 
 // Writes the minutes since a day's midnight as "08:30", or as "01:15+1" if it's the next day.
 pub fn clock(minutes: Int) -> Text {
