@@ -23,7 +23,13 @@ pub table Screen | title: Str {
   chart          | "Continuity"
 }
 
-pub type Dialog = confirm_filming | sheet(Text) | form(Form) | pick_day(Size) | tags(tagging.Draft)
+pub type Dialog =
+  | confirm_filming
+  | help
+  | sheet(Text)
+  | form(Form)
+  | pick_day(Size)
+  | tags(tagging.Draft)
 
 pub data App {
   // These are frozen because the event loop copies the App at each key.
@@ -93,6 +99,14 @@ pub fn App.move_cursor(edit self, lanes: Int, rows: Int) {
 pub fn App.step_through_order(edit self, step: Int) {
   at = if @selected() is some(from) { from + step } else { 0 }
   if 0 <= at < @schedule.order.size { @select(at) }
+}
+
+// Goes round to the first after the last.
+pub fn App.select_next_impossible(edit self) {
+  from = if @selected() is some(at) { at + 1 } else { 0 }
+  places = @schedule.clashes.map(clash => clash.needed_at).sorted()
+  first = places.first() else fail Refusal { reason: "No scene is impossible." }
+  @select(places.first_where(at => at >= from) else first)
 }
 
 pub fn App.go_to(edit self, screen: Screen) {

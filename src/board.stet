@@ -31,6 +31,7 @@ pub fn show(edit app: App) {
   if is_shifted(:right, 'L') { app.attempt((edit it) => it.move_sideways(1)) }
   if is_shifted(:up, 'K') { app.attempt((edit it) => it.move_in_lane(-1)) }
   if is_shifted(:down, 'J') { app.attempt((edit it) => it.move_in_lane(1)) }
+  if ui.is_pressed(:char('!')) { app.attempt((edit it) => it.select_next_impossible()) }
   if ui.is_pressed(:char('a')) { app.attempt((edit it) => it.approve()) }
   if ui.is_pressed(:char('f')) { app.attempt((edit it) => it.ask_to_film()) }
   if ui.is_pressed(:char('s')) { app.attempt((edit it) => it.show_sheet()) }
@@ -58,7 +59,7 @@ fn is_shifted(arrow: tui.Key, capital: Char) -> Bool {
 
 pub fn details(app: App) {
   ui.column(height: :fixed(detail_rows), padding: (1, 0), () => {
-    at = app.selected() else return
+    at = app.selected() else return ui.text(next_step(app), style: styles.muted)
     scene = app.schedule.order[at]
     filmed = if app.schedule.entries[at].is_filmed { " · filmed" } else { "" }
     ui.label(
@@ -83,4 +84,16 @@ pub fn details(app: App) {
       )
     }
   })
+}
+
+// Says what to do in an empty lane, which leads a new user through setting up a production.
+fn next_step(app: App) -> Str {
+  plan = app.production.plan
+  if plan.episodes.is_empty() { return "To begin, press 2 and add an episode." }
+  if plan.subjects.is_empty() {
+    return "Press 3, and add the hair, makeup and sets that change."
+  }
+
+  if plan.days.is_empty() { return "Press N to add a filming day." }
+  "Press n to add a scene here."
 }

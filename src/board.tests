@@ -123,3 +123,14 @@ test "the selected day's sheet can be read on the screen" {
   expect user.press("fys").contains("Must match: 1-1")
   expect user.press("qhs").contains("Only a filming day has a sheet.")
 }
+
+test "! goes round the impossible scenes" {
+  var user = on_sample()
+  _ = user.press("LLLL")
+  for id in ["3-2", "1-1", "3-2"] {
+    _ = user.press("!")
+    expect user.selected() == id
+  }
+
+  expect on_approved_sample().press("!").contains("No scene is impossible.")
+}

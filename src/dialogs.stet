@@ -12,9 +12,12 @@ import ./styles
 import ./tagging
 import ./wording
 
+const help_page: Str = embed "help.txt"
+
 pub fn show(edit app: App) {
   match app.dialog else return {
     :confirm_filming => confirm_filming(edit app)
+    :help => read_page(edit app, "Keys", help_page)
     :sheet(page) => read_page(edit app, "Daily sheet", page)
     :form(form) => fill_in(edit app, form)
     :pick_day(lane) => day_editing.show_picker(edit app, lane)

@@ -38,6 +38,7 @@ pub fn show(edit app: App) {
   }
 
   if ui.is_pressed(:char('u')) { app.attempt((edit it) => it.undo()) }
+  if ui.is_pressed(:char('?')) { app.dialog = :help }
   if ui.is_pressed(:char('q')) { ui.quit() }
   dialogs.show(edit app)
 }
@@ -65,7 +66,7 @@ fn footer(app: App) {
     if app.notice is some(notice) {
       ui.text(notice.text, style: if notice.is_refusal { styles.bad } else { styles.good })
     } else {
-      dialogs.key_hints(hints(app.screen) + [("u", "undo"), ("q", "quit")])
+      dialogs.key_hints(hints(app.screen) + [("?", "keys"), ("q", "quit")])
     }
   })
 }

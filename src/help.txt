@@ -1,0 +1,26 @@
+Anywhere
+  1 to 5     switch screens               u      undo
+  ?          this page                    q      quit (changes are saved)
+
+Board
+  h j k l    move the cursor, as do the arrows, Home and End
+  H L        move the scene a day earlier or later, as does Shift-arrow
+  K J        move the scene up or down its day
+  m          move the scene to any day
+  !          go to the next scene that's impossible
+  n e x      add, edit or remove a scene
+  t          tag the scene with the states of its actors and sets
+  N E X      add, edit or remove a filming day
+  a          approve the order, and save the daily sheets
+  f          mark the next scene as filmed
+  s          read the day's sheet
+
+  ✓ filmed    ✗ impossible    ! ends after the day's limit
+  ↓ the minutes of moves and resets before a scene
+
+States
+  A subject is one thing that has to match, such as an actor's hair or a
+  window. List its states in story order, and say how long each takes to
+  make from the one before, and to undo. Skipping a state takes the time
+  of every change on the way, unless you add a shortcut with its own time.
+  Makeup washes off overnight. Hair and sets stay as they were left.
