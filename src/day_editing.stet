@@ -9,8 +9,8 @@ import ./wording
 
 fn fields(day: Day) -> List<Field> {
   [
-    Field { label: "Date", value: "{day.date}", hint: "2027-01-31" },
-    Field { label: "Call time", value: wording.clock(day.call), hint: "07:30" },
+    Field { label: "Date", value: "{day.date}", hint: "as in 2027-01-31" },
+    Field { label: "Call time", value: wording.clock(day.call), hint: "as in 07:30" },
     Field { label: "Limit in minutes", value: "{day.limit}" },
   ]
 }

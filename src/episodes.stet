@@ -88,7 +88,7 @@ fn verdict(episode: Episode, outlook: Outlook) -> Run {
 fn fields(episode: Episode) -> List<Field> {
   [
     Field { label: "Number", value: "{episode.number}" },
-    Field { label: "Air date", value: "{episode.airs}", hint: "2027-01-31" },
+    Field { label: "Air date", value: "{episode.airs}", hint: "as in 2027-01-31" },
     Field { label: "Days to edit", value: "{episode.editing_days}" },
   ]
 }

@@ -7,7 +7,7 @@ import ./units { Name, is_same_name }
 fn fields(id: SceneId, title: Str, location: Str, minutes: Int) -> List<Field> {
   [
     Field { label: "Title", value: title },
-    Field { label: "Scene", value: "{id}", hint: "3-12" },
+    Field { label: "Scene", value: "{id}", hint: "as in 3-12" },
     Field { label: "Location", value: location },
     Field { label: "Minutes to shoot", value: "{minutes}" },
   ]

@@ -95,15 +95,15 @@ fn open(edit app: App, title: Str, target: Target, take fields: List<Field>) {
 
 fn subject_fields(name: Str, kind: Kind, first_state: Str) -> List<Field> {
   [
-    Field { label: "Name", value: name, hint: "Ji-woo's hair" },
+    Field { label: "Name", value: name, hint: "such as Ji-woo's hair" },
     Field { label: "Kind", value: kind.name, choices: Kind.all.map(each => "{each.name}") },
-    Field { label: "First state", value: first_state, hint: "long" },
+    Field { label: "First state", value: first_state, hint: "such as long" },
   ]
 }
 
 fn state_fields(name: Str, minutes: Str, undo_minutes: Str) -> List<Field> {
   [
-    Field { label: "State", value: name, hint: "fringe cut" },
+    Field { label: "State", value: name, hint: "such as fringe cut" },
     Field { label: "Minutes to make", value: minutes },
     Field { label: "Minutes to undo", value: undo_minutes, hint: "a number, or {never_word}" },
   ]
