@@ -1,4 +1,6 @@
-import ./driver { escape, on_nothing, on_sample }
+import ./driver { Driver, down, escape, on_approved_sample, on_nothing, on_sample, right }
+import ./schedule { Schedule }
+import ./storage
 
 test "a screen of any size can be drawn" (columns: u8, rows: u8) {
   var user = on_sample((Int(columns), Int(rows)))
@@ -20,4 +22,88 @@ test "? lists the keys" {
   var user = on_sample()
   expect user.press("?").contains("move the scene to any day")
   expect not user.press(escape).contains("move the scene to any day")
+}
+
+// Single keys, and runs of them that get through a dialog, which random keys seldom would.
+const gestures: List<Text> = [
+  "h",
+  "j",
+  "k",
+  "l",
+  "H",
+  "J",
+  "K",
+  "L",
+  "a",
+  "u",
+  "x",
+  "X",
+  "!",
+  "e",
+  "E",
+  "n",
+  "N",
+  "c",
+  "s",
+  "t",
+  "1",
+  "2",
+  "3",
+  "4",
+  "5",
+  "\r",
+  "\t",
+  escape,
+  down,
+  right,
+  "afy",
+  "afyfyfy",
+  "tl\r",
+  "tj>\r",
+  "tjjh\r",
+  "mjj\r",
+  "nA\r",
+  "N\r",
+  "E\x7f9\r",
+  "e2\r",
+  "nwig\t5\tnever\r",
+  "e\t\t\x15never\r",
+  "e\t\t\x155\r",
+  "c\t\t5\r",
+  "Nhat\t\ton\r",
+]
+
+fn expect_rules_kept(before: Driver, after: Driver) {
+  production = after.app.production
+  was_filmed = before.app.production.filmed
+  expect production.filmed.first_items(was_filmed.size) == was_filmed
+  expect after.app.schedule == Frozen.of(Schedule(production, after.app.today))
+  expect production == before.app.production or after.app.revision > before.app.revision
+
+  // The crew is never sent to do a reset that can't be done.
+  if production.is_approved {
+    for day in after.app.schedule.days {
+      expect day.timetable.slots.all(slot => slot.resets.all(reset => reset.minutes is not none))
+    }
+  }
+}
+
+test "no keys break a rule, or make a production that won't open again" (
+  choices: List<u8>,
+  start: u8,
+) {
+  set_time_limit(120s)
+  var user = match start % 4 {
+    0 => on_nothing()
+    1 => on_sample()
+    else => on_approved_sample()
+  }
+
+  for choice in choices.first_items(60) {
+    before = copy user
+    _ = user.press(gestures[choice % gestures.size])
+    expect_rules_kept(before, user)
+  }
+
+  expect Frozen.of(storage.decode(storage.encode(user.app.production))) == user.app.production
 }
