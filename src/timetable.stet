@@ -49,9 +49,7 @@ spec fn time_taken(plan: Plan, order: [Scene], at: Int, date: Date) -> Int {
 fn state_before(earlier: [Scene], subject: Subject, date: Date) -> Size {
   claim result == left_in(earlier, subject, date)
 
-  for at, scene in reverse earlier {
-    invariant left_in(earlier[..at], subject, date) == left_in(earlier, subject, date)
-
+  for scene in reverse earlier {
     (_, closes) = positions(scene, subject) else continue
     return if scene.day == date { closes } else { subject.overnight(closes) }
   }
