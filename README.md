@@ -10,7 +10,7 @@ That keeps a production in the folder `drama`. Leave out `--sample` to start an 
 The sample films a flashback with long hair on the day after the haircut.
 
 1. Press `a` to approve the order. It's refused, and the cursor goes to the flashback, 3-2.
-2. Press `H` three times to move that to the first day. The day now runs over, as its lane shows.
+2. Press `H` three times to move that to the first day. That day grows from 465 to 555 minutes.
 3. Press `a` again. The daily sheets are now in `drama/sheets/`.
 4. Press `k` four times to reach 1-1, and then `f` and `y` to mark it as filmed.
 5. Press `s` for the day's sheet, where the other scenes with long hair now have to match 1-1.
@@ -19,7 +19,7 @@ The sample films a flashback with long hair on the day after the haircut.
 
 ## What's proved
 - **No approved order needs an earlier state after an irreversible change,** counting filmed and unscheduled scenes, even if it was read from an edited file. Approval refuses no other order, and filming a scene never leaves another impossible.
-- **Filmed scenes stay fixed.** While the program runs, nothing changes, removes or reorders one.
+- **Filmed scenes stay fixed.** Revising, approving or filming never changes, removes or reorders one. That they come back the same after a restart is only tested.
 - **A day's length** is the sum of all its scenes, the moves between them, and each subject's reset from the state that it was left in. Looking up the minutes for one move or one reset is only tested.
 - **An episode is ready** exactly when it has scenes and all are filmed. It has a risk listed exactly when a scene is unscheduled, too late to edit, overdue, or marked as impossible or past its day's limit. Setting those two marks is only tested.
 - **The scenes to match** for a tag are exactly those that show the subject in one of the tag's states, among the filmed scenes that are looked through. Choosing those, and writing the sheet, are only tested.

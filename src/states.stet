@@ -213,6 +213,7 @@ pub fn submit_shortcut(edit app: App, subject: Size, at: Size?, typed: [Field]) 
   [from, to, minutes] = typed else panic("a shortcut's form has three fields")
 
   // The choices are the states' names exactly, so they aren't tidied as typed text is.
+  // allow(slow-guard): it checks two short names, once for each form.
   entered = Shortcut { from: from.value, to: to.value, minutes: minutes.minutes() }
   app.revise((edit plan) => {
     edit shortcuts = plan.subjects[subject].shortcuts
