@@ -2,7 +2,7 @@
 // edit and every saved file comes through here, so the other modules can rely on these rules.
 import unicode
 import ./continuity
-import ./plan { Plan, day_rank }
+import ./plan { Plan, day_rank, move_key }
 import ./scene { Scene }
 import ./subject { Subject }
 import ./units { Refusal }
@@ -56,9 +56,9 @@ fn check_calendar(plan: Plan) {
 }
 
 fn check_routes(plan: Plan) {
-  ends = plan.routes.map(route => [route.from, route.to].sorted())
-  if first_repeat(ends) is some(at) {
-    fail Refusal { reason: "The move between {ends[at].join(" and ")} has two times." }
+  if first_repeat(plan.routes.map(route => move_key(route.from, route.to))) is some(at) {
+    ends = [plan.routes[at].from, plan.routes[at].to].sorted()
+    fail Refusal { reason: "The move between {ends.join(" and ")} has two times." }
   }
 }
 

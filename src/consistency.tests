@@ -38,6 +38,12 @@ test "nothing is there twice" {
     == "face has the same shortcut twice."
 }
 
+test "a move can't have a second time under another spelling" {
+  route = Route { from: "Studio", to: "river", minutes: 1 }
+  expect verdict_on((edit plan) => plan.routes.push(route))
+    == "The move between Studio and river has two times."
+}
+
 test "everything that's named has to exist" {
   expect verdict_on((edit plan) => plan.add_scene(scene_on(0, "3-1")))
     == "3-1 needs there to be an episode 3."

@@ -2,7 +2,7 @@
 import extra/term_ui as ui
 import ./app { App }
 import ./form { Field, Form }
-import ./plan { Route }
+import ./plan { Route, move_key }
 import ./styles
 import ./units { Name, Refusal }
 
@@ -21,18 +21,22 @@ fn ends(a: Name, b: Name) -> Ends {
   if a < b { (a, b) } else { (b, a) }
 }
 
-// Lists the moves that are made or have a time of their own, each with how often it's made.
+// Lists the moves that are made or have a time of their own, each with how often it's made. One
+// that's spelled in several ways is listed by the first.
 fn listed_moves(app: App) -> List<(Ends, Int)> {
-  var counts = Map.of(app.production.plan.routes, route => (ends(route.from, route.to), 0))
+  var listed = Map.of(
+    app.production.plan.routes,
+    route => (move_key(route.from, route.to), (ends(route.from, route.to), 0)),
+  )
   for shooting in app.schedule.days {
     for slot in shooting.timetable.slots {
-      if slot.move is some(move) {
-        counts.increment(ends(move.from, app.schedule.order[slot.at].location))
-      }
+      move = slot.move else continue
+      to = app.schedule.order[slot.at].location
+      listed.get_or_insert(move_key(move.from, to), (ends(move.from, to), 0)).1 += 1
     }
   }
 
-  counts.map((between, count) => (between, count)).sorted()
+  listed.values().sorted()
 }
 
 // The first row is the usual time, and the moves follow it.

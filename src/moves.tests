@@ -1,4 +1,7 @@
-import ./driver { down, on_sample }
+import ./driver { Driver, down, on_sample }
+import ./fixtures { plan_of, scene_on }
+import ./storage
+import ./production { Production }
 
 const screen_key = "4"
 
@@ -18,4 +21,20 @@ test "a move's own time takes the place of the usual one, until it's removed" {
   expect user.lengths() == [465, 505, 440, 345, 190]
   _ = user.press("x")
   expect user.lengths() == [465, 560, 440, 345, 190]
+}
+
+test "a move has one row and one time, however a file spells its ends" {
+  saved = storage.encode(Production(plan_of([
+    scene_on(11, "1-1", location: "Studio"),
+    scene_on(11, "1-2", location: "river"),
+    scene_on(11, "1-3", location: "RIVER"),
+    scene_on(11, "1-4", location: "studio"),
+  ])))
+  var user = Driver(storage.decode(saved))
+  expect user.press(screen_key).count("↔") == 1 and user.row_with("↔") == "river ↔ studio 35 2"
+  expect user.lengths()[0] == 4 * 60 + 2 * 35
+  _ = user.fill(down + "e", ["5"])
+  expect user.lengths()[0] == 4 * 60 + 2 * 5
+  _ = user.press("x")
+  expect user.lengths()[0] == 4 * 60 + 2 * 50 and user.press("").count("↔") == 1
 }

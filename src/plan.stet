@@ -1,9 +1,10 @@
 // Everything about a production that can still change. An edit here doesn't have to leave the plan
 // consistent, since a Production checks each plan before it takes it.
 import time { Date }
+import unicode
 import ./scene { Number, Scene }
 import ./subject { Subject }
-import ./units { CallTime, Minutes, Name }
+import ./units { CallTime, Minutes, Name, is_same_name }
 
 // `limit` is the longest that the crew may work.
 pub data Day { date: Date, call: CallTime, limit: Minutes }
@@ -26,11 +27,27 @@ pub data Plan {
 }
 
 pub fn Route.joins(self, a: Str, b: Str) -> Bool {
-  (@from == a and @to == b) or (@from == b and @to == a)
+  (is_same_name(@from, a) and is_same_name(@to, b))
+    or (is_same_name(@from, b) and is_same_name(@to, a))
+}
+
+// Is the same for a move in either direction, however its ends are spelled.
+pub fn move_key(a: Str, b: Str) -> List<Text> {
+  [unicode.name_key(a), unicode.name_key(b)].sorted()
 }
 
 pub fn Plan.move_minutes(self, from: Str, to: Str) -> Minutes {
-  @routes.first_where(route => route.joins(from, to))?.minutes else @usual_move_minutes
+  // This runs for every move after every edit, so it works out as few names' keys as it can.
+  (a, b) = (unicode.name_key(from), unicode.name_key(to))
+  for route in @routes {
+    start = unicode.name_key(route.from)
+    if (start == a and unicode.name_key(route.to) == b)
+        or (start == b and unicode.name_key(route.to) == a) {
+      return route.minutes
+    }
+  }
+
+  @usual_move_minutes
 }
 
 // Sorts days by date, and puts unscheduled scenes after them all.

@@ -64,7 +64,7 @@ pub fn submit(edit app: App, at: Size?, typed: [Field]) {
   app.select_id(entered.id)
 }
 
-// Without this, "café" would be a move away from "Café", and would miss its routes.
+// Typing "café" for a location that's known as "Café" doesn't give the sheets a second spelling.
 fn usual_spelling(app: App, location: Name, edited: SceneId?) -> Name {
   known = app.schedule.order.filter(each => each.id != edited).map(each => each.location)
     + app.production.plan.routes.flat_map(route => [route.from, route.to])

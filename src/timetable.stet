@@ -4,6 +4,7 @@ import ./continuity { positions }
 import ./plan { Plan }
 import ./scene { Scene }
 import ./subject { Subject }
+import ./units { is_same_name }
 
 // Work on a subject between scenes. `minutes` is none if it can't be done.
 pub data Reset { subject: Text, from: Text, to: Text, minutes: Int? }
@@ -34,7 +35,7 @@ spec fn reset_time(earlier: [Scene], scene: Scene, subject: Subject, date: Date)
 
 spec fn move_time(plan: Plan, earlier: [Scene], scene: Scene) -> Int {
   last = earlier.last() else return 0
-  if last.day != scene.day or last.location == scene.location { return 0 }
+  if last.day != scene.day or is_same_name(last.location, scene.location) { return 0 }
   plan.move_minutes(last.location, scene.location)
 }
 
@@ -76,7 +77,7 @@ fn move_before(plan: Plan, earlier: [Scene], scene: Scene) -> Move? {
   claim (result?.minutes else 0) == move_time(plan, earlier, scene)
 
   last = try earlier.last()
-  if last.day != scene.day or last.location == scene.location { return none }
+  if last.day != scene.day or is_same_name(last.location, scene.location) { return none }
   Move { from: last.location, minutes: plan.move_minutes(last.location, scene.location) }
 }
 

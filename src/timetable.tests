@@ -84,3 +84,17 @@ test "lengths match a crew that works through the days with a stopwatch" (shots:
   for at, length in lengths { expect on(11 + at, order).length == length }
   expect continuity.clashes(plan_of([]).subjects, order).is_empty() == not is_stuck
 }
+
+test "a location is the same however it's spelled, and so is its route" {
+  other = each("café", "CAFÉ", "Cafe\u{301}", "Café ")
+  day = on(11, [
+    scene_on(11, "1-1", location: "Café"),
+    scene_on(11, "1-2", location: other),
+    scene_on(11, "1-3", location: "Café"),
+  ])
+  expect day.length == 3 * 60 and day.slots.all(slot => slot.move is none)
+  expect on(11, [
+    scene_on(11, "1-1", location: "RIVER"),
+    scene_on(11, "1-2", location: "Studio"),
+  ]).length == 60 + 35 + 60
+}
