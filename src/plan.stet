@@ -36,7 +36,23 @@ pub fn move_key(a: Str, b: Str) -> List<Text> {
   [unicode.name_key(a), unicode.name_key(b)].sorted()
 }
 
+// A proof can't tell that `name_key` returns, so claims call it through an optional.
+fn location_key(location: Str) -> Text? { unicode.name_key(location) }
+
+pub spec fn is_same_location(a: Str, b: Str) -> Bool { location_key(a) == location_key(b) }
+
+// A move takes its route's time, in either direction, or the usual time if it has no route.
+pub spec fn travel_time(plan: Plan, from: Str, to: Str) -> Int {
+  route = plan.routes.first_where(
+    each => (is_same_location(each.from, from) and is_same_location(each.to, to))
+      or (is_same_location(each.from, to) and is_same_location(each.to, from))
+  )
+  route?.minutes else plan.usual_move_minutes
+}
+
 pub fn Plan.move_minutes(self, from: Str, to: Str) -> Minutes {
+  claim result == travel_time(self, from, to)
+
   // This runs for every move after every edit, so it works out as few names' keys as it can.
   (a, b) = (unicode.name_key(from), unicode.name_key(to))
   for route in @routes {

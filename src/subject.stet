@@ -40,6 +40,11 @@ pub fn Subject.position(self, state: Str) -> Size? {
   (try @changes.find_where(change => change.to == state)) + 1
 }
 
+spec fn leads(subject: Subject, shortcut: Shortcut, from: Size, to: Size) -> Bool {
+  names = [subject.first_state] + subject.changes.map(change => change.to)
+  names.get(from) == shortcut.from and names.get(to) == shortcut.to
+}
+
 // Returns how long it takes to get from one state to another, or none if that can't be done.
 pub fn Subject.minutes_between(self, from: Size, to: Size) -> Int? {
   require from <= @changes.size and to <= @changes.size
@@ -47,6 +52,19 @@ pub fn Subject.minutes_between(self, from: Size, to: Size) -> Int? {
   // Not even a shortcut gets back past an irreversible change.
   claim (result is none) == any at in to..from { @changes[at].undo_minutes is none }
   claim if result is some(minutes) { minutes >= 0 }
+
+  // It takes a shortcut's time if there's one, and otherwise that of every change on the way.
+  claim if result is some(minutes) {
+    if from == to {
+      minutes == 0
+    } else if @shortcuts.any(each => leads(self, each, from, to)) {
+      any each in @shortcuts { leads(self, each, from, to) and minutes == each.minutes }
+    } else if from < to {
+      minutes == range_list(from, to).sum(at => Int(@changes[at].minutes))
+    } else {
+      minutes == range_list(to, from).sum(at => Int(@changes[at].undo_minutes else 0))
+    }
+  }
 
   if to < from and @changes[to..from].any(change => change.is_irreversible()) { return none }
   if from == to { return 0 }

@@ -1,7 +1,7 @@
 // Works out a day's resets, moves and length. They're done one after another, from the call time.
 import time { Date }
 import ./continuity { positions }
-import ./plan { Plan }
+import ./plan { Plan, is_same_location, travel_time }
 import ./scene { Scene }
 import ./subject { Subject }
 import ./units { is_same_name }
@@ -35,8 +35,8 @@ spec fn reset_time(earlier: [Scene], scene: Scene, subject: Subject, date: Date)
 
 spec fn move_time(plan: Plan, earlier: [Scene], scene: Scene) -> Int {
   last = earlier.last() else return 0
-  if last.day != scene.day or is_same_name(last.location, scene.location) { return 0 }
-  plan.move_minutes(last.location, scene.location)
+  if last.day != scene.day or is_same_location(last.location, scene.location) { return 0 }
+  travel_time(plan, last.location, scene.location)
 }
 
 // What the scene at this place in the order adds to the day.
