@@ -33,14 +33,18 @@ spec fn undoes(scene: Scene, subject: Subject, change: Int) -> Bool {
     and is_before(subject, change, tag.closes)
 }
 
-spec fn never_goes_back(order: [Scene], subject: Subject, change: Int) -> Bool {
-  every later in 0..order.size {
-    not undoes(order[later], subject, change) and every earlier in 0..later {
-      not (order[earlier].day is not none
+// The scene at `later` needs the subject as it was before a change that's already been made.
+spec fn goes_back(order: [Scene], later: Int, subject: Subject, change: Int) -> Bool {
+  0 <= later < order.size
+    and (undoes(order[later], subject, change) or any earlier in 0..later {
+      order[earlier].day is not none
         and shows_after(order[earlier], subject, change)
-        and shows_before(order[later], subject, change))
-    }
-  }
+        and shows_before(order[later], subject, change)
+    })
+}
+
+spec fn never_goes_back(order: [Scene], subject: Subject, change: Int) -> Bool {
+  every later in 0..order.size { not goes_back(order, later, subject, change) }
 }
 
 spec fn keeps_changes(order: [Scene], subject: Subject) -> Bool {
@@ -52,6 +56,18 @@ spec fn keeps_changes(order: [Scene], subject: Subject) -> Bool {
 // No scene needs an earlier state after an irreversible change.
 pub spec fn is_possible(subjects: [Subject], order: [Scene]) -> Bool {
   every subject in subjects { keeps_changes(order, subject) }
+}
+
+// The scene at this place in the order needs an earlier state after an irreversible change.
+pub spec fn is_impossible(subjects: [Subject], order: [Scene], at: Int) -> Bool {
+  any subject in subjects { undoes_one_of(order, at, subject, subject.changes.size) }
+}
+
+// The scene at `at` goes back past an irreversible change, among the subject's first `count`.
+spec fn undoes_one_of(order: [Scene], at: Int, subject: Subject, count: Int) -> Bool {
+  any change in 0..min(count, subject.changes.size) {
+    subject.changes[change].undo_minutes is none and goes_back(order, at, subject, change)
+  }
 }
 
 // Returns the positions of the subject's states as the scene opens and closes, if it's in the
@@ -66,11 +82,20 @@ pub fn positions(scene: Scene, subject: Subject) -> (Size, Size)? {
 // Returns `(made_at, needed_at)` for each scene that needs this change to be undone.
 fn reversals(order: [Scene], subject: Subject, change: Size) -> List<(Size, Size)> {
   claim result.is_empty() == never_goes_back(order, subject, change)
+  claim every place: Size {
+    result.any(pair => pair.1 == place) == goes_back(order, place, subject, change)
+  }
 
   var found = List<(Size, Size)>()
   var made_at: Size? = none
   for at, scene in order {
-    invariant found.is_empty() == never_goes_back(order[..at], subject, change)
+    invariant found.is_empty()
+      == every later in 0..at { not goes_back(order, later, subject, change) }
+    invariant every place: Size {
+      found.any(pair => pair.1 == place)
+        == (place < at and goes_back(order, place, subject, change))
+    }
+
     invariant (made_at is none) == every earlier in 0..at {
       order[earlier].day is none or not shows_after(order[earlier], subject, change)
     }
@@ -91,13 +116,27 @@ fn reversals(order: [Scene], subject: Subject, change: Size) -> List<(Size, Size
 pub fn clashes(subjects: [Subject], order: [Scene]) -> List<Clash> {
   claim result.is_empty() == is_possible(subjects, order)
 
+  // The clashes point to every impossible scene, and to no other.
+  claim every at: Size {
+    result.any(clash => clash.needed_at == at) == is_impossible(subjects, order, at)
+  }
+
   var found = List<Clash>()
   for index, subject in subjects {
+    invariant every at: Size {
+      found.any(clash => clash.needed_at == at) == is_impossible(subjects[..index], order, at)
+    }
+
     for change in 0..subject.changes.size {
-      if not subject.changes[change].is_irreversible() { continue }
-      for (made_at, needed_at) in reversals(order, subject, change) {
-        found.push(Clash { subject: index, change, made_at, needed_at })
+      invariant every at: Size {
+        found.any(clash => clash.needed_at == at)
+          == (is_impossible(subjects[..index], order, at)
+            or undoes_one_of(order, at, subject, change))
       }
+
+      if not subject.changes[change].is_irreversible() { continue }
+      found.append(reversals(order, subject, change)
+        .map(((made_at, needed_at)) => Clash { subject: index, change, made_at, needed_at }))
     }
   }
 

@@ -41,10 +41,39 @@ spec fn move_time(plan: Plan, earlier: [Scene], scene: Scene) -> Int {
 
 // What the scene at this place in the order adds to the day.
 spec fn time_taken(plan: Plan, order: [Scene], at: Int, date: Date) -> Int {
+  opaque
+
   if not 0 <= at < order.size or order[at].day != date { return 0 }
   order[at].minutes
     + move_time(plan, order[..at], order[at])
     + plan.subjects.sum(subject => reset_time(order[..at], order[at], subject, date))
+}
+
+// How long after the day's call the scene at this place in the order ends.
+pub spec fn end_time(plan: Plan, order: [Scene], at: Int, date: Date) -> Int {
+  range_list(0, at + 1).sum(each => time_taken(plan, order, each, date))
+}
+
+// The work that's listed before a scene is the work that's counted.
+spec fn is_slot(slot: Slot, plan: Plan, order: [Scene], date: Date) -> Bool {
+  opaque
+
+  slot.at < order.size
+    and order[slot.at].day == date
+    and (slot.move?.minutes else 0) == move_time(plan, order[..slot.at], order[slot.at])
+    and slot.resets.sum(reset => reset.minutes else 0)
+      == plan.subjects.sum(subject => reset_time(order[..slot.at], order[slot.at], subject, date))
+}
+
+pub spec fn is_timetable(timetable: Timetable, plan: Plan, order: [Scene], date: Date) -> Bool {
+  // A day's length is all of its scenes, moves and resets.
+  timetable.length == range_list(0, order.size).sum(at => time_taken(plan, order, at, date))
+    // Every scene of that day has a slot, and no other does.
+    and timetable.slots.map(slot => Int(slot.at))
+      == range_list(0, order.size).filter(at => order[at].day == date)
+    and every slot in timetable.slots {
+      is_slot(slot, plan, order, date) and slot.ends == end_time(plan, order, slot.at, date)
+    }
 }
 
 fn state_before(earlier: [Scene], subject: Subject, date: Date) -> Size {
@@ -85,6 +114,7 @@ fn slot_at(plan: Plan, order: [Scene], at: Size, date: Date, begins: Int) -> Slo
   require at < order.size and order[at].day == date
 
   claim result.at == at and result.ends == begins + time_taken(plan, order, at, date)
+  claim is_slot(result, plan, order, date)
 
   scene = order[at]
   move = move_before(plan, order[..at], scene)
@@ -92,6 +122,7 @@ fn slot_at(plan: Plan, order: [Scene], at: Size, date: Date, begins: Int) -> Slo
   for done, subject in plan.subjects {
     invariant reset_minutes
       == plan.subjects[..done].sum(each => reset_time(order[..at], order[at], each, date))
+    invariant reset_minutes == resets.sum(reset => reset.minutes else 0)
 
     reset = reset_before(order[..at], scene, subject, date) else continue
 
@@ -104,17 +135,20 @@ fn slot_at(plan: Plan, order: [Scene], at: Size, date: Date, begins: Int) -> Slo
 }
 
 pub fn for_day(plan: Plan, order: [Scene], date: Date) -> Timetable {
-  // A day's length is all of its scenes, moves and resets.
-  claim result.length == range_list(0, order.size).sum(at => time_taken(plan, order, at, date))
-
-  // Every scene of that day has a slot, and no other does.
-  claim result.slots.map(slot => Int(slot.at))
-    == range_list(0, order.size).filter(at => order[at].day == date)
+  claim is_timetable(result, plan, order, date)
 
   var slots = List<Slot>(), length = 0
   for at, scene in order {
+    invariant length == range_list(0, at).sum(each => time_taken(plan, order, each, date))
+    invariant slots.map(slot => Int(slot.at))
+      == range_list(0, at).filter(each => order[each].day == date)
+    invariant every slot in slots {
+      is_slot(slot, plan, order, date) and slot.ends == end_time(plan, order, slot.at, date)
+    }
+
     if scene.day != date { continue }
     slot = slot_at(plan, order, at, date, length)
+    prove slot.ends == end_time(plan, order, at, date)
     length = slot.ends
     slots.push(slot)
   }
