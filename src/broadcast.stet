@@ -49,16 +49,28 @@ pub fn Outlook.is_ready(self) -> Bool { 0 < @filmed_count and @filmed_count == @
 // An episode that has no scenes yet can't be on track.
 pub fn Outlook.is_at_risk(self) -> Bool { @scene_count == 0 or not @risks.is_empty() }
 
-pub fn outlook(entries: [Entry], episode: Episode, today: Date) -> Outlook {
-  // An episode is ready exactly when it has scenes, and all of them are shot.
-  claim result.is_ready()
-    == (entries.any(entry => entry.scene.id.episode == episode.number)
-      and entries.all(entry => entry.scene.id.episode != episode.number or entry.is_filmed))
+pub spec fn is_outlook(outlook: Outlook, entries: [Entry], episode: Episode, today: Date) -> Bool {
+  opaque
 
-  // No episode misses its broadcast without a warning, and none gets a warning without a cause.
-  claim result.risks.is_empty() == every entry in entries {
+  has_scenes = entries.any(entry => entry.scene.id.episode == episode.number)
+  is_all_safe = every entry in entries {
     entry.scene.id.episode != episode.number or is_safe(entry, episode, today)
   }
+
+  // An episode is ready exactly when it has scenes, and all of them are shot.
+  outlook.is_ready()
+      == (has_scenes
+        and entries.all(entry => entry.scene.id.episode != episode.number or entry.is_filmed))
+    // No episode misses its broadcast without a warning, and none gets a warning without a cause.
+    and outlook.risks.is_empty() == is_all_safe
+    and outlook.is_at_risk() == not (has_scenes and is_all_safe)
+    and outlook.scene_count == entries.count(entry => entry.scene.id.episode == episode.number)
+    and outlook.filmed_count
+      == entries.count(entry => entry.scene.id.episode == episode.number and entry.is_filmed)
+}
+
+pub fn outlook(entries: [Entry], episode: Episode, today: Date) -> Outlook {
+  claim is_outlook(result, entries, episode, today)
 
   var found = Outlook { scene_count: 0, filmed_count: 0, last_day: none, risks: [] }
   for done, entry in entries {

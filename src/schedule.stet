@@ -1,11 +1,11 @@
 // Everything that follows from a production. It's worked out afresh after each change.
 import time { Date }
-import ./broadcast { Entry, Outlook }
-import ./continuity { Clash }
-import ./plan { Day }
+import ./broadcast { Entry, Outlook, is_outlook }
+import ./continuity { Clash, is_impossible }
+import ./plan { Day, Plan }
 import ./production { Production }
 import ./scene { Scene }
-import ./timetable { Timetable }
+import ./timetable { Timetable, end_time, is_timetable }
 
 pub data ShootingDay { day: Day, timetable: Timetable }
 
@@ -19,11 +19,34 @@ pub data Schedule {
   outlooks: List<Outlook>,
 }
 
+// The scene at this place in the order ends after its day's limit.
+spec fn is_past_limit(plan: Plan, order: [Scene], at: Int) -> Bool {
+  0 <= at < order.size and any day in plan.days {
+    order[at].day == day.date and end_time(plan, order, at, day.date) > day.limit
+  }
+}
+
 pub fn Schedule.new(production: Production, today: Date) -> Schedule {
-  claim result.entries.size == production.filmed.size + production.plan.scenes.size
+  // It has every scene, marked as filmed, impossible or past its day's limit exactly if it is.
+  claim identical(result.order, production.filmed + production.plan.scenes)
+  claim result.entries.size == result.order.size
   claim every at, entry in result.entries {
-    entry.scene == (production.filmed + production.plan.scenes)[at]
+    entry.scene == result.order[at]
       and entry.is_filmed == (at < production.filmed.size)
+      and entry.is_impossible == is_impossible(production.plan.subjects, result.order, at)
+      and entry.is_overtime == is_past_limit(production.plan, result.order, at)
+  }
+
+  // Each of the plan's days has its own timetable, and each episode its own outlook.
+  claim result.days.size == production.plan.days.size
+  claim every at, day in production.plan.days {
+    result.days[at].day == day
+      and is_timetable(result.days[at].timetable, production.plan, result.order, day.date)
+  }
+
+  claim result.outlooks.size == production.plan.episodes.size
+  claim every at, episode in production.plan.episodes {
+    is_outlook(result.outlooks[at], result.entries, episode, today)
   }
 
   plan = production.plan
@@ -33,6 +56,21 @@ pub fn Schedule.new(production: Production, today: Date) -> Schedule {
     plan.days.map(day => ShootingDay { day, timetable: timetable.for_day(plan, order, day.date) })
   impossible = Set.of(clashes.map(clash => clash.needed_at))
   overtime = Set.of(days.flat_map(each => each.overtime_scenes()))
+  prove every at: Size {
+    overtime.has(at) == any each in days { each.ends_late(at) }
+  }
+
+  prove every each in days {
+    every at in 0..order.size {
+      each.ends_late(at)
+        == (order[at].day == each.day.date
+          and end_time(plan, order, at, each.day.date) > each.day.limit)
+    }
+  } by {
+    late_slots(each, plan, order)
+  }
+
+  prove every at in 0..order.size { overtime.has(at) == is_past_limit(plan, order, at) }
   entries = List.filled_by(order.size, at => Entry {
     scene: order[at],
     is_filmed: at < production.filmed.size,
@@ -44,8 +82,26 @@ pub fn Schedule.new(production: Production, today: Date) -> Schedule {
   Schedule { order, entries, clashes, days, outlooks }
 }
 
+spec fn ShootingDay.ends_late(self, at: Int) -> Bool {
+  opaque
+
+  any slot in @timetable.slots { slot.at == at and slot.ends > @day.limit }
+}
+
+proof fn late_slots(shooting: ShootingDay, plan: Plan, order: [Scene]) {
+  require is_timetable(shooting.timetable, plan, order, shooting.day.date)
+
+  claim every at in 0..order.size {
+    shooting.ends_late(at)
+      == (order[at].day == shooting.day.date
+        and end_time(plan, order, at, shooting.day.date) > shooting.day.limit)
+  }
+}
+
 // Returns the places in the order of the scenes that end after the day's limit.
 fn ShootingDay.overtime_scenes(self) -> List<Size> {
+  claim every at: Size { result.has(at) == @ends_late(at) }
+
   @timetable.slots.filter(slot => slot.ends > @day.limit).map(slot => slot.at)
 }
 
