@@ -102,6 +102,17 @@ pub fn Plan.put_episode(edit self, at: Size?, episode: Episode) {
 
 // Replaces the day at this index, or adds one if that's none. A day takes its scenes to a new date.
 pub fn Plan.put_day(edit self, at: Size?, day: Day) {
+  require at is none or at is some(index) and index < @days.size
+
+  claim if at is some(index) {
+    is_moved(old @scenes, @scenes, (old @days)[index].date, day.date)
+      and is_permutation(@days, (old @days).with_item_at(index, day))
+  } else {
+    identical(@scenes, old @scenes) and is_permutation(@days, old @days + [day])
+  }
+
+  claim identical(self, Plan { ..old self, days: @days, scenes: @scenes })
+
   if at is some(index) {
     @move_all(@days[index].date, day.date)
     @days[index] = day
@@ -113,10 +124,31 @@ pub fn Plan.put_day(edit self, at: Size?, day: Day) {
 }
 
 // The day's scenes become unscheduled.
-pub fn Plan.remove_day(edit self, at: Size) { @move_all(@days.remove(at).date, none) }
+pub fn Plan.remove_day(edit self, at: Size) {
+  require at < @days.size
+
+  claim is_moved(old @scenes, @scenes, (old @days)[at].date, none)
+  claim identical(self, Plan { ..old self, days: (old @days).without(at), scenes: @scenes })
+
+  @move_all(@days.remove(at).date, none)
+}
+
+// No scene is lost or doubled, and only those on `from` change, by getting `to` as their day. The
+// scenes of each day stay in the order that they had.
+spec fn is_moved(before: [Scene], after: [Scene], from: Date, to: Date?) -> Bool {
+  redated = before.map(each => if each.day == from { Scene { ..each, day: to } } else { each })
+  is_permutation(after, redated) and every later in 0..after.size {
+    every earlier in 0..later {
+      day_rank(after[earlier].day) <= day_rank(after[later].day)
+        and (after[earlier].day != after[later].day
+          or appears_before(redated, after[earlier], after[later]))
+    }
+  }
+}
 
 fn Plan.move_all(edit self, from: Date, to: Date?) {
-  claim @scenes.size == old @scenes.size
+  claim is_moved(old @scenes, @scenes, from, to)
+  claim identical(self, Plan { ..old self, scenes: @scenes })
 
   for edit each in @scenes {
     if each.day == from { each.day = to }
