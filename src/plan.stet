@@ -2,8 +2,8 @@
 // consistent, since a Production checks each plan before it takes it.
 import time { Date }
 import unicode
-import ./scene { Number, Scene }
-import ./subject { Subject }
+import ./scene { Number, Scene, has_state_renamed, has_subject_renamed }
+import ./subject { Subject, is_renamed }
 import ./units { CallTime, Minutes, Name, is_same_name }
 
 // `limit` is the longest that the crew may work.
@@ -159,20 +159,46 @@ fn Plan.move_all(edit self, from: Date, to: Date?) {
 
 // The scenes' tags follow a subject to its new name.
 pub fn Plan.rename_subject(edit self, at: Size, name: Name) {
-  was = replace(edit @subjects[at].name, name)
-  for edit each in @scenes {
-    each.tags =
-      Map.of_pairs(each.tags.map((key, tag) => (if key == was { name } else { key }, tag)))
+  require at < @subjects.size
+
+  claim identical(self, Plan {
+    ..old self,
+    subjects: (old @subjects).with_item_at(at, Subject { ..(old @subjects)[at], name }),
+    scenes: @scenes,
+  })
+
+  claim @scenes.size == old @scenes.size
+  claim every index, before in old @scenes {
+    has_subject_renamed(before, @scenes[index], (old @subjects)[at].name, name)
   }
+
+  was = replace(edit @subjects[at].name, name)
+  for edit each in @scenes { each.rename_subject(was, name) }
 }
 
 // The scenes' tags follow a state to its new name.
 pub fn Plan.rename_state(edit self, at: Size, position: Size, name: Name) {
+  require at < @subjects.size and position <= @subjects[at].changes.size
+
+  claim identical(self, Plan {
+    ..old self,
+    subjects: (old @subjects).with_item_at(at, @subjects[at]),
+    scenes: @scenes,
+  })
+
+  claim is_renamed((old @subjects)[at], @subjects[at], position, name)
+  claim @scenes.size == old @scenes.size
+  claim every index, before in old @scenes {
+    has_state_renamed(
+      before,
+      @scenes[index],
+      @subjects[at].name,
+      (old @subjects)[at].state(position),
+      name,
+    )
+  }
+
   was = copy @subjects[at].state(position)
   @subjects[at].rename_state(position, name)
-  for edit each in @scenes {
-    edit tag = each.tags.get(@subjects[at].name) else continue
-    if tag.opens == was { tag.opens = name }
-    if tag.closes == was { tag.closes = name }
-  }
+  for edit each in @scenes { each.rename_state(@subjects[at].name, was, name) }
 }

@@ -54,6 +54,63 @@ pub data Scene {
   day: Date? = none,
 }
 
+// Only the tag's key has changed. This says nothing of the tags of a scene that had both names, as
+// a plan with two subjects of one name is refused.
+pub spec fn has_subject_renamed(before: Scene, after: Scene, was: Str, name: Str) -> Bool {
+  opaque
+
+  identical(after, Scene { ..before, tags: after.tags })
+    and if name == was or not before.tags.has(name) {
+      every key: Text {
+        after.tags.get(key)
+          == if key == name {
+            before.tags.get(was)
+          } else if key == was {
+            none
+          } else {
+            before.tags.get(key)
+          }
+      }
+    }
+}
+
+pub fn Scene.rename_subject(edit self, was: Name, name: Name) {
+  claim has_subject_renamed(old self, self, was, name)
+
+  @tags = Map.of_pairs(@tags.map((key, tag) => (if key == was { name } else { key }, tag)))
+}
+
+// Only this subject's tag has changed, and only where it named that state.
+pub spec fn has_state_renamed(
+  before: Scene,
+  after: Scene,
+  subject: Str,
+  was: Str,
+  name: Str,
+) -> Bool {
+  opaque
+
+  identical(after, Scene { ..before, tags: after.tags })
+    and every key: Text {
+      key == subject or after.tags.get(key) == before.tags.get(key)
+    }
+    and if before.tags.get(subject) is some(had) {
+      after.tags.get(subject) is some(tag)
+        and tag.opens == (if had.opens == was { name } else { had.opens })
+        and tag.closes == (if had.closes == was { name } else { had.closes })
+    } else {
+      not after.tags.has(subject)
+    }
+}
+
+pub fn Scene.rename_state(edit self, subject: Str, was: Name, name: Name) {
+  claim has_state_renamed(old self, self, subject, was, name)
+
+  edit tag = @tags.get(subject) else return
+  if tag.opens == was { tag.opens = name }
+  if tag.closes == was { tag.closes = name }
+}
+
 expect SceneId.read("3-12a") == SceneId { episode: 3, number: 12, letter: "A" }
 expect SceneId.read(each("", "3", "3-", "0-1", "1-0", "1-A", "1-2AB", "1-2가", "1--2")) is none
 expect SceneId { episode: 1, number: 9, letter: "A" } < SceneId { episode: 1, number: 10 }

@@ -40,3 +40,25 @@ test "what scenes are tagged with can't be removed, or renamed once they're film
   expect on_sample().fill(screen_key + "e", ["Her hair"]).contains("Her hair  hair")
   expect on_approved_sample().fill("fy{screen_key}e", ["Her hair"]).contains("1-1, which is filmed")
 }
+
+// The sample has three subjects. Each has a heading and three states, and the second a shortcut.
+test "no new name for a subject or a state hides a clash, or changes a day's length" {
+  var user = on_sample()
+  before = copy user
+  row = each(0, 1, 2, 3, 4, 5, 6, 7, 9, 10, 11, 12)
+  name = each("new", "long", "LONG", "fringe cut", "healing", "Café window", "ji-woo's hair")
+  _ = user.fill(screen_key + down.repeat(row) + "e", [name])
+  expect user.app.schedule.clashes == before.app.schedule.clashes
+  expect user.lengths() == before.lengths()
+  expect user.app.schedule.order.map(scene => scene.tags.size)
+    == before.app.schedule.order.map(scene => scene.tags.size)
+
+  // A name that's free is accepted.
+  if name == "new" { expect user.app.production != before.app.production }
+}
+
+test "a subject and its first state can be renamed at once" {
+  var user = on_sample()
+  screen = user.press(screen_key + "e\x15Her hair\t\t\x15loose\r1lll")
+  expect screen.contains("3-2 needs Her hair loose, but it's fringe cut for good in 2-4")
+}

@@ -40,8 +40,12 @@ pub fn Subject.position(self, state: Str) -> Size? {
   (try @changes.find_where(change => change.to == state)) + 1
 }
 
+spec fn state_names(subject: Subject) -> [Name] {
+  [subject.first_state] + subject.changes.map(change => change.to)
+}
+
 spec fn leads(subject: Subject, shortcut: Shortcut, from: Size, to: Size) -> Bool {
-  names = [subject.first_state] + subject.changes.map(change => change.to)
+  names = state_names(subject)
   names.get(from) == shortcut.from and names.get(to) == shortcut.to
 }
 
@@ -91,8 +95,30 @@ pub fn Subject.overnight(self, position: Size) -> Size {
   lasting + 1
 }
 
+// One state has a new name, in the shortcuts too, and no time has changed.
+pub spec fn is_renamed(before: Subject, after: Subject, position: Size, name: Name) -> Bool {
+  was = state_names(before).get(position) else return false
+  after.name == before.name
+    and after.kind == before.kind
+    and after.first_state == (if position == 0 { name } else { before.first_state })
+    and after.changes.size == before.changes.size
+    and every at, change in before.changes {
+      after.changes[at] == if at + 1 == position { Change { ..change, to: name } } else { change }
+    }
+    and after.shortcuts.size == before.shortcuts.size
+    and every at, shortcut in before.shortcuts {
+      after.shortcuts[at].minutes == shortcut.minutes
+        and after.shortcuts[at].from == (if shortcut.from == was { name } else { shortcut.from })
+        and after.shortcuts[at].to == (if shortcut.to == was { name } else { shortcut.to })
+    }
+}
+
 // Its shortcuts follow a state to its new name.
 pub fn Subject.rename_state(edit self, position: Size, name: Name) {
+  require position <= @changes.size
+
+  claim is_renamed(old self, self, position, name)
+
   was = copy @state(position)
   if position == 0 { @first_state = name } else { @changes[position - 1].to = name }
   for edit shortcut in @shortcuts {
