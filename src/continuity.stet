@@ -2,6 +2,7 @@
 //
 // An order lists its unscheduled scenes last. They could be filmed in any order among themselves,
 // so they can suffer from a change but don't cause one.
+import ./plan { Plan }
 import ./scene { Scene }
 import ./subject { Subject }
 
@@ -68,6 +69,34 @@ spec fn undoes_one_of(order: [Scene], at: Int, subject: Subject, count: Int) -> 
   any change in 0..min(count, subject.changes.size) {
     subject.changes[change].undo_minutes is none and goes_back(order, at, subject, change)
   }
+}
+
+// The positions of the states that a scene needs of a subject, whatever they're called.
+spec fn needs(scene: Scene, subject: Subject) -> (Size?, Size?)? {
+  tag = try scene.tags.get(subject.name)
+  (subject.position(tag.opens), subject.position(tag.closes))
+}
+
+// Two plans have the same irreversible changes, and their scenes need the same of each subject.
+pub spec fn differ_only_in_names(a: Plan, b: Plan) -> Bool {
+  a.subjects.size == b.subjects.size
+    and a.scenes.size == b.scenes.size
+    and every at, scene in a.scenes { scene.day == b.scenes[at].day }
+    and every index, subject in a.subjects {
+      subject.changes.size == b.subjects[index].changes.size
+        and every at, change in subject.changes {
+          change.undo_minutes == b.subjects[index].changes[at].undo_minutes
+        }
+        and every at, scene in a.scenes {
+          needs(scene, subject) == needs(b.scenes[at], b.subjects[index])
+        }
+    }
+}
+
+pub proof fn names_hide_no_clash(a: Plan, b: Plan) {
+  require differ_only_in_names(a, b)
+
+  claim is_possible(a.subjects, a.scenes) == is_possible(b.subjects, b.scenes)
 }
 
 // Returns the positions of the subject's states as the scene opens and closes, if it's in the

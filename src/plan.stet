@@ -2,8 +2,9 @@
 // consistent, since a Production checks each plan before it takes it.
 import time { Date }
 import unicode
+import ./continuity { differ_only_in_names }
 import ./scene { Number, Scene, has_state_renamed, has_subject_renamed }
-import ./subject { Subject, is_renamed }
+import ./subject { Subject, is_renamed, state_names }
 import ./units { CallTime, Minutes, Name, is_same_name }
 
 // `limit` is the longest that the crew may work.
@@ -157,6 +158,20 @@ fn Plan.move_all(edit self, from: Date, to: Date?) {
   @scenes.sort_by(each => day_rank(each.day))
 }
 
+spec fn Plan.has_sound_names(self) -> Bool {
+  @subjects.all_distinct(subject => subject.name)
+    and every subject in @subjects { state_names(subject).all_distinct(state => state) }
+    and every scene in @scenes {
+      every name, tag in scene.tags {
+        any subject in @subjects {
+          subject.name == name
+            and subject.position(tag.opens) is not none
+            and subject.position(tag.closes) is not none
+        }
+      }
+    }
+}
+
 // The scenes' tags follow a subject to its new name.
 pub fn Plan.rename_subject(edit self, at: Size, name: Name) {
   require at < @subjects.size
@@ -170,6 +185,10 @@ pub fn Plan.rename_subject(edit self, at: Size, name: Name) {
   claim @scenes.size == old @scenes.size
   claim every index, before in old @scenes {
     has_subject_renamed(before, @scenes[index], (old @subjects)[at].name, name)
+  }
+
+  claim if (old self).has_sound_names() and @subjects.all_distinct(subject => subject.name) {
+    differ_only_in_names(old self, self)
   }
 
   was = replace(edit @subjects[at].name, name)
@@ -196,6 +215,11 @@ pub fn Plan.rename_state(edit self, at: Size, position: Size, name: Name) {
       (old @subjects)[at].state(position),
       name,
     )
+  }
+
+  claim if (old self).has_sound_names()
+      and state_names(@subjects[at]).all_distinct(state => state) {
+    differ_only_in_names(old self, self)
   }
 
   was = copy @subjects[at].state(position)

@@ -40,7 +40,7 @@ pub fn Subject.position(self, state: Str) -> Size? {
   (try @changes.find_where(change => change.to == state)) + 1
 }
 
-spec fn state_names(subject: Subject) -> [Name] {
+pub spec fn state_names(subject: Subject) -> [Name] {
   [subject.first_state] + subject.changes.map(change => change.to)
 }
 
@@ -130,6 +130,15 @@ pub fn Subject.rename_state(edit self, position: Size, name: Name) {
 // Joins the changes on either side of a state, so that removing it can't make anything reversible.
 pub fn Subject.remove_state(edit self, position: Size) {
   require position <= @changes.size
+
+  // Only that state goes, and it's as possible as it was to get back from any other to any other.
+  claim if succeeds {
+    state_names(self) == state_names(old self).without(position) and every at, change in @changes {
+      change.is_irreversible()
+        == ((at < position and (old @changes)[at].is_irreversible())
+          or (at + 1 >= position and (old @changes)[at + 1].is_irreversible()))
+    }
+  }
 
   if position == 0 { fail Refusal { reason: "A subject keeps its first state." } }
   if position < @changes.size {
