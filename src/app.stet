@@ -3,7 +3,7 @@
 import time { Date }
 import ./form { Form }
 import ./plan { Plan }
-import ./production { Production }
+import ./production { Production, keeps_filmed }
 import ./scene { SceneId }
 import ./schedule { Schedule }
 import ./sheet
@@ -31,24 +31,40 @@ pub type Dialog =
   | pick_day(Size)
   | tags(tagging.Draft)
 
-pub data App {
+pub type App {
   // These are frozen because the event loop copies the App at each key.
-  production: Frozen<Production>,
-  schedule: Frozen<Schedule>,
-  today: Date,
+  pub readonly production: Frozen<Production>,
+  pub readonly schedule: Frozen<Schedule>,
+  pub readonly today: Date,
   // Counts the changes to the production, so that main knows when to save it.
-  revision: Int = 0,
-  save_problem: Text? = none,
-  screen: Screen = :board,
+  pub readonly revision: Int = 0,
+  pub save_problem: Text? = none,
+  pub screen: Screen = :board,
   // The cursor on a screen that's a list.
-  item: Size = 0,
+  pub item: Size = 0,
   // The cursor on the board. Lane 0 has the unscheduled scenes, and the days follow it.
-  lane: Size = 0,
-  row: Size = 0,
+  pub lane: Size = 0,
+  pub row: Size = 0,
   // The plans to go back to, with the latest last.
   history: List<Frozen<Plan>> = [],
-  notice: Notice? = none,
-  dialog: Dialog? = none,
+  pub notice: Notice? = none,
+  pub dialog: Dialog? = none,
+}
+  // The schedule that's shown is never stale.
+  claim identical(@schedule.value, Schedule(@production, @today))
+  // Filmed scenes stay fixed, even through an undo.
+  claim every method except [attempt] { keeps_filmed(old @production, @production) }
+  // Main can always tell that there's something to save.
+  claim every method except [attempt] {
+    @revision > old @revision
+      or (@revision == old @revision and identical(@production, old @production))
+  }
+
+// The last two claims can't see an App being replaced as a whole, so each screen claims this too.
+pub spec fn carries_on(before: App, after: App) -> Bool {
+  keeps_filmed(before.production, after.production)
+    and (after.revision > before.revision
+      or (after.revision == before.revision and identical(after.production, before.production)))
 }
 
 // The cursor starts on the next scene to film.
@@ -120,6 +136,8 @@ pub fn App.attempt(edit self, action: fn(edit App) fails Refusal) {
 
 // Every change to the production comes through here, so that the schedule is never stale.
 fn App.adopt(edit self, take production: Production) {
+  proved require keeps_filmed(@production, production)
+
   @schedule = Frozen.of(Schedule(production, @today))
   @production = Frozen.of(production)
   @revision += 1

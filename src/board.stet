@@ -1,7 +1,7 @@
 // The board's screen: the lanes, the details of the selected scene, and their keys.
 import extra/term_ui as ui
 import extra/tui
-import ./app { App }
+import ./app { App, carries_on }
 import ./day_editing
 import ./lanes
 import ./scene_editing
@@ -21,6 +21,8 @@ pub const hints = [
 const detail_rows = 4
 
 pub fn show(edit app: App) {
+  claim carries_on(old app, app)
+
   if is_pressed(:left, 'h') { app.move_cursor(-1, 0) }
   if is_pressed(:right, 'l') { app.move_cursor(1, 0) }
   if is_pressed(:up, 'k') { app.move_cursor(0, -1) }

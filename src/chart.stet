@@ -2,7 +2,7 @@
 // shares the board's cursor.
 import extra/term_ui as ui
 import extra/tui { Frame, Run, Style }
-import ./app { App }
+import ./app { App, carries_on }
 import ./board
 import ./continuity { positions }
 import ./styles
@@ -17,6 +17,8 @@ const header_rows = 2
 const state_colors: [tui.Color; 5] = [:green, :yellow, :magenta, :cyan, :blue]
 
 pub fn show(edit app: App) {
+  claim carries_on(old app, app)
+
   if board.is_pressed(:left, 'h') { app.step_through_order(-1) }
   if board.is_pressed(:right, 'l') { app.step_through_order(1) }
 

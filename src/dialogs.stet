@@ -1,7 +1,7 @@
 // The boxes that open over a screen, and take every key until they're closed.
 import extra/term_ui as ui
 import extra/tui { Run }
-import ./app { App }
+import ./app { App, carries_on }
 import ./day_editing
 import ./episodes
 import ./form { Field, Form }
@@ -15,6 +15,8 @@ import ./wording
 const help_page: Str = embed "help.txt"
 
 pub fn show(edit app: App) {
+  claim carries_on(old app, app)
+
   match app.dialog else return {
     :confirm_filming => confirm_filming(edit app)
     :help => read_page(edit app, "Keys", help_page)

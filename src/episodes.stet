@@ -2,7 +2,7 @@
 import time { days_between }
 import extra/term_ui as ui
 import extra/tui { Run }
-import ./app { App }
+import ./app { App, carries_on }
 import ./broadcast { Outlook, Risk }
 import ./form { Field, Form }
 import ./plan { Episode }
@@ -21,6 +21,8 @@ const columns = [
 ]
 
 pub fn show(edit app: App) {
+  claim carries_on(old app, app)
+
   episodes = app.production.plan.episodes
   ui.column(padding: (1, 0), () => {
     app.item = ui.table_list("episodes", columns, episodes.size, app.item, (row, column) => {

@@ -1,6 +1,6 @@
 // The screen of location moves, and how long each takes.
 import extra/term_ui as ui
-import ./app { App }
+import ./app { App, carries_on }
 import ./form { Field, Form }
 import ./plan { Route, move_key }
 import ./styles
@@ -41,6 +41,8 @@ fn listed_moves(app: App) -> List<(Ends, Int)> {
 
 // The first row is the usual time, and the moves follow it.
 pub fn show(edit app: App) {
+  claim carries_on(old app, app)
+
   listed = listed_moves(app)
   ui.column(padding: (1, 0), () => {
     app.item = ui.table_list("moves", columns, listed.size + 1, app.item, (row, column) => {

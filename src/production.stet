@@ -15,9 +15,12 @@ pub type Production {
   // No approved order needs an earlier state after an irreversible change.
   claim if @is_approved { is_possible(@plan.subjects, @filmed + @plan.scenes) }
   // Filmed scenes stay fixed.
-  claim every method {
-    (old @filmed).size <= @filmed.size and identical(@filmed[..(old @filmed).size], old @filmed)
-  }
+  claim every method { keeps_filmed(old self, self) }
+
+pub spec fn keeps_filmed(before: Production, after: Production) -> Bool {
+  before.filmed.size <= after.filmed.size
+    and identical(after.filmed[..before.filmed.size], before.filmed)
+}
 
 pub fn Production.new(take plan: Plan, take filmed: List<Scene> = []) -> Production {
   consistency.check(plan, filmed)

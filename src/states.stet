@@ -2,7 +2,7 @@
 import unicode
 import extra/term_ui as ui
 import extra/tui { Run }
-import ./app { App }
+import ./app { App, carries_on }
 import ./form { Field, Form, Target, never_word }
 import ./styles
 import ./subject { Change, Kind, Shortcut, Subject }
@@ -31,6 +31,8 @@ fn rows(subjects: [Subject]) -> List<Row> {
 }
 
 pub fn show(edit app: App) {
+  claim carries_on(old app, app)
+
   production = copy app.production
   subjects = production.plan.subjects
   listed = rows(subjects)

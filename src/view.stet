@@ -1,7 +1,7 @@
 // The frame around every screen: the state of the order above, and the keys below.
 import extra/term_ui as ui
 import extra/tui { Run }
-import ./app { App, Screen }
+import ./app { App, Screen, carries_on }
 import ./board
 import ./chart
 import ./dialogs
@@ -12,6 +12,9 @@ import ./styles
 
 // This runs again after every key or timer, so the state changes only inside a handler.
 pub fn show(edit app: App) {
+  // No key, on any screen or dialog, changes a filmed scene or makes a change that main can't see.
+  claim carries_on(old app, app)
+
   ui.intercept_keys(_ => {
     app.notice = none
     false
