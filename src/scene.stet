@@ -26,6 +26,10 @@ pub SceneId is FromText {
   }
 }
 
+pub spec fn spelling(id: SceneId) -> [u8] {
+  signed_decimal(id.episode) + "-" + signed_decimal(id.number) + id.letter
+}
+
 pub SceneId is Shown {
   fn text(self) -> Text { "{@episode}-{@number}{@letter}" }
 }

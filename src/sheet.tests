@@ -70,3 +70,61 @@ test "a long list of matches is wrapped, and none is left out" {
   expect shot.all(each => page.words().has("{each.id}"))
   expect page.contains("Nearest in the story: 1-100\n")
 }
+
+// Reads a page as the crew would, and returns lines such as "1-3 face: 1-1 1-2" for what to match.
+fn read_matches(page: Str) -> List<Text> {
+  var found = List<Text>(), id = "", is_in_matches = false
+  for line in page.lines() {
+    words = line.words().map(word => "{word}")
+    if words.get(1) == "SCENE" { id = words[2] }
+    first = words.first() else continue
+    if first == "hair:" or first == "face:" { found.push("{id} {first}") }
+    is_in_matches = first == "Must" or (is_in_matches and SceneId.read(first) is not none)
+    if not is_in_matches { continue }
+    for word in words {
+      if SceneId.read(word) is not none { found[found.size - 1].add(" {word}") }
+    }
+  }
+
+  found
+}
+
+type FaceState = bare | bruised | healing
+data Shot { face: (FaceState, FaceState)?, has_hair: Bool }
+
+test "a sheet names the filmed scenes that a supervisor would find by hand, and no others" (
+  shots: List<Shot>,
+  cut: u8,
+) {
+  // The scenes are shot in the reverse of the story's order, the first half on the day before.
+  scenes = List.filled_by(shots.size, at => {
+    face = if shots[at].face is some((opens, closes)) {
+      "face={opens.name}>{closes.name}"
+    } else {
+      ""
+    }
+
+    hair = if shots[at].has_hair { "hair=long" } else { "" }
+    scene_on(if at < shots.size / 2 { 11 } else { 12 }, "1-{shots.size - at}", "{hair} {face}")
+  })
+
+  filmed = Int(cut) % (shots.size + 1)
+
+  var expected = List<Text>()
+  for at, shot in shots {
+    var hair = "{scenes[at].id} hair:", face = "{scenes[at].id} face:"
+    for other in reverse 0..min(at, filmed) {
+      if shots[other].has_hair { hair.add(" {scenes[other].id}") }
+      if shot.face is some((a, b))
+          and shots[other].face is some((c, d))
+          and [a, b].any(state => [c, d].has(state)) {
+        face.add(" {scenes[other].id}")
+      }
+    }
+
+    if shot.has_hair { expected.push(hair) }
+    if shot.face is not none { expected.push(face) }
+  }
+
+  expect read_matches(sheet_of(11, scenes, filmed) + sheet_of(12, scenes, filmed)) == expected
+}
