@@ -32,8 +32,14 @@ const tick = 5s
 
 type Failure { message: LogLine }
 
-// `saved_revision` is the revision of the production that the folder holds.
-type State { app: App, saved_revision: Int }
+type State {
+  app: App,
+  // The revision of the production that the folder holds, which is none until the first save.
+  saved_revision: Int? = none,
+  // The app as it last was with an approved order, until that order's sheets are saved.
+  owed_sheets: App? = none,
+}
+  claim if @owed_sheets is some(owed) { owed.production.is_approved }
 
 // Korea is nine hours ahead of UTC all year.
 fn today_in_seoul() -> Date { time.date(Clock.now() + 9h) }
@@ -50,26 +56,49 @@ fn open(folder: Path, wants_sample: Bool) -> App {
     fail Failure { message: "can't read production.json: {reason}" }
   }
 
-  // Saving at once finishes any sheets that a crash left stale, and shows a folder that can't be
-  // written before any work is put into it.
-  var app = App(production, today)
-  storage.save(folder, app.production, app.schedule) catch e { app.save_problem = "{e}" }
-  app
+  App(production, today)
 }
 
 fn save_changes(folder: Path, edit state: State) {
+  // A change counts as saved, and a warning is taken down, only once a save has succeeded.
+  claim if succeeds
+      and (old state.saved_revision != state.app.revision
+        or old state.app.save_problem is not none) {
+    any storage.save(_, saved, _) returned _ { identical(saved, state.app.production.value) }
+  }
+
+  claim if fails {
+    state.saved_revision == old state.saved_revision
+      and state.app.save_problem == old state.app.save_problem
+  }
+
   if state.saved_revision == state.app.revision and state.app.save_problem is none { return }
+  is_approved = state.app.production.is_approved
+  if is_approved { state.owed_sheets = state.app }
   storage.save(folder, state.app.production, state.app.schedule)
+
+  // These come after the draft, so that sheets which can't be saved don't cost the user's work.
+  if not is_approved and state.owed_sheets is some(owed) {
+    storage.save_sheets(folder, owed.production, owed.schedule)
+  }
+
+  state.owed_sheets = none
   state.saved_revision = state.app.revision
   state.app.save_problem = none
 }
 
 // Work goes on after a save fails, with a warning that stays until one succeeds.
+fn save_or_warn(folder: Path, edit state: State) {
+  claim state.saved_revision == state.app.revision or state.app.save_problem is not none
+
+  save_changes(folder, edit state) catch e { state.app.save_problem = "{e}" }
+}
+
 fn keep_up(folder: Path, edit state: State) {
   is_due = ui.every("tick", tick)
   if is_due { state.app.set_today(today_in_seoul()) }
   if ui.has_changed("revision", "{state.app.revision}") or is_due {
-    save_changes(folder, edit state) catch e { state.app.save_problem = "{e}" }
+    save_or_warn(folder, edit state)
   }
 }
 
@@ -102,7 +131,10 @@ fn run(folder: Path, wants_sample: Bool) -> ui.Ending {
     fail Failure { message: "can't lock the folder: {e}" }
   }
 
-  var state = State { app: open(folder, wants_sample), saved_revision: 0 }
+  // Saving at once finishes any sheets that a crash left stale, and shows a folder that can't be
+  // written before any work is put into it.
+  var state = State { app: open(folder, wants_sample) }
+  save_or_warn(folder, edit state)
   ending = run_on_screen(folder, edit state)
   save_changes(folder, edit state) catch e {
     Console.print(storage.encode(state.app.production))

@@ -138,6 +138,34 @@ test "sheets are saved on approval, follow the filming, and ignore drafts" with 
   })
 }
 
+test "an approval gets its sheets even if a draft follows before they can be saved" with scenarios {
+  scenarios.run(main, autostart: false, () => {
+    program = start_on("drama --sample")
+    scenarios.set_disk_fault(each(:ok, :full))
+    press(program, mend_and_approve + "L", "Draft")
+    _ = tasks.sleep(1s)
+    scenarios.set_disk_fault(:ok)
+    expect becomes_true(10s, () => not screen(program).contains("Not saved"))
+    expect read_file("drama/production.json") is some(saved)
+      and not storage.decode(saved).is_approved
+    expect sheets().size == 5 and sheets()[0].contains("SCENE 1-1")
+    expect sheets().all(page => page.contains("(approved order)"))
+  })
+}
+
+test "sheets that can't be saved keep their warning, and don't hold up a draft" with scenarios {
+  scenarios.run(main, autostart: false, () => {
+    write_file("drama/sheets", "a file that's in the way")
+    program = start_on("drama --sample")
+    press(program, mend_and_approve, "Not saved")
+    press(program, "L", "Draft")
+    _ = tasks.sleep(2 * tick)
+    expect screen(program).contains("Not saved")
+    expect read_file("drama/production.json") is some(saved)
+      and not storage.decode(saved).is_approved
+  })
+}
+
 test "whatever fails while it saves, the next run opens a whole order, with its sheets"
     with scenarios {
   scenarios.run(main, autostart: false, () => {

@@ -40,16 +40,24 @@ pub fn load(folder: Path) -> Production? { decode(try read_if_there("{folder}/pr
 
 pub fn save(folder: Path, production: Production, schedule: Schedule) {
   claim if succeeds { io.save returned _ }
+  claim if succeeds {
+    any io.save(_, contents, _) returned _ { contents == encode(production) }
+  }
+
+  claim if succeeds and production.is_approved { save_sheets returned _ }
 
   // The crew never gets a sheet for an order that isn't approved.
   claim if not production.is_approved { save_sheets never called }
 
   io.save("{folder}/production.json", encode(production))
-  if production.is_approved { save_sheets("{folder}/sheets", production, schedule) }
+  if production.is_approved { save_sheets(folder, production, schedule) }
 }
 
 // Brings the sheets up to date. One that's already right isn't touched.
-fn save_sheets(sheets: Path, production: Production, schedule: Schedule) {
+pub fn save_sheets(folder: Path, production: Production, schedule: Schedule) {
+  proved require production.is_approved
+
+  sheets: Path = "{folder}/sheets"
   io.make_folders(sheets)
   for shooting in schedule.days {
     path: Path = "{sheets}/{shooting.day.date}.txt"
