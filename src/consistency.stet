@@ -2,21 +2,35 @@
 // edit and every saved file comes through here, so the other modules can rely on these rules.
 import unicode
 import ./continuity
-import ./plan { Plan, day_rank, move_key }
+import ./plan { Plan, day_rank, has_known_tags, is_in_day_order, move_key }
 import ./scene { Scene }
-import ./subject { Subject }
+import ./subject { Subject, state_names }
 import ./units { Refusal }
 
 pub fn check(plan: Plan, filmed: [Scene]) {
+  claim if succeeds {
+    plan.has_sound_names() and is_in_day_order(filmed + plan.scenes)
+  }
+
   check_calendar(plan)
   check_routes(plan)
   if repeated_name(plan.subjects.map(subject => subject.name)) is some(name) {
     fail Refusal { reason: "There's already a subject called {name}." }
   }
 
-  for subject in plan.subjects { check_subject(subject) }
+  for done, subject in plan.subjects {
+    invariant every each in plan.subjects[..done] { state_names(each).all_distinct(state => state) }
+
+    check_subject(subject)
+  }
+
   for scene in filmed { check_scene(plan, scene, "{scene.id}, which is filmed,") }
-  for scene in plan.scenes { check_scene(plan, scene, "{scene.id}") }
+  for done, scene in plan.scenes {
+    invariant every each in plan.scenes[..done] { has_known_tags(each, plan.subjects) }
+
+    check_scene(plan, scene, "{scene.id}")
+  }
+
   check_order(filmed, plan.scenes)
   if continuity.clashes(plan.subjects, filmed).first() is some(clash) {
     fail Refusal {
@@ -36,6 +50,8 @@ fn first_repeat<T: Key + Copy + Owned>(items: [T]) -> Size? {
 }
 
 fn repeated_name(names: [Text]) -> Text? {
+  claim if result is none { names.all_distinct(name => name) }
+
   names[try first_repeat(names.map(name => unicode.name_key(name)))]
 }
 
@@ -63,6 +79,8 @@ fn check_routes(plan: Plan) {
 }
 
 fn check_subject(subject: Subject) {
+  claim if succeeds { state_names(subject).all_distinct(state => state) }
+
   if repeated_name(subject.states()) is some(state) {
     fail Refusal { reason: "{subject.name} already has a state called {state}." }
   }
@@ -82,6 +100,8 @@ fn check_subject(subject: Subject) {
 
 // `who` names the scene at the start of a sentence.
 fn check_scene(plan: Plan, scene: Scene, who: Str) {
+  claim if succeeds { has_known_tags(scene, plan.subjects) }
+
   if not plan.episodes.any(episode => episode.number == scene.id.episode) {
     fail Refusal { reason: "{who} needs there to be an episode {scene.id.episode}." }
   }
@@ -100,6 +120,8 @@ fn check_scene(plan: Plan, scene: Scene, who: Str) {
 }
 
 fn check_order(filmed: [Scene], waiting: [Scene]) {
+  claim if succeeds { is_in_day_order(filmed + waiting) }
+
   ids = filmed.map(scene => scene.id) + waiting.map(scene => scene.id)
   if first_repeat(ids) is some(at) {
     fail Refusal { reason: "There's already a scene {ids[at]}." }

@@ -72,6 +72,12 @@ pub fn day_rank(day: Date?) -> Int {
   if day is some(date) { date.day_number() } else { Int.max_value() }
 }
 
+pub spec fn is_in_day_order(scenes: [Scene]) -> Bool {
+  every later in 0..scenes.size {
+    every earlier in 0..later { day_rank(scenes[earlier].day) <= day_rank(scenes[later].day) }
+  }
+}
+
 // Adds a scene after the others on its day.
 pub fn Plan.add_scene(edit self, take added: Scene) {
   claim is_permutation(@scenes, old @scenes + [added])
@@ -158,18 +164,21 @@ fn Plan.move_all(edit self, from: Date, to: Date?) {
   @scenes.sort_by(each => day_rank(each.day))
 }
 
-spec fn Plan.has_sound_names(self) -> Bool {
+// No two subjects, or states of one, share a name, and every tag names states that exist.
+pub spec fn Plan.has_sound_names(self) -> Bool {
   @subjects.all_distinct(subject => subject.name)
     and every subject in @subjects { state_names(subject).all_distinct(state => state) }
-    and every scene in @scenes {
-      every name, tag in scene.tags {
-        any subject in @subjects {
-          subject.name == name
-            and subject.position(tag.opens) is not none
-            and subject.position(tag.closes) is not none
-        }
-      }
+    and every scene in @scenes { has_known_tags(scene, @subjects) }
+}
+
+pub spec fn has_known_tags(scene: Scene, subjects: [Subject]) -> Bool {
+  every name, tag in scene.tags {
+    any subject in subjects {
+      subject.name == name
+        and subject.position(tag.opens) is not none
+        and subject.position(tag.closes) is not none
     }
+  }
 }
 
 // The scenes' tags follow a subject to its new name.

@@ -2,7 +2,7 @@
 // Only this module can change those, so its claims hold whatever the interface does.
 import ./consistency
 import ./continuity { is_possible }
-import ./plan { Plan }
+import ./plan { Plan, is_in_day_order }
 import ./scene { Scene }
 import ./units { Refusal }
 
@@ -12,6 +12,8 @@ pub type Production {
   pub readonly plan: Plan,
   pub readonly is_approved: Bool,
 }
+  // The claims on renaming and on resets rely on these.
+  claim @plan.has_sound_names() and is_in_day_order(@filmed + @plan.scenes)
   // No approved order needs an earlier state after an irreversible change.
   claim if @is_approved { is_possible(@plan.subjects, @filmed + @plan.scenes) }
   // Filmed scenes stay fixed.

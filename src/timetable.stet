@@ -2,6 +2,7 @@
 import time { Date }
 import ./continuity { positions }
 import ./plan { Plan, is_same_location, travel_time }
+import ./production { Production }
 import ./scene { Scene }
 import ./subject { Subject }
 import ./units { is_same_name }
@@ -74,6 +75,29 @@ pub spec fn is_timetable(timetable: Timetable, plan: Plan, order: [Scene], date:
     and every slot in timetable.slots {
       is_slot(slot, plan, order, date) and slot.ends == end_time(plan, order, slot.at, date)
     }
+}
+
+// The crew is never sent to do a reset that can't be done, so none is left out of an approved day.
+pub proof fn approved_resets_can_be_done(production: Production, at: Size, subject: Subject) {
+  require production.is_approved and production.plan.subjects.any(each => identical(each, subject))
+
+  spec order = production.filmed + production.plan.scenes
+  claim if order.get(at) is some(scene)
+      and scene.day is some(date)
+      and scene.tags.get(subject.name) is some(tag)
+      and subject.position(tag.opens) is some(opens) {
+    subject.minutes_between(left_in(order[..at], subject, date), opens) is not none
+  }
+
+  if order.get(at)?.day is some(date) { left_by_a_scene(order[..at], subject, date) }
+}
+
+proof fn left_by_a_scene(earlier: [Scene], subject: Subject, date: Date) {
+  claim left_in(earlier, subject, date) == 0 or any scene in earlier {
+    scene.tags.get(subject.name) is some(tag)
+      and subject.position(tag.closes) is some(closes)
+      and closes >= left_in(earlier, subject, date)
+  }
 }
 
 fn state_before(earlier: [Scene], subject: Subject, date: Date) -> Size {
