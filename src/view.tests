@@ -1,4 +1,5 @@
 import ./driver { Driver, down, escape, on_approved_sample, on_nothing, on_sample, right }
+import ./scene { Scene }
 import ./schedule { Schedule }
 import ./storage
 
@@ -106,4 +107,24 @@ test "no keys break a rule, or make a production that won't open again" (
   }
 
   expect Frozen.of(storage.decode(storage.encode(user.app.production))) == user.app.production
+}
+
+// Returns what's known of each scene apart from where it is, in story order.
+fn Driver.script(self) -> List<Scene> {
+  @app.production.order().map(scene => Scene { ..scene, day: none }).sorted_by(scene => scene.id)
+}
+
+const rearrangements: List<Text> = [
+  "j", "k", "h", "l", "H", "J", "K", "L", "mjj\r", "mk\r", "X", "N\r", "E\x7f9\r", "u", "afy",
+]
+
+test "no way of rearranging the board loses, doubles or alters a scene" (choices: List<u8>) {
+  set_time_limit(120s)
+  var user = on_approved_sample()
+  script = user.script()
+  for choice in choices.first_items(40) {
+    _ = user.press(rearrangements[choice % rearrangements.size])
+    _ = user.press(escape)  // A form stays open if it's refused.
+    expect user.script() == script
+  }
 }
