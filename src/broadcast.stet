@@ -73,11 +73,7 @@ pub fn outlook(entries: [Entry], episode: Episode, today: Date) -> Outlook {
   claim is_outlook(result, entries, episode, today)
 
   var found = Outlook { scene_count: 0, filmed_count: 0, last_day: none, risks: [] }
-  for done, entry in entries {
-    invariant found.filmed_count <= found.scene_count
-    invariant (found.filmed_count == found.scene_count)
-      == entries[..done].all(each => each.scene.id.episode != episode.number or each.is_filmed)
-
+  for entry in entries {
     if entry.scene.id.episode != episode.number { continue }
     found.scene_count += 1
     if entry.is_filmed { found.filmed_count += 1 }

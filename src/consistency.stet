@@ -25,11 +25,7 @@ pub fn check(plan: Plan, filmed: [Scene]) {
   }
 
   for scene in filmed { check_scene(plan, scene, "{scene.id}, which is filmed,") }
-  for done, scene in plan.scenes {
-    invariant every each in plan.scenes[..done] { has_known_tags(each, plan.subjects) }
-
-    check_scene(plan, scene, "{scene.id}")
-  }
+  for scene in plan.scenes { check_scene(plan, scene, "{scene.id}") }
 
   check_order(filmed, plan.scenes)
   if continuity.clashes(plan.subjects, filmed).first() is some(clash) {

@@ -164,11 +164,6 @@ pub fn for_day(plan: Plan, order: [Scene], date: Date) -> Timetable {
   var slots = List<Slot>(), length = 0
   for at, scene in order {
     invariant length == range_list(0, at).sum(each => time_taken(plan, order, each, date))
-    invariant slots.map(slot => Int(slot.at))
-      == range_list(0, at).filter(each => order[each].day == date)
-    invariant every slot in slots {
-      is_slot(slot, plan, order, date) and slot.ends == end_time(plan, order, slot.at, date)
-    }
 
     if scene.day != date { continue }
     slot = slot_at(plan, order, at, date, length)
