@@ -18,17 +18,21 @@ The sample films a flashback with long hair on the day after the haircut.
 `?` lists the board's keys, and `1` to `5` switch among the board, the episodes, the states, the location moves and a continuity chart. Each change is saved at once, in `drama/production.json`. NOTES.md has the finer rules.
 
 ## What's proved
-- **No approved order needs an earlier state after an irreversible change,** counting filmed and unscheduled scenes, even if it was read from an edited file. Approval refuses no other order, and filming a scene never leaves another impossible.
-- **Filmed scenes stay fixed.** Revising, approving or filming never changes, removes or reorders one. That they come back the same after a restart is only tested.
-- **A day's length** is the sum of all its scenes, the moves between them, and each subject's reset from the state that it was left in. Looking up the minutes for one move or one reset is only tested.
-- **An episode is ready** exactly when it has scenes and all are filmed. It has a risk listed exactly when a scene is unscheduled, too late to edit, overdue, or marked as impossible or past its day's limit. Setting those two marks is only tested.
-- **The scenes to match** for a tag are exactly those that show the subject in one of the tag's states, among the filmed scenes that are looked through. Choosing those, and writing the sheet, are only tested.
-- Moving a scene to another day loses and doubles none, and saving a draft writes no sheet.
+- **No approved order needs an earlier state after an irreversible change,** counting filmed and unscheduled scenes, even if it was read from an edited file. Approval refuses no other order, filming a scene never leaves another impossible, and every reset in an approved order can be done. A scene is marked as impossible exactly when it needs such a state. The sentence that says why is only tested.
+- **Filmed scenes stay fixed.** No key, on any screen or dialog, changes, removes or reorders one, and that includes undo. That they come back the same after a restart is only tested.
+- **A day's length** is the sum of all its scenes, the moves between them, and each subject's reset from the state that it was left in. A reset takes its shortcut's time, or else that of every change on the way. A move takes its route's time, or else the usual one, and two spellings of a location are one place. The minutes listed before a scene add up to those that are counted, and a scene is marked as past its day's limit exactly when it ends after it.
+- **An episode is ready** exactly when it has scenes and all are filmed. It's at risk exactly when it has no scenes, or one is too late to edit, or one that isn't filmed is unscheduled, overdue, impossible or past its day's limit. Which scene and which reason it then lists is only tested.
+- **Those marks, lengths and outlooks are never stale.** They're proved of the schedule that the screens and sheets read, which is always that of the current production. Drawing them, and noticing that the date has changed, are only tested.
+- **A daily sheet** has each of its day's scenes, and for each tag a "Must match" list of exactly the filmed scenes that show the subject in one of the tag's states. For a scene that's filmed itself, those are the ones that were filmed before it. That the page names no scene elsewhere that it shouldn't is only tested, as are its times, its layout and picking the day to show or save.
+- **Edits lose nothing.** Moving a scene to another day loses and doubles none. A day that gets a new date or is removed changes only its own scenes' day, and keeps their order. Every tag follows a subject or a state to a name that's free, so renaming hides no clash among the scenes that are left to film. Removing a state makes no change between the others reversible. That the keys and forms ask for the right edit, and swapping two scenes in a lane, are only tested.
+- **Saving.** Every change to the production is counted, and an attempt to save ends with that production written or with a warning set. Sheets are only ever saved from an approved order. That a save is attempted after each change, and what ends up in the folder, are only tested.
+
+These are about calls that return. A key that panics is dropped, with a message on the screen.
 
 ## What's checked or tested
-Every edit and every file is checked as the program runs: ids and names are unique, what a scene names exists, and the order follows the days.
+Every edit and every file is checked as the program runs: ids and names are unique, a move has one time, what a scene names exists, the order follows the days, and the filmed scenes don't clash among themselves. That check is what refuses a name that's taken, or a new name for something that a filmed scene is tagged with.
 
-The screens, the forms, undo, saving and loading are only tested. The tests include random keys, a failing disk, power cuts, two copies at once, and a drama of 3,600 scenes, where approving or filming takes about a second.
+The screens, the forms, what undo brings back, and loading are only tested. The tests include random keys, days and sheets compared with ones worked out by hand, a failing disk, power cuts, two copies at once, and a drama of 3,600 scenes, where approving or filming takes about a second.
 
 ## Where things are
 | In src/ | What they have |

@@ -109,7 +109,7 @@ pub fn Plan.put_episode(edit self, at: Size?, episode: Episode) {
 
 // Replaces the day at this index, or adds one if that's none. A day takes its scenes to a new date.
 pub fn Plan.put_day(edit self, at: Size?, day: Day) {
-  require at is none or at is some(index) and index < @days.size
+  require if at is some(index) { index < @days.size }
 
   claim if at is some(index) {
     is_moved(old @scenes, @scenes, (old @days)[index].date, day.date)
