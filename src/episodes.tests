@@ -1,4 +1,6 @@
-import ./driver { down, escape, on_approved_sample, on_nothing, on_sample }
+import ./driver { Driver, down, escape, on_approved_sample, on_nothing, on_sample }
+import ./fixtures { january, plan_of, scene_on }
+import ./production { Production }
 
 const screen_key = "2"
 
@@ -42,4 +44,29 @@ test "a form that's refused stays open, and Esc leaves everything as it was" {
   )
   expect user.fill(screen_key + "n", values).contains(reason)
   expect not user.press(escape).contains("New episode") and user.app.revision == 0
+}
+
+// The day's one scene is shot from 23:30 until 00:30. Its episode has to be shot by the 13th.
+fn on_night_of(day: Int) -> Driver {
+  var plan = plan_of([scene_on(day, "1-1")])
+  plan.days[day - 11].call = 23 * 60 + 30
+  Driver(Production(plan))
+}
+
+test "a scene that ends after midnight takes a day from the editing" {
+  var user = on_night_of(13)
+  expect user.press(screen_key).contains("1 too late to edit: 1-1")
+  user = on_night_of(12)
+  expect user.press(screen_key).contains("On track, 0 days spare")
+}
+
+test "a scene that's being shot at midnight isn't overdue, or on the wrong day" {
+  var user = on_night_of(11)
+  user.app.set_today(january(12))
+  expect user.press("").contains("on track: 1")
+  screen = user.press("af")
+  expect screen.contains("Mark 1-1 as filmed?") and not screen.contains("isn't today")
+  user.app.set_today(january(13))
+  expect user.press("").contains("isn't today")
+  expect user.press("n" + screen_key).contains("1 overdue: 1-1")
 }
