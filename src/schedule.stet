@@ -2,10 +2,11 @@
 import time { Date }
 import ./broadcast { Entry, Outlook, is_outlook }
 import ./continuity { Clash, is_impossible }
-import ./plan { Day, Plan }
+import ./plan { Day, Episode, Plan }
 import ./production { Production }
 import ./scene { Scene }
 import ./timetable { Timetable, end_time, is_timetable }
+import ./units { minutes_per_day }
 
 pub data ShootingDay { day: Day, timetable: Timetable }
 
@@ -23,6 +24,24 @@ pub data Schedule {
 spec fn is_past_limit(plan: Plan, order: [Scene], at: Int) -> Bool {
   0 <= at < order.size and any day in plan.days {
     order[at].day == day.date and end_time(plan, order, at, day.date) > day.limit
+  }
+}
+
+// The time that the sheet gives for the end of the scene at this place in the order, in minutes
+// after its day's date begins.
+spec fn wrap_time(plan: Plan, order: [Scene], at: Int) -> Int {
+  scene = order.get(at) else return 0
+  day = plan.days.first_where(each => scene.day == each.date) else return 0
+  day.call + end_time(plan, order, at, day.date)
+}
+
+// One of the episode's scenes is still being shot when its first day of editing begins.
+spec fn runs_into_editing(plan: Plan, order: [Scene], episode: Episode) -> Bool {
+  any at, scene in order {
+    scene.id.episode == episode.number
+      and scene.day is some(date)
+      and date.day_number() * minutes_per_day + wrap_time(plan, order, at)
+        > (episode.airs.day_number() - episode.editing_days + 1) * minutes_per_day
   }
 }
 
@@ -47,6 +66,13 @@ pub fn Schedule.new(production: Production, today: Date) -> Schedule {
   claim result.outlooks.size == production.plan.episodes.size
   claim every at, episode in production.plan.episodes {
     is_outlook(result.outlooks[at], result.entries, episode, today)
+  }
+
+  // No timetable takes time from an episode's editing without a warning, whatever its call time.
+  claim every at, episode in production.plan.episodes {
+    if runs_into_editing(production.plan, result.order, episode) {
+      result.outlooks[at].is_at_risk()
+    }
   }
 
   plan = production.plan

@@ -1,4 +1,5 @@
 import ./fixtures { january, plan_of, scene_on }
+import ./units { CallTime, Minutes }
 
 // Episode 1 has to be shot by the 13th.
 fn first_episode(scenes: [Scene], filmed: Size = 0, today: Int = 11) -> Outlook {
@@ -54,4 +55,25 @@ test "any dates can be compared" (airs: Date, today: Date, editing_days: Size) {
   is_in_time = airs.day_number() - editing_days >= january(11).day_number()
   expect Schedule(Production(plan), today).outlooks[0].is_at_risk()
     == (not is_in_time or today.is_after(january(11)))
+}
+
+test "a scene is late or overdue by the date that the clock shows in its last minute" (
+  call: CallTime,
+  minutes: Minutes,
+) {
+  (day, today) = (each(12, 13, 14), each(12, 13, 14, 15))
+  var plan = plan_of([Scene { ..scene_on(day, "1-1"), minutes }])
+  plan.days[day - 11] = Day { date: january(day), call, limit: minutes_per_day }
+  last_minute = january(day).start_of_day() + 1m * (call + max(minutes - 1, 0))
+  shot_on = time.date(last_minute).day
+  expected: List<Text> = if shot_on > 13 {
+    ["late"]
+  } else if shot_on < today {
+    ["overdue"]
+  } else {
+    []
+  }
+
+  outlook = Schedule(Production(plan), january(today)).outlooks[0]
+  expect outlook.risks.map(((_, risk)) => "{risk.name}") == expected
 }
