@@ -24,6 +24,7 @@
 - Any change to the plan withdraws approval, even one that's then undone. Filming doesn't.
 - Only the next scene of an approved order can be marked as filmed. If the crew shot another, move that one up and approve again. A scene can be marked on a day that isn't its own, after a warning.
 - Undo goes back 100 changes, but not past a filming or the start of the session.
+- A scene that ends after midnight counts for the date that it ends on: editing begins a day later, and it isn't overdue until that date is over. One that ends at midnight exactly keeps its own date.
 - "Today" is the date in Seoul, whatever the computer's time zone.
 - A production.json that says it's approved, but whose order is impossible, opens as a draft. Any other mistake in it stops the program, and the file is left alone.
 - The saved sheets are always those of the last approved order, so a draft doesn't change them. If they can't be saved, the warning stays and they're tried again, even after a draft has followed, but not once the program has ended on that draft. The sheet of a day that's been dropped is removed at the next approval.

@@ -2,6 +2,7 @@
 import time { Date, days_between }
 import ./plan { Episode }
 import ./scene { Scene, SceneId }
+import ./units { minutes_per_day }
 
 // A scene that has several of these is reported with the first.
 pub table Risk | label: Str {
@@ -13,24 +14,52 @@ pub table Risk | label: Str {
 }
 
 // A scene, with what the rest of the schedule means for it.
-pub data Entry { scene: Scene, is_filmed: Bool, is_impossible: Bool, is_overtime: Bool }
+pub data Entry {
+  scene: Scene,
+  is_filmed: Bool,
+  is_impossible: Bool,
+  is_overtime: Bool,
+  // When it ends, in minutes after its day's date begins. On a night shoot that's over a day.
+  wrap: Int,
+}
 
 pub data Outlook {
   scene_count: Size,
   filmed_count: Size,
   // The day of the last scene that has one.
   last_day: Date?,
+  // The fewest days that any of those scenes leaves before editing has to begin.
+  spare_days: Int?,
   risks: List<(SceneId, Risk)>,
 }
 
-// It's been shot in time, or can be on a day that's still to come.
-spec fn is_safe(entry: Entry, episode: Episode, today: Date) -> Bool {
+// The scene is over by the midnight at which the day with this number begins.
+spec fn is_over_by(entry: Entry, day_number: Int) -> Bool {
   entry.scene.day is some(day)
-    and day.day_number() + episode.editing_days <= episode.airs.day_number()
+    and day.day_number() < day_number
+    and day.day_number() * minutes_per_day + entry.wrap <= day_number * minutes_per_day
+}
+
+// It's been shot in time, or can be on a day that isn't over yet.
+spec fn is_safe(entry: Entry, episode: Episode, today: Date) -> Bool {
+  is_over_by(entry, episode.airs.day_number() - episode.editing_days + 1)
     and (entry.is_filmed
-      or (day.day_number() >= today.day_number()
+      or (not is_over_by(entry, today.day_number())
         and not entry.is_impossible
         and not entry.is_overtime))
+}
+
+// Counts the midnights that pass between the start of its day's date and its last minute.
+fn Entry.midnights(self) -> Int { max(@wrap - 1, 0) / minutes_per_day }
+
+// Whether this is its day's date, or a later one that it runs into.
+pub fn Entry.is_on(self, date: Date) -> Bool {
+  @scene.day is some(day) and 0 <= days_between(day, date) <= @midnights()
+}
+
+// This is negative if it's too late to edit, and none if it's unscheduled.
+fn Entry.spare_days(self, episode: Episode) -> Int? {
+  days_between(try @scene.day, episode.airs) - @midnights() - episode.editing_days
 }
 
 pub fn Entry.risk(self, episode: Episode, today: Date) -> Risk? {
@@ -38,9 +67,9 @@ pub fn Entry.risk(self, episode: Episode, today: Date) -> Risk? {
 
   if @is_impossible and not @is_filmed { return :impossible }
   day = @scene.day else return :unscheduled
-  if days_between(day, episode.airs) < episode.editing_days { return :late }
+  if @spare_days(episode) is some(spare) and spare < 0 { return :late }
   if @is_filmed { return none }
-  if day.is_before(today) { return :overdue }
+  if day.is_before(today) and not @is_on(today) { return :overdue }
   if @is_overtime { :overtime } else { none }
 }
 
@@ -72,12 +101,23 @@ pub spec fn is_outlook(outlook: Outlook, entries: [Entry], episode: Episode, tod
 pub fn outlook(entries: [Entry], episode: Episode, today: Date) -> Outlook {
   claim is_outlook(result, entries, episode, today)
 
-  var found = Outlook { scene_count: 0, filmed_count: 0, last_day: none, risks: [] }
+  var found = Outlook {
+    scene_count: 0,
+    filmed_count: 0,
+    last_day: none,
+    spare_days: none,
+    risks: [],
+  }
+
   for entry in entries {
     if entry.scene.id.episode != episode.number { continue }
     found.scene_count += 1
     if entry.is_filmed { found.filmed_count += 1 }
-    if entry.scene.day is not none { found.last_day = entry.scene.day }
+    if entry.spare_days(episode) is some(spare) {
+      found.last_day = entry.scene.day
+      found.spare_days = min(spare, found.spare_days else spare)
+    }
+
     if entry.risk(episode, today) is some(risk) { found.risks.push((entry.scene.id, risk)) }
   }
 

@@ -39,11 +39,13 @@ pub fn key_hints(hints: [(Str, Str)]) {
 }
 
 fn confirm_filming(edit app: App) {
-  next = app.production.plan.scenes.first() else panic("this opens only for a scene to film")
-  date = next.day else panic("a scene to film has a day")
-  ui.dialog("film", "Mark {next.id} as filmed?", gap: 1, () => {
+  schedule = copy app.schedule
+  next = schedule.entries.get(app.production.filmed.size)
+    else panic("this opens only for a scene to film")
+  date = next.scene.day else panic("a scene to film has a day")
+  ui.dialog("film", "Mark {next.scene.id} as filmed?", gap: 1, () => {
     ui.text("Its day, its place and its tags will be fixed. This can't be undone.")
-    if date != app.today {
+    if not next.is_on(app.today) {
       ui.text("It's on {wording.short_date(date)}, which isn't today.", style: styles.work)
     }
 

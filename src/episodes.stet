@@ -1,5 +1,5 @@
 // The screen of episodes: when each airs, how much of it is shot, and what puts it at risk.
-import time { days_between }
+import time
 import extra/term_ui as ui
 import extra/tui { Run }
 import ./app { App, carries_on }
@@ -61,11 +61,11 @@ fn cell(episode: Episode, outlook: Outlook, column: Size) -> Run {
     2 => Run { text: episode.editing_days.with_noun("day", "days") }
     3 => Run { text: "{outlook.filmed_count}/{outlook.scene_count}" }
     4 => Run { text: outlook.last_day.map(day => wording.short_date(day)) else "" }
-    else => verdict(episode, outlook)
+    else => verdict(outlook)
   }
 }
 
-fn verdict(episode: Episode, outlook: Outlook) -> Run {
+fn verdict(outlook: Outlook) -> Run {
   if outlook.is_ready() {
     if outlook.is_at_risk() {
       return Run { text: "Ready, but shot late", style: styles.bad }
@@ -82,8 +82,7 @@ fn verdict(episode: Episode, outlook: Outlook) -> Run {
     }
   }
 
-  last_day = outlook.last_day else panic("an episode that's on track has its scenes on days")
-  spare = days_between(last_day, episode.airs) - episode.editing_days
+  spare = outlook.spare_days else panic("an episode that's on track has its scenes on days")
   Run { text: "On track, {spare.with_noun("day", "days")} spare" }
 }
 

@@ -54,6 +54,7 @@ pub fn Schedule.new(production: Production, today: Date) -> Schedule {
       and entry.is_filmed == (at < production.filmed.size)
       and entry.is_impossible == is_impossible(production.plan.subjects, result.order, at)
       and entry.is_overtime == is_past_limit(production.plan, result.order, at)
+      and entry.wrap == wrap_time(production.plan, result.order, at)
   }
 
   // Each of the plan's days has its own timetable, and each episode its own outlook.
@@ -102,10 +103,19 @@ pub fn Schedule.new(production: Production, today: Date) -> Schedule {
     is_filmed: at < production.filmed.size,
     is_impossible: impossible.has(at),
     is_overtime: overtime.has(at),
+    wrap: wrap_of(days, order[at], at),
   })
 
   outlooks = plan.episodes.map(episode => broadcast.outlook(entries, episode, today))
   Schedule { order, entries, clashes, days, outlooks }
+}
+
+// `at` is the scene's place in the order. One that's unscheduled gets 0.
+fn wrap_of(days: [ShootingDay], scene: Scene, at: Size) -> Int {
+  shooting = days.first_where(each => scene.day == each.day.date) else return 0
+  slot = shooting.timetable.slots.first_where(each => each.at == at)
+    else panic("a day has a slot for each of its scenes")
+  shooting.day.call + slot.ends
 }
 
 spec fn ShootingDay.ends_late(self, at: Int) -> Bool {

@@ -15,7 +15,7 @@ test "an episode is ready once its last scene is shot, whatever other episodes n
   scenes = [scene_on(11, "1-1"), scene_on(11, "2-1"), scene_on(12, "1-2"), scene_on(0, "2-2")]
   expect not first_episode(scenes, filmed: each(0, 1, 2)).is_ready()
   expect first_episode(scenes, filmed: 3)
-    == Outlook { scene_count: 2, filmed_count: 2, last_day: january(12), risks: [] }
+    == Outlook { scene_count: 2, filmed_count: 2, last_day: january(12), spare_days: 1, risks: [] }
   expect first_episode(scenes, filmed: 3).is_ready()
 }
 
