@@ -166,6 +166,22 @@ test "sheets that can't be saved keep their warning, and don't hold up a draft" 
   })
 }
 
+test "sheets that are still owed when it ends on a draft are saved by the next run" with scenarios {
+  scenarios.run(main, autostart: false, () => {
+    write_file("drama/sheets", "a file that's in the way")
+    first = start_on("drama --sample")
+    press(first, mend_and_approve, "Not saved")
+    first.type_text("Lq")
+    expect first.wait_for_exit(10s) == 1
+
+    second = start_on("drama")
+    expect screen(second).contains("Draft") and screen(second).contains("Not saved")
+    scenarios.remove_file("drama/sheets")
+    expect becomes_true(10s, () => not screen(second).contains("Not saved"))
+    expect sheets().size == 5 and sheets()[0].contains("SCENE 1-1")
+  })
+}
+
 test "whatever fails while it saves, the next run opens a whole order, with its sheets"
     with scenarios {
   scenarios.run(main, autostart: false, () => {
