@@ -2,8 +2,10 @@
 import tasks
 import extra/tui
 import server/scenarios {
-  HostProcess, becomes_true, read_file, run_command, start_command, write_file,
+  HostProcess, becomes_true, main_host, read_file, run_command, start_command, write_file,
 }
+import ./schedule { Schedule }
+import ./sheet
 
 // These keys mend the sample's clash, approve it, and go back to its first scene.
 const mend_and_approve = "lllHHahkkkk"
@@ -22,7 +24,7 @@ fn press(program: HostProcess, keys: Str, expected: Str) {
 
 fn start_on(arguments: Str) -> HostProcess {
   program = start_command(arguments, has_terminal: true)
-  expect becomes_true(10s, () => screen(program).contains("Unscheduled"))
+  expect becomes_true(10s, () => screen(program).contains("q quit"))
   program
 }
 
@@ -179,6 +181,67 @@ test "sheets that are still owed when it ends on a draft are saved by the next r
     scenarios.remove_file("drama/sheets")
     expect becomes_true(10s, () => not screen(second).contains("Not saved"))
     expect sheets().size == 5 and sheets()[0].contains("SCENE 1-1")
+  })
+}
+
+type Action = move_down | move_up | move_on | approve | film | block_a_sheet | unblock
+type Sequel = carry_on | quit | power_loss
+
+// Returns the sheets of the production that's in the folder, if it's approved.
+fn approved_sheets() -> List<Text>? {
+  production = storage.decode(try read_file("drama/production.json"))
+  if not production.is_approved { return none }
+  worked_out = Schedule(production, today_in_seoul())
+  worked_out.days.map(day => sheet.text(production, worked_out, day))
+}
+
+test "the sheets are those of the last approved order whenever there's no warning" (
+  steps: List<(Action, Sequel)>,
+  first_sequel: Sequel,
+) with scenarios {
+  set_time_limit(120s)
+  scenarios.run(main, autostart: false, () => {
+    var program = start_on("drama --sample")
+    press(program, mend_and_approve, "✓ Approved")
+    var expected = sheets()
+    first_sheet = "drama/sheets/{today_in_seoul()}.txt"
+
+    // It begins with a draft and sheets that are owed, which random steps would seldom get to.
+    opening: List<(Action, Sequel)> = [
+      (:block_a_sheet, :carry_on),
+      (:move_down, :carry_on),
+      (:approve, :carry_on),
+      (:move_up, first_sequel),
+    ]
+    for (action, sequel) in opening + steps.first_items(6) + [(Action.unblock, Sequel.carry_on)] {
+      match action {
+        :move_down => program.type_text("J")
+        :move_up => program.type_text("K")
+        :move_on => program.type_text("L")
+        :approve => program.type_text("a")
+        :film => program.type_text("fy")
+        :block_a_sheet => main_host().edit_disk(disk => { disk.denied = [first_sheet] })
+        :unblock => main_host().edit_disk(disk => { disk.denied = [] })
+      }
+
+      _ = tasks.sleep(tick + 1s)
+      match sequel {
+        :carry_on => {}
+        :quit => {
+          program.type_text("q")
+          expect program.wait_for_exit(10s) is not none
+          program = start_on("drama")
+        }
+        :power_loss => {
+          scenarios.power_loss()
+          program = start_on("drama")
+        }
+      }
+
+      if approved_sheets() is some(pages) { expected = pages }
+      is_warned = screen(program).contains("Not saved")
+      expect if is_warned { action != :unblock } else { sheets() == expected }
+    }
   })
 }
 
