@@ -27,7 +27,7 @@
 - A scene that ends after midnight counts for the date that it ends on: editing begins a day later, and it isn't overdue until that date is over. One that ends at midnight exactly keeps its own date.
 - "Today" is the date in Seoul, whatever the computer's time zone.
 - A production.json that says it's approved, but whose order is impossible, opens as a draft. Any other mistake in it stops the program, and the file is left alone.
-- The saved sheets are always those of the last approved order, so a draft doesn't change them. If they can't be saved, the warning stays and they're tried again, even after a draft has followed, but not once the program has ended on that draft. The sheet of a day that's been dropped is removed at the next approval.
+- The saved sheets are always those of the last approved order, so a draft doesn't change them. If they can't be saved, the warning stays and they're tried again, even after a draft and a restart, since production.json keeps that order beside the draft. The sheet of a day that's been dropped is removed at the next approval.
 - A day that gets a new date takes its scenes with it. A day that's removed leaves them unscheduled.
 - A location is known by its name, whatever its case, so there's no list of them to keep up. That goes for production.json too, where two times for one move are a mistake however they're spelled.
 - A subject or a state can't be removed while a scene is tagged with it, or renamed once a filmed one is. Its times can always be corrected, which also changes the lengths of days that are over.

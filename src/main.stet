@@ -36,18 +36,24 @@ type State {
   app: App,
   // The revision of the production that the folder holds, which is none until the first save.
   saved_revision: Int? = none,
-  // The app as it last was with an approved order, until that order's sheets are saved.
-  owed_sheets: App? = none,
+  // The last approved order, until its sheets are saved.
+  owed_sheets: Frozen<Production>?,
 }
-  claim if @owed_sheets is some(owed) { owed.production.is_approved }
+  claim if @owed_sheets is some(owed) { owed.is_approved }
+
+// An approved production needs no second copy, since its own sheets are saved with it.
+fn State.earlier_order(self) -> Production? {
+  if @app.production.is_approved { none } else { @owed_sheets?.value }
+}
 
 // Korea is nine hours ahead of UTC all year.
 fn today_in_seoul() -> Date { time.date(Clock.now() + 9h) }
 
-fn open(folder: Path, wants_sample: Bool) -> App {
+fn open(folder: Path, wants_sample: Bool) -> State {
   today = today_in_seoul()
-  production = (storage.load(folder)
-      else Production(if wants_sample { sample.drama(today) } else { Plan {} })) catch e {
+  contents = (storage.load(folder) else storage.Contents {
+    production: Production(if wants_sample { sample.drama(today) } else { Plan {} }),
+  }) catch e {
     reason: LogLine = match e {
       io.Error(problem) => "{problem}"
       Refusal(refusal) => "{system.unquoted_line(refusal.reason)}"
@@ -56,7 +62,10 @@ fn open(folder: Path, wants_sample: Bool) -> App {
     fail Failure { message: "can't read production.json: {reason}" }
   }
 
-  App(production, today)
+  State {
+    app: App(contents.production, today),
+    owed_sheets: contents.owed_sheets.map(owed => Frozen.of(owed)),
+  }
 }
 
 fn save_changes(folder: Path, edit state: State) {
@@ -64,7 +73,7 @@ fn save_changes(folder: Path, edit state: State) {
   claim if succeeds
       and (old state.saved_revision != state.app.revision
         or old state.app.save_problem is not none) {
-    any storage.save(_, saved, _) returned _ { identical(saved, state.app.production.value) }
+    any storage.save(_, saved, _, _) returned _ { identical(saved, state.app.production.value) }
   }
 
   claim if fails {
@@ -73,14 +82,12 @@ fn save_changes(folder: Path, edit state: State) {
   }
 
   if state.saved_revision == state.app.revision and state.app.save_problem is none { return }
-  is_approved = state.app.production.is_approved
-  if is_approved { state.owed_sheets = state.app }
-  storage.save(folder, state.app.production, state.app.schedule)
+  if state.app.production.is_approved { state.owed_sheets = state.app.production }
+  earlier = state.earlier_order()
+  storage.save(folder, state.app.production, earlier, state.app.today)
 
   // These come after the draft, so that sheets which can't be saved don't cost the user's work.
-  if not is_approved and state.owed_sheets is some(owed) {
-    storage.save_sheets(folder, owed.production, owed.schedule)
-  }
+  if earlier is some(owed) { storage.save_sheets(folder, owed, state.app.today) }
 
   state.owed_sheets = none
   state.saved_revision = state.app.revision
@@ -133,11 +140,11 @@ fn run(folder: Path, wants_sample: Bool) -> ui.Ending {
 
   // Saving at once finishes any sheets that a crash left stale, and shows a folder that can't be
   // written before any work is put into it.
-  var state = State { app: open(folder, wants_sample) }
+  var state = open(folder, wants_sample)
   save_or_warn(folder, edit state)
   ending = run_on_screen(folder, edit state)
   save_changes(folder, edit state) catch e {
-    Console.print(storage.encode(state.app.production))
+    Console.print(storage.encode(state.app.production, state.earlier_order()))
     fail Failure { message: "can't save, so production.json is printed above: {e}" }
   }
 

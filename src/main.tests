@@ -69,7 +69,8 @@ test "a save that fails is shown until it's been made" with scenarios {
     press(program, mend_and_approve, "Not saved")
     scenarios.set_disk_fault(:ok)
     expect becomes_true(10s, () => not screen(program).contains("Not saved"))
-    expect read_file("drama/production.json") is some(saved) and storage.decode(saved).is_approved
+    expect read_file("drama/production.json") is some(saved)
+      and storage.decode(saved).production.is_approved
   })
 }
 
@@ -149,7 +150,7 @@ test "an approval gets its sheets even if a draft follows before they can be sav
     scenarios.set_disk_fault(:ok)
     expect becomes_true(10s, () => not screen(program).contains("Not saved"))
     expect read_file("drama/production.json") is some(saved)
-      and not storage.decode(saved).is_approved
+      and not storage.decode(saved).production.is_approved
     expect sheets().size == 5 and sheets()[0].contains("SCENE 1-1")
     expect sheets().all(page => page.contains("(approved order)"))
   })
@@ -164,7 +165,7 @@ test "sheets that can't be saved keep their warning, and don't hold up a draft" 
     _ = tasks.sleep(2 * tick)
     expect screen(program).contains("Not saved")
     expect read_file("drama/production.json") is some(saved)
-      and not storage.decode(saved).is_approved
+      and not storage.decode(saved).production.is_approved
   })
 }
 
@@ -189,7 +190,7 @@ type Sequel = carry_on | quit | power_loss
 
 // Returns the sheets of the production that's in the folder, if it's approved.
 fn approved_sheets() -> List<Text>? {
-  production = storage.decode(try read_file("drama/production.json"))
+  production = storage.decode(try read_file("drama/production.json")).production
   if not production.is_approved { return none }
   worked_out = Schedule(production, today_in_seoul())
   worked_out.days.map(day => sheet.text(production, worked_out, day))

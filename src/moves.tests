@@ -30,7 +30,7 @@ test "a move has one row and one time, however a file spells its ends" {
     scene_on(11, "1-3", location: "RIVER"),
     scene_on(11, "1-4", location: "studio"),
   ])))
-  var user = Driver(storage.decode(saved))
+  var user = Driver(storage.decode(saved).production)
   expect user.press(screen_key).count("↔") == 1 and user.row_with("↔") == "river ↔ studio 35 2"
   expect user.lengths()[0] == 4 * 60 + 2 * 35
   _ = user.fill(down + "e", ["5"])

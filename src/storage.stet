@@ -9,22 +9,30 @@ import ./schedule { Schedule }
 import ./sheet
 import ./units { Refusal }
 
-// The file may have been edited by hand, so it's read into this record and then checked.
-data Saved { is_approved: Bool, filmed: List<Scene>, plan: Plan }
+// What production.json holds. If a draft followed an approved order whose sheets couldn't be saved,
+// `owed_sheets` is that order, so that a later run can still save them.
+pub data Contents { production: Production, owed_sheets: Production? = none }
+
+// The file may have been edited by hand, so it's read into these records and then checked.
+data Saved { is_approved: Bool, filmed: List<Scene>, plan: Plan, owed_sheets: Order? = none }
+data Order { filmed: List<Scene>, plan: Plan }
 Saved is Json { is_saved = true }
 
-pub fn encode(production: Production) -> Text {
+pub fn encode(production: Production, owed_sheets: Production? = none) -> Text {
   saved = Saved {
     is_approved: production.is_approved,
     filmed: production.filmed,
     plan: production.plan,
+    owed_sheets: owed_sheets.map(owed => Order { filmed: owed.filmed, plan: owed.plan }),
   }
 
   json.pretty(json.encode(saved)) + "\n"
 }
 
-pub fn decode(contents: [u8]) -> Production {
-  saved = json.decode_saved<Saved>(contents) catch e { fail Refusal { reason: "{e}" } }
+pub fn decode(text: [u8]) -> Contents {
+  claim if succeeds and result.owed_sheets is some(owed) { owed.is_approved }
+
+  saved = json.decode_saved<Saved>(text) catch e { fail Refusal { reason: "{e}" } }
   var production = Production(saved.plan, saved.filmed)
 
   // An order that was made impossible by hand opens as a draft, where it can be mended.
@@ -32,16 +40,19 @@ pub fn decode(contents: [u8]) -> Production {
     production.approve() catch _ {}
   }
 
-  production
+  order = saved.owed_sheets else return Contents { production }
+  var owed = Production(order.plan, order.filmed)
+  owed.approve()
+  Contents { production, owed_sheets: owed }
 }
 
 // Returns none if nothing has been saved there yet.
-pub fn load(folder: Path) -> Production? { decode(try read_if_there("{folder}/production.json")) }
+pub fn load(folder: Path) -> Contents? { decode(try read_if_there("{folder}/production.json")) }
 
-pub fn save(folder: Path, production: Production, schedule: Schedule) {
+pub fn save(folder: Path, production: Production, owed_sheets: Production?, today: Date) {
   claim if succeeds { io.save returned _ }
   claim if succeeds {
-    any io.save(_, contents, _) returned _ { contents == encode(production) }
+    any io.save(_, contents, _) returned _ { contents == encode(production, owed_sheets) }
   }
 
   claim if succeeds and production.is_approved { save_sheets returned _ }
@@ -49,14 +60,16 @@ pub fn save(folder: Path, production: Production, schedule: Schedule) {
   // The crew never gets a sheet for an order that isn't approved.
   claim if not production.is_approved { save_sheets never called }
 
-  io.save("{folder}/production.json", encode(production))
-  if production.is_approved { save_sheets(folder, production, schedule) }
+  io.save("{folder}/production.json", encode(production, owed_sheets))
+  if production.is_approved { save_sheets(folder, production, today) }
 }
 
 // Brings the sheets up to date. One that's already right isn't touched.
-pub fn save_sheets(folder: Path, production: Production, schedule: Schedule) {
+pub fn save_sheets(folder: Path, production: Production, today: Date) {
   proved require production.is_approved
 
+  // This is worked out here, so that no caller can pair an approval with a draft's schedule.
+  schedule = Schedule(production, today)
   sheets: Path = "{folder}/sheets"
   io.make_folders(sheets)
   for shooting in schedule.days {

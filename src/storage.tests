@@ -14,15 +14,26 @@ fn underway() -> Production {
 
 test "a production reads back as it was, approved or not" {
   var production = underway()
-  expect decode(encode(production)) == production
+  expect decode(encode(production)) == Contents { production }
   production.revise(production.plan)
-  expect decode(encode(production)) == production
+  expect decode(encode(production)) == Contents { production }
+}
+
+test "an order whose sheets are owed reads back beside the draft, unless it's impossible" {
+  owed = underway()
+  draft = Production(plan_of([]))
+  saved = encode(draft, owed)
+  expect decode(saved) == Contents { production: draft, owed_sheets: owed }
+  edited = saved
+    .replace(`"closes": "curled"`, `"closes": "cut"`)
+    .replace(`"opens": "dyed"`, `"opens": "long"`)
+  expect decode(edited) fails Refusal { .. }
 }
 
 test "an approval in the file doesn't count if the order is impossible" {
   edited = encode(underway()).replace(`"closes": "curled"`, `"closes": "cut"`)
-  expect decode(edited).is_approved
-  expect not decode(edited.replace(`"opens": "dyed"`, `"opens": "long"`)).is_approved
+  expect decode(edited).production.is_approved
+  expect not decode(edited.replace(`"opens": "dyed"`, `"opens": "long"`)).production.is_approved
 }
 
 test "a file that's been edited into nonsense is refused" {

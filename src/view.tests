@@ -106,7 +106,8 @@ test "no keys break a rule, or make a production that won't open again" (
     expect_rules_kept(before, user)
   }
 
-  expect Frozen.of(storage.decode(storage.encode(user.app.production))) == user.app.production
+  expect Frozen.of(storage.decode(storage.encode(user.app.production)).production)
+    == user.app.production
 }
 
 // Returns what's known of each scene apart from where it is, in story order.
