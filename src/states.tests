@@ -1,4 +1,6 @@
-import ./driver { down, left, on_approved_sample, on_nothing, on_sample, right }
+import ./driver { Driver, down, left, on_approved_sample, on_nothing, on_sample, right }
+import ./fixtures { plan_of, scene_on }
+import ./production { Production }
 
 const screen_key = "3"
 
@@ -61,4 +63,13 @@ test "a subject and its first state can be renamed at once" {
   var user = on_sample()
   screen = user.press(screen_key + "e\x15Her hair\t\t\x15loose\r1lll")
   expect screen.contains("3-2 needs Her hair loose, but it's fringe cut for good in 2-4")
+}
+
+test "a filmed state's times can be corrected, though a file has its Hangul as separate letters" {
+  bob = unicode.nfd("단발")
+  var plan = plan_of([])
+  plan.subjects[0].changes[0].to = bob
+  var user = Driver(Production(plan, [scene_on(11, "1-1", "hair={bob}")]))
+  _ = user.press(screen_key + down + down + "e\t\x1525\r")
+  expect user.lengths()[0] == 25 + 60
 }
