@@ -1,7 +1,11 @@
 import ./driver { Driver, down, escape, on_approved_sample, on_nothing, on_sample, right }
-import ./scene { Scene }
+import ./fixtures { plan_of, scene_on }
+import ./production { Production }
+import ./scene { Scene, Tag }
 import ./schedule { Schedule }
 import ./storage
+import ./subject { Change, Shortcut, Subject }
+import ./units { Name }
 
 test "a screen of any size can be drawn" (columns: u8, rows: u8) {
   var user = on_sample((Int(columns), Int(rows)))
@@ -127,5 +131,36 @@ test "no way of rearranging the board loses, doubles or alters a scene" (choices
     _ = user.press(rearrangements[choice % rearrangements.size])
     _ = user.press(escape)  // A form stays open if it's refused.
     expect user.script() == script
+  }
+}
+
+// Has this name wherever a name can be, and a second scene whose location has it in capitals.
+fn named_throughout(name: Name) -> Production {
+  changed = "then {name}"
+  var plan = plan_of([
+    Scene { ..scene_on(11, "1-1", location: name), title: name },
+    scene_on(11, "1-2", location: name.upper_ascii()),
+  ])
+  plan.subjects = [
+    Subject {
+      name,
+      kind: :set,
+      first_state: name,
+      changes: [Change { to: changed, minutes: 5, undo_minutes: 5 }],
+      shortcuts: [Shortcut { from: name, to: changed, minutes: 1 }],
+    },
+  ]
+  plan.scenes[0].tags[name] = Tag { opens: name, closes: changed }
+  Production(plan)
+}
+
+test "a form that's saved as it was opened changes nothing, whatever the names" (drawn: Name) {
+  var user = Driver(named_throughout(each(drawn, "Cafe\u{301} ", " roof")))
+  before = user.app.production
+  for keys in ["e", "t", "je", "E", "2e", "3e", down + "e", down + "e", down + "e", "4e"] {
+    _ = user.press(keys)
+    expect user.app.dialog is not none
+    _ = user.press("\r")
+    expect user.app.dialog is none and user.app.production == before
   }
 }
