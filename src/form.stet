@@ -43,8 +43,10 @@ pub fn Field.date(self) -> Date {
   Date.parse(@typed()) else fail @refusal("a date, as in 2027-01-31")
 }
 
-// A Mac may send Hangul as separate letters, which are joined here into syllables.
-pub fn Field.name(self) -> Name {
+// A Mac may send Hangul as separate letters, which are joined here into syllables. If the field
+// still has the name that it `had`, that isn't tidied, since tidying it would be a renaming.
+pub fn Field.name(self, had: Name?) -> Name {
+  if had is some(kept) and kept == @value { return kept }
   Name.of(unicode.nfc(@typed())) else fail @refusal("a line of text")
 }
 

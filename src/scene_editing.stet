@@ -47,9 +47,9 @@ pub fn submit(edit app: App, at: Size?, typed: [Field]) {
   [title, id, location, minutes] = typed else panic("a scene's form has four fields")
   original = at.map(index => app.production.plan.scenes[index])
   entered = Scene {
-    title: title.name(),
+    title: title.name(original?.title),
     id: id.scene_id(),
-    location: usual_spelling(app, location.name(), original?.id),
+    location: usual_spelling(app, location.name(original?.location), original),
     minutes: minutes.minutes(),
     tags: original?.tags else Map(),
     day: app.lane_date(app.lane),
@@ -65,8 +65,9 @@ pub fn submit(edit app: App, at: Size?, typed: [Field]) {
 }
 
 // Typing "café" for a location that's known as "Café" doesn't give the sheets a second spelling.
-fn usual_spelling(app: App, location: Name, edited: SceneId?) -> Name {
-  known = app.schedule.order.filter(each => each.id != edited).map(each => each.location)
+fn usual_spelling(app: App, location: Name, edited: Scene?) -> Name {
+  if location == edited?.location { return location }
+  known = app.schedule.order.filter(each => each.id != edited?.id).map(each => each.location)
     + app.production.plan.routes.flat_map(route => [route.from, route.to])
   known.first_where(name => is_same_name(name, location)) else location
 }

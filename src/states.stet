@@ -6,6 +6,7 @@ import ./app { App, carries_on }
 import ./form { Field, Form, Target, never_word }
 import ./styles
 import ./subject { Change, Kind, Shortcut, Subject }
+import ./units { Name }
 
 pub const hints = [
   ("N", "subject"),
@@ -171,10 +172,11 @@ fn select(edit app: App, subject: Size, part: Part) {
 
 pub fn submit_subject(edit app: App, at: Size?, typed: [Field]) {
   [name, kind, first_state] = typed else panic("a subject's form has three fields")
+  original = at.map(index => app.production.plan.subjects[index])
   entered = Subject {
-    name: name.name(),
+    name: name.name(original?.name),
     kind: Kind.from_name(kind.value) else panic("the choices are the kinds"),
-    first_state: first_state.name(),
+    first_state: first_state.name(original?.first_state),
   }
 
   count = app.production.plan.subjects.size
@@ -188,23 +190,23 @@ pub fn submit_subject(edit app: App, at: Size?, typed: [Field]) {
   if at is none { select(edit app, count, :state(0)) }
 }
 
-fn read_change(typed: [Field]) -> Change {
+fn read_change(typed: [Field], had: Name?) -> Change {
   [name, minutes, undo_minutes] = typed else panic("a state's form has three fields")
   Change {
-    to: name.name(),
+    to: name.name(had),
     minutes: minutes.minutes(),
     undo_minutes: undo_minutes.minutes_or_never(),
   }
 }
 
 pub fn submit_new_state(edit app: App, subject: Size, after: Size, typed: [Field]) {
-  entered = read_change(typed)
+  entered = read_change(typed, none)
   app.revise((edit plan) => plan.subjects[subject].changes.insert(after, entered))
   select(edit app, subject, :state(after + 1))
 }
 
 pub fn submit_state(edit app: App, subject: Size, position: Size, typed: [Field]) {
-  entered = read_change(typed)
+  entered = read_change(typed, app.production.plan.subjects[subject].state(position))
   app.revise((edit plan) => {
     plan.rename_state(subject, position, entered.to)
     plan.subjects[subject].changes[position - 1] = entered
