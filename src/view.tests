@@ -1,4 +1,4 @@
-import ./driver { Driver, down, escape, on_approved_sample, on_nothing, on_sample, right }
+import ./driver { Driver, down, escape, on_approved_sample, on_nothing, on_sample, right, up }
 import ./fixtures { plan_of, scene_on }
 import ./production { Production }
 import ./scene { Scene, Tag }
@@ -64,9 +64,12 @@ const gestures: List<Text> = [
   "afy",
   "afyfyfy",
   "tl\r",
-  "tj>\r",
-  "tjjh\r",
-  "mjj\r",
+  "t>\r",
+  "th\r",
+  "t{down}>\r",
+  "t{down}{down}h\r",
+  "m\r",
+  "m{down}{down}\r",
   "nA\r",
   "N\r",
   "E\x7f9\r",
@@ -120,7 +123,22 @@ fn Driver.script(self) -> List<Scene> {
 }
 
 const rearrangements: List<Text> = [
-  "j", "k", "h", "l", "H", "J", "K", "L", "mjj\r", "mk\r", "X", "N\r", "E\x7f9\r", "u", "afy",
+  "j",
+  "k",
+  "h",
+  "l",
+  "H",
+  "J",
+  "K",
+  "L",
+  "m\r",
+  "m{down}{down}\r",
+  "m{up}\r",
+  "X",
+  "N\r",
+  "E\x7f9\r",
+  "u",
+  "afy",
 ]
 
 test "no way of rearranging the board loses, doubles or alters a scene" (choices: List<u8>) {
