@@ -3,9 +3,19 @@
 ## Open questions
 - **Should an unscheduled scene hold up approval?** It does if the order would destroy a state that
   it needs, since nothing else would stop the haircut from being filmed first. Otherwise it doesn't.
+  Two unscheduled scenes that rule each other out, as when both cut the same hair on camera, aren't
+  marked until one of them has a day.
 - **Should a day that runs over its limit hold up approval?** It doesn't. It's shown in red, and the
   scenes that end after the limit put their episodes at risk.
 - **Can a scene be unmarked as filmed?** No, since "filmed scenes stay fixed". Marking one asks first.
+- **Which day does a scene count for if it's marked on another?** Its planned day, since the marking
+  may just be late. So one that was really shot after its deadline shows as "Ready", with no risk.
+  And marking one from next week closes every day before that for good. The only warning is that it
+  "isn't today". The alternative is to refuse until it's been moved to the day that it was shot.
+- **Should a day that wraps after the next day's call be marked?** It isn't, and it can be approved.
+  Each day is only compared with its own limit.
+- **What if production.json is edited while the program is open?** The next change in the program
+  saves over that edit, with no warning. The alternative is to notice, and ask which to keep.
 
 ## Rules that must always hold
 1. No order that I've approved needs an earlier state after an irreversible change.
@@ -30,5 +40,6 @@
 - The saved sheets are always those of the last approved order, so a draft doesn't change them. If they can't be saved, the warning stays and they're tried again, even after a draft and a restart, since production.json keeps that order beside the draft. The sheet of a day that's been dropped is removed at the next approval.
 - A day that gets a new date takes its scenes with it. A day that's removed leaves them unscheduled.
 - A location is known by its name, whatever its case, so there's no list of them to keep up. That goes for production.json too, where two times for one move are a mistake however they're spelled.
+- A name that's typed is trimmed, and its letters are joined into syllables. One that's left alone in a form stays exactly as it was.
 - A subject or a state can't be removed while a scene is tagged with it, or renamed once a filmed one is. Its times can always be corrected, which also changes the lengths of days that are over.
 - Removing a state adds its change to the next one, which becomes irreversible if either was.
