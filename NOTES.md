@@ -1,13 +1,6 @@
 # Notes
 
 ## Open questions
-- **Should an unscheduled scene hold up approval?** It does if the order would destroy a state that
-  it needs, since nothing else would stop the haircut from being filmed first. Otherwise it doesn't.
-  Two unscheduled scenes that rule each other out, as when both cut the same hair on camera, aren't
-  marked until one of them has a day.
-- **Should a day that runs over its limit hold up approval?** It doesn't. It's shown in red, and the
-  scenes that end after the limit put their episodes at risk.
-- **Can a scene be unmarked as filmed?** No, since "filmed scenes stay fixed". Marking one asks first.
 - **Which day does a scene count for if it's marked on another?** Its planned day, since the marking
   may just be late. So one that was really shot after its deadline shows as "Ready", with no risk.
   And marking one from next week closes every day before that for good. The only warning is that it
@@ -26,6 +19,10 @@
 6. I don't lose work: moving a scene never drops or doubles one, and what I change is saved, or I'm told that it isn't.
 
 ## Other rules
+- An unscheduled scene holds up approval only if the order would destroy a state that it needs.
+- Two unscheduled scenes aren't compared until one has a day, even if both cut the same hair on camera.
+- A day that runs over its limit only warns. It's shown in red, and the scenes that end after the limit put their episodes at risk, but it can be approved.
+- Filming is final. A scene can't be unmarked, so marking one asks first.
 - A subject is in its first state when filming begins. A scene that doesn't tag it leaves it alone.
 - A reset that can't be done adds no time, and later resets are counted as if it had been done. So lengths after a clash are provisional.
 - One scene, change or move takes at most 1,440 minutes, and so does a day's limit.
