@@ -1,5 +1,7 @@
-import ./driver { Driver, down, end, home, left, on_approved_sample, on_sample, right, up }
-import ./fixtures { plan_of, scene_on }
+import ./driver {
+  Driver, down, end, home, left, on_approved_sample, on_sample, on_the_ninth, right, up,
+}
+import ./fixtures { day_on, january, plan_of, plan_over, scene_on }
 import ./production { Production }
 import ./scene { Scene }
 
@@ -99,6 +101,37 @@ test "filming warns if the scene isn't on today's lane" {
   var user = on_approved_sample()
   expect not user.press("f").contains("isn't today")
   expect user.press("yfyfyfyf").contains("isn't today")
+}
+
+test "a scene can't be marked as filmed before its day" {
+  days = [day_on(9), day_on(10), day_on(16)]
+  var user = on_the_ninth(plan_over(days, [scene_on(16, "1-1"), scene_on(0, "1-2")]))
+  before = user.app.production
+  screen = user.press("f")
+  expect screen.contains("1-1 is on Sat 16 Jan")
+  expect screen.contains("Move it to the day that it was shot.")
+  expect user.press("y").contains("✓ Approved") and user.app.production == before
+
+  _ = user.press(home + "LL")
+  expect user.lane() == "1-2" and user.app.lane_date(user.app.lane) == january(10)
+  expect user.press(end + "HHafy").contains("✓ 1-1")
+}
+
+test "a scene whose day is over is marked once I say that it was shot on that day" {
+  var user = on_the_ninth(plan_over([day_on(6), day_on(9)], [scene_on(6, "1-1")], airs: 10))
+  screen = user.press("f")
+  expect screen.contains("Was 1-1 shot on Wed 6 Jan?") and screen.contains("move it first")
+  (keys, outlook) = each(("y", "Ready"), ("nLafy", "Ready, but shot late"))
+  _ = user.press(keys + "2")
+  expect user.row_with("1/1").ends_with(outlook)
+}
+
+test "a night scene that runs into today is marked with no question about its date" {
+  night = Scene { ..scene_on(8, "1-1"), minutes: 400 }
+  var user = on_the_ninth(plan_over([day_on(8, call_hour: 20)], [night]))
+  screen = user.press("f")
+  expect screen.contains("Mark 1-1 as filmed?") and not screen.contains("shot on")
+  expect user.press("y").contains("✓ 1-1")
 }
 
 test "a filmed scene can't be moved, passed or undone" {

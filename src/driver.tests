@@ -50,6 +50,14 @@ pub fn on_approved_sample() -> Driver {
   user
 }
 
+// Opens the plan on Saturday 9 January, and approves it.
+pub fn on_the_ninth(plan: Plan) -> Driver {
+  var user = Driver(Production(plan))
+  user.app.set_today(january(9))
+  _ = user.press("a")
+  user
+}
+
 // Lists the scenes in the selected lane.
 pub fn Driver.lane(self) -> Text {
   @app.lane_scenes(@app.lane).map(at => "{@app.schedule.order[at].id}").join(" ")

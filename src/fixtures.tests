@@ -64,4 +64,17 @@ pub fn plan_of(scenes: [Scene]) -> Plan {
   }
 }
 
+pub fn day_on(day: Int, call_hour: Int = 8) -> Day {
+  Day { date: january(day), call: call_hour * 60, limit: 720 }
+}
+
+// Has one episode, which takes two days to edit and `airs` on that day of January.
+pub fn plan_over(days: [Day], scenes: [Scene], airs: Int = 18) -> Plan {
+  Plan {
+    episodes: [Episode { number: 1, airs: january(airs), editing_days: 2 }],
+    days: copy days,
+    scenes: copy scenes,
+  }
+}
+
 pub fn ids(scenes: [Scene]) -> Text { scenes.map(each => "{each.id}").join(" ") }
