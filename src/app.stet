@@ -3,7 +3,7 @@
 import time { Date }
 import ./form { Form }
 import ./plan { Plan }
-import ./production { Production, keeps_filmed }
+import ./production { Production, films_nothing_ahead, keeps_filmed }
 import ./scene { SceneId }
 import ./schedule { Schedule }
 import ./sheet
@@ -54,15 +54,21 @@ pub type App {
   claim identical(@schedule.value, Schedule(@production, @today))
   // Filmed scenes stay fixed, even through an undo.
   claim every method except [attempt] { keeps_filmed(old @production, @production) }
+  // No scene is marked as filmed on a day that hasn't come.
+  claim every method except [attempt] {
+    films_nothing_ahead(old @production, @production, old @today)
+  }
   // Main can always tell that there's something to save.
   claim every method except [attempt] {
     @revision > old @revision
       or (@revision == old @revision and identical(@production, old @production))
   }
 
-// The last two claims can't see an App being replaced as a whole, so each screen claims this too.
+// The last three claims can't see an App being replaced as a whole, so each screen claims this too.
 pub spec fn carries_on(before: App, after: App) -> Bool {
   keeps_filmed(before.production, after.production)
+    and after.today == before.today
+    and films_nothing_ahead(before.production, after.production, before.today)
     and (after.revision > before.revision
       or (after.revision == before.revision and identical(after.production, before.production)))
 }
@@ -137,6 +143,7 @@ pub fn App.attempt(edit self, action: fn(edit App) fails Refusal) {
 // Every change to the production comes through here, so that the schedule is never stale.
 fn App.adopt(edit self, take production: Production) {
   proved require keeps_filmed(@production, production)
+  proved require films_nothing_ahead(@production, production, @today)
 
   @schedule = Frozen.of(Schedule(production, @today))
   @production = Frozen.of(production)

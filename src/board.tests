@@ -1,9 +1,12 @@
+import time
 import ./driver {
   Driver, down, end, home, left, on_approved_sample, on_sample, on_the_ninth, right, up,
 }
 import ./fixtures { day_on, january, plan_of, plan_over, scene_on }
+import ./plan { Day }
 import ./production { Production }
 import ./scene { Scene }
+import ./units { CallTime, Minutes }
 
 test "the board shows each day's length, and the episodes at risk" {
   var user = on_sample()
@@ -132,6 +135,19 @@ test "a night scene that runs into today is marked with no question about its da
   screen = user.press("f")
   expect screen.contains("Mark 1-1 as filmed?") and not screen.contains("shot on")
   expect user.press("y").contains("✓ 1-1")
+}
+
+test "filming is refused before a scene's day, and asks about its date once it's over" (
+  call: CallTime,
+  minutes: Minutes,
+) {
+  day = each(7, 8, 9, 10)
+  scene = Scene { ..scene_on(day, "1-1"), minutes }
+  var user = on_the_ninth(plan_over([Day { ..day_on(day), call }], [scene]))
+  last_minute = january(day).start_of_day() + 1m * (call + max(minutes - 1, 0))
+  expect user.press("f").contains("Was 1-1 shot on") == (time.date(last_minute).day < 9)
+  _ = user.press("y")
+  expect user.app.production.filmed.is_empty() == (day > 9)
 }
 
 test "a filmed scene can't be moved, passed or undone" {

@@ -107,6 +107,18 @@ test "scenes that weren't filmed become overdue at midnight" with scenarios {
   })
 }
 
+test "a key goes by the date at which it's pressed" with scenarios {
+  scenarios.run(main, autostart: false, () => {
+    program = start_on("drama --sample")
+    press(program, mend_and_approve, "✓ Approved")
+    (change, expected) = each((-24h, "hasn't come"), (24h, "Was 1-1 shot on"))
+    scenarios.move_clock(change)
+    program.type_text("f")
+    _ = tasks.sleep(100ms)
+    expect screen(program).contains(expected)
+  })
+}
+
 test "the date changes at midnight in Seoul" {
   midnight = time.date(Clock.now() + 48h).start_of_day() - 9h
   _ = tasks.sleep(midnight - 1s - Clock.now())

@@ -1,5 +1,6 @@
 // A production is what's been filmed, the plan for the rest, and whether that plan is approved.
 // Only this module can change those, so its claims hold whatever the interface does.
+import time { Date }
 import ./consistency
 import ./continuity { is_possible }
 import ./plan { Plan, is_in_day_order }
@@ -22,6 +23,13 @@ pub type Production {
 pub spec fn keeps_filmed(before: Production, after: Production) -> Bool {
   before.filmed.size <= after.filmed.size
     and identical(after.filmed[..before.filmed.size], before.filmed)
+}
+
+// Each scene that's newly filmed is on a day that has come.
+pub spec fn films_nothing_ahead(before: Production, after: Production, today: Date) -> Bool {
+  every at in before.filmed.size..after.filmed.size {
+    after.filmed[at].day is some(day) and day.day_number() <= today.day_number()
+  }
 }
 
 pub fn Production.new(take plan: Plan, take filmed: List<Scene> = []) -> Production {

@@ -12,7 +12,8 @@ import ./styles
 
 // This runs again after every key or timer, so the state changes only inside a handler.
 pub fn show(edit app: App) {
-  // No key, on any screen or dialog, changes a filmed scene or makes a change that main can't see.
+  // No key, on any screen or dialog, changes a filmed scene, films one before its day, or makes a
+  // change that main can't see.
   claim carries_on(old app, app)
 
   ui.intercept_keys(_ => {
