@@ -1,10 +1,6 @@
 # Notes
 
 ## Open questions
-- **Which day does a scene count for if it's marked on another?** Its planned day, since the marking
-  may just be late. So one that was really shot after its deadline shows as "Ready", with no risk.
-  And marking one from next week closes every day before that for good. The only warning is that it
-  "isn't today". The alternative is to refuse until it's been moved to the day that it was shot.
 - **Should a day that wraps after the next day's call be marked?** It isn't, and it can be approved.
   Each day is only compared with its own limit.
 - **What if production.json is edited while the program is open?** The next change in the program
@@ -17,6 +13,7 @@
 4. An episode is ready only when all of its scenes are shot, and I'm warned if it may miss its broadcast.
 5. A daily sheet names every filmed scene that each of its scenes must match, and no other.
 6. I don't lose work: moving a scene never drops or doubles one, and what I change is saved, or I'm told that it isn't.
+7. No key marks a scene as filmed on a day that hasn't come.
 
 ## Other rules
 - An unscheduled scene holds up approval only if the order would destroy a state that it needs.
@@ -29,7 +26,9 @@
 - A change can't be made irreversible once the filmed scenes have undone it.
 - Nothing can be scheduled on a day before that of the last filmed scene.
 - Any change to the plan withdraws approval, even one that's then undone. Filming doesn't.
-- Only the next scene of an approved order can be marked as filmed. If the crew shot another, move that one up and approve again. A scene can be marked on a day that isn't its own, after a warning.
+- Only the next scene of an approved order can be marked as filmed. If the crew shot another, move that one up and approve again.
+- A scene whose day is after today can't be marked. The refusal names its day, and changes nothing. One whose day is over is marked after a question about that date, unless it ran into today.
+- A saved production that has filmed scenes on future days still opens, and they stay fixed.
 - Undo goes back 100 changes, but not past a filming or the start of the session.
 - A scene that ends after midnight counts for the date that it ends on: editing begins a day later, and it isn't overdue until that date is over. One that ends at midnight exactly keeps its own date.
 - "Today" is the date in Seoul, whatever the computer's time zone.

@@ -17,9 +17,12 @@ The sample films a flashback with long hair on the day after the haircut.
 
 `?` lists the board's keys, and `1` to `5` switch among the board, the episodes, the states, the location moves and a continuity chart. Each change is saved at once, in `drama/production.json`. NOTES.md has the finer rules.
 
+A scene can't be marked as filmed before its day. You can catch up afterwards, but **the program can't know when a scene was really shot.** It asks whether that was on the scene's day, and takes your word for good. If it was shot on another day, move it there and approve the order before you mark it, or its episode may say "Ready" when it was shot too late.
+
 ## What's proved
 - **No approved order needs an earlier state after an irreversible change,** even if it was read from an edited file. That covers filmed and unscheduled scenes, but unscheduled ones aren't compared with each other. Approval refuses no other order, filming a scene never leaves another impossible, and every reset in an approved order can be done. A scene is marked as impossible exactly when it needs such a state. The sentence that says why is only tested.
 - **Filmed scenes stay fixed.** No key, on any screen or dialog, changes, removes or reorders one, and that includes undo. That they come back the same after a restart is only tested.
+- **No key marks a scene as filmed on a day that hasn't come,** on any screen or dialog. Reading today's date in Seoul, and asking about a day that's over, are only tested.
 - **A day's length** is the sum of all its scenes, the moves between them, and each subject's reset from the state that it was left in. A reset takes its shortcut's time, or else that of every change on the way. A move takes its route's time, or else the usual one, and two spellings of a location are one place. The minutes listed before a scene add up to those that are counted, and a scene is marked as past its day's limit exactly when it ends after it.
 - **An episode is ready** exactly when it has scenes and all are filmed. It's at risk exactly when it has no scenes, or one is too late to edit, or one that isn't filmed is unscheduled, overdue, impossible or past its day's limit. A scene that ends after midnight counts for the date that it ends on, and a filmed one counts as shot when it was planned. Which scene and which reason it then lists are only tested, as are the days to spare.
 - **Those marks, lengths and outlooks are never stale.** They're proved of the schedule that the screens and sheets read, which is always that of the current production. Drawing them, and noticing that the date has changed, are only tested.

@@ -3,7 +3,7 @@
 import time { Date }
 import ./form { Form }
 import ./plan { Plan }
-import ./production { Production, films_nothing_ahead, keeps_filmed }
+import ./production { Production, films_nothing_ahead, keeps_filmed, refuse_if_ahead }
 import ./scene { SceneId }
 import ./schedule { Schedule }
 import ./sheet
@@ -244,6 +244,7 @@ pub fn App.show_sheet(edit self) {
 // Filming can't be undone, so this asks first.
 pub fn App.ask_to_film(edit self) {
   at = @selected_in_plan()
+  refuse_if_ahead(@production.plan.scenes[at], @today)
   next = @production.next_to_film()
   if at != 0 {
     fail Refusal { reason: "{next.id} is next in the order. Film it first, or move it later." }
@@ -254,7 +255,7 @@ pub fn App.ask_to_film(edit self) {
 
 pub fn App.film(edit self) {
   var advanced: Production = @production
-  advanced.film_next()
+  advanced.film_next(@today)
   @adopt(advanced)
   @history.clear()  // The earlier plans have this scene as still to be filmed.
   if not @production.plan.scenes.is_empty() { @select(@production.filmed.size) }

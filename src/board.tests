@@ -6,6 +6,7 @@ import ./fixtures { day_on, january, plan_of, plan_over, scene_on }
 import ./plan { Day }
 import ./production { Production }
 import ./scene { Scene }
+import ./storage
 import ./units { CallTime, Minutes }
 
 test "the board shows each day's length, and the episodes at risk" {
@@ -100,10 +101,21 @@ test "filming needs an approved order, its next scene and a yes" {
   expect user.press("fy").contains("✓ 1-1") and user.selected() == "1-3"
 }
 
-test "filming warns if the scene isn't on today's lane" {
+test "filming stops at the end of today's lane" {
   var user = on_approved_sample()
-  expect not user.press("f").contains("isn't today")
-  expect user.press("yfyfyfyf").contains("isn't today")
+  expect not user.press("f").contains("shot on")
+  expect user.press("yfyfyfyf").contains("1-2 is on Tue 12 Jan, which hasn't come.")
+}
+
+test "a refusal names a later scene's day, even if it isn't next or the order is a draft" {
+  expect on_approved_sample().press(each("", "J") + "llf").contains("is on Wed 13 Jan")
+}
+
+test "a saved scene that was filmed on a day that hasn't come still opens, and stays fixed" {
+  plan = plan_over([day_on(9), day_on(16)], [scene_on(0, "1-2")])
+  saved = storage.encode(Production(plan, [scene_on(16, "1-1")]))
+  var user = Driver(storage.decode(saved).production)
+  expect user.press(end + each("H", "f", "x")).contains("1-1 is filmed, so it stays fixed")
 }
 
 test "a scene can't be marked as filmed before its day" {
@@ -161,6 +173,7 @@ test "a filmed scene can't be moved, passed or undone" {
 
 test "a scene skips the days that are over" {
   var user = on_approved_sample()
+  user.app.set_today(january(12))
   _ = user.press("fy".repeat(5) + "H")
   expect user.lane() == "3-5 2-2"
   _ = user.press("L")

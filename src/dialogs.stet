@@ -43,13 +43,19 @@ fn confirm_filming(edit app: App) {
   next = schedule.entries.get(app.production.filmed.size)
     else panic("this opens only for a scene to film")
   date = next.scene.day else panic("a scene to film has a day")
+
+  // Once its day is over, only the user knows whether that's when it was shot.
+  is_over = not next.is_on(app.today)
   ui.dialog("film", "Mark {next.scene.id} as filmed?", gap: 1, () => {
     ui.text("Its day, its place and its tags will be fixed. This can't be undone.")
-    if not next.is_on(app.today) {
-      ui.text("It's on {wording.short_date(date)}, which isn't today.", style: styles.work)
+    if is_over {
+      ui.text("Was {next.scene.id} shot on {wording.short_date(date)}?", style: styles.work)
+      ui.text("If not, move it first to the day it was shot.")
+      key_hints([("y", "shot that day"), ("n", "no")])
+    } else {
+      key_hints([("y", "filmed"), ("n", "not yet")])
     }
 
-    key_hints([("y", "filmed"), ("n", "not yet")])
     if ui.is_pressed(:char('n')) or ui.is_pressed(:escape) { app.dialog = none }
     if ui.is_pressed(:char('y')) {
       app.dialog = none

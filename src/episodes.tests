@@ -13,6 +13,7 @@ test "each episode has its outlook, and the selected one lists its risks" {
 
 test "an episode is ready when its last scene is filmed" {
   var user = on_approved_sample()
+  user.app.set_today(january(12))
   expect not user.press("fy".repeat(7)).contains("ready")
   expect user.press("fy" + screen_key).contains("ready: 1")
   expect user.row_with("Sat 16 Jan").ends_with("5/5 Tue 12 Jan Ready")
@@ -65,8 +66,8 @@ test "a scene that's being shot at midnight isn't overdue, or on the wrong day" 
   user.app.set_today(january(12))
   expect user.press("").contains("on track: 1")
   screen = user.press("af")
-  expect screen.contains("Mark 1-1 as filmed?") and not screen.contains("isn't today")
+  expect screen.contains("Mark 1-1 as filmed?") and not screen.contains("shot on")
   user.app.set_today(january(13))
-  expect user.press("").contains("isn't today")
+  expect user.press("").contains("Was 1-1 shot on Mon 11 Jan?")
   expect user.press("n" + screen_key).contains("1 overdue: 1-1")
 }

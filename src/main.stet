@@ -27,7 +27,7 @@ Options is cli.Cli { folder as "FOLDER" }
 // How long the program has to finish after a signal such as SIGTERM.
 const time_to_stop = 5s
 
-// How often it looks at the date, and tries a failed save again.
+// How often it looks at the date if no key is pressed, and tries a failed save again.
 const tick = 5s
 
 type Failure { message: LogLine }
@@ -103,7 +103,6 @@ fn save_or_warn(folder: Path, edit state: State) {
 
 fn keep_up(folder: Path, edit state: State) {
   is_due = ui.every("tick", tick)
-  if is_due { state.app.set_today(today_in_seoul()) }
   if ui.has_changed("revision", "{state.app.revision}") or is_due {
     save_or_warn(folder, edit state)
   }
@@ -114,6 +113,7 @@ fn run_on_screen(folder: Path, edit state: State) -> ui.Ending {
   options = ui.Options { uses_mouse: false, uses_alt: false }
   (ending, received) = terminal.full_screen(time_to_stop, screen => with ScreenIo = screen.io() {
     ui.run(edit state, options, (edit draft, edit provider) => with ui.View = edit provider {
+      draft.app.set_today(today_in_seoul())
       view.show(edit draft.app)
       keep_up(folder, edit draft)
     })

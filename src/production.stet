@@ -6,6 +6,7 @@ import ./continuity { is_possible }
 import ./plan { Plan, is_in_day_order }
 import ./scene { Scene }
 import ./units { Refusal }
+import ./wording
 
 pub type Production {
   // In the order that they were shot.
@@ -77,8 +78,20 @@ pub fn Production.next_to_film(self) -> Scene {
   next
 }
 
-pub fn Production.film_next(edit self) {
-  claim succeeds == (old @is_approved and (old @plan).scenes.first()?.day is not none)
+pub fn refuse_if_ahead(scene: Scene, today: Date) {
+  if scene.day is some(day) and day.is_after(today) {
+    fail Refusal {
+      reason: "{scene.id} is on {wording.short_date(day)}, which hasn't come. Move it to the day that it was shot.",
+    }
+  }
+}
+
+pub fn Production.film_next(edit self, today: Date) {
+  claim succeeds
+    == (old @is_approved
+      and (old @plan).scenes.first()?.day is some(day)
+      and day.day_number() <= today.day_number())
+  claim films_nothing_ahead(old self, self, today)
   claim if succeeds { @filmed.size == old @filmed.size + 1 } else { identical(self, old self) }
   claim identical(@filmed + @plan.scenes, old @filmed + old @plan.scenes)
 
@@ -87,6 +100,6 @@ pub fn Production.film_next(edit self) {
     @is_approved and is_possible(@plan.subjects, @filmed + @plan.scenes)
   }
 
-  _ = @next_to_film()
+  refuse_if_ahead(@next_to_film(), today)
   @filmed.push(@plan.scenes.remove(0))
 }

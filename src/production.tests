@@ -1,5 +1,7 @@
 import ./fixtures { ids, january, plan_of, scene_on }
 
+const last_day = january(14)
+
 fn approved() -> Production {
   var made = Production(plan_of([
     scene_on(11, "1-1", "hair=long"),
@@ -24,7 +26,7 @@ test "a change withdraws approval, and an impossible order can't get it back" {
     reason: "Can't approve: 1-1 needs hair long, but it's cut for good in 1-2.",
   }
 
-  expect production.film_next() fails Refusal {
+  expect production.film_next(last_day) fails Refusal {
     reason: "Approve the order before filming from it.",
   }
 
@@ -41,23 +43,25 @@ test "a change that's refused leaves the approval alone" {
 
 test "scenes are filmed in the approved order, until none has a day" {
   var production = approved()
-  production.film_next()
-  production.film_next()
+  production.film_next(last_day)
+  production.film_next(last_day)
   expect ids(production.filmed) == "1-1 1-2" and production.order() == approved().order()
-  expect production.film_next() fails Refusal {
+  expect production.film_next(last_day) fails Refusal {
     reason: "None of the scenes that are left has a day.",
   }
 
   production.move(0, 12)
   production.approve()
-  production.film_next()
-  expect production.film_next() fails Refusal { reason: "There are no scenes left to film." }
+  production.film_next(last_day)
+  expect production.film_next(last_day) fails Refusal {
+    reason: "There are no scenes left to film.",
+  }
 }
 
 test "a scene that's written after the haircut was filmed can't have long hair" {
   var production = approved()
-  production.film_next()
-  production.film_next()
+  production.film_next(last_day)
+  production.film_next(last_day)
   var revised = copy production.plan
   revised.add_scene(scene_on(each(0, 12, 14), "2-1", "hair=long"))
   production.revise(revised)

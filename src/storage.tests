@@ -1,4 +1,4 @@
-import ./fixtures { plan_of, scene_on }
+import ./fixtures { january, plan_of, scene_on }
 
 fn underway() -> Production {
   var production = Production(plan_of([
@@ -8,7 +8,7 @@ fn underway() -> Production {
     scene_on(0, "2-1"),
   ]))
   production.approve()
-  production.film_next()
+  production.film_next(january(11))
   production
 }
 

@@ -1,5 +1,5 @@
 import ./driver { Driver, down, escape, on_approved_sample, on_nothing, on_sample, right, up }
-import ./fixtures { plan_of, scene_on }
+import ./fixtures { january, plan_of, scene_on }
 import ./production { Production }
 import ./scene { Scene, Tag }
 import ./schedule { Schedule }
@@ -85,6 +85,10 @@ fn expect_rules_kept(before: Driver, after: Driver) {
   production = after.app.production
   was_filmed = before.app.production.filmed
   expect production.filmed.first_items(was_filmed.size) == was_filmed
+  for scene in production.filmed[was_filmed.size..] {
+    expect scene.day is some(day) and not day.is_after(after.app.today)
+  }
+
   expect after.app.schedule == Frozen.of(Schedule(production, after.app.today))
   expect production == before.app.production or after.app.revision > before.app.revision
 
@@ -96,9 +100,13 @@ fn expect_rules_kept(before: Driver, after: Driver) {
   }
 }
 
+// The sample's days in January, and the one after.
+type SampleDay = Int where 11 <= it <= 16
+
 test "no keys break a rule, or make a production that won't open again" (
   choices: List<u8>,
   start: u8,
+  today: SampleDay,
 ) {
   set_time_limit(120s)
   var user = match start % 4 {
@@ -107,6 +115,7 @@ test "no keys break a rule, or make a production that won't open again" (
     else => on_approved_sample()
   }
 
+  user.app.set_today(january(today))
   for choice in choices.first_items(60) {
     before = copy user
     _ = user.press(gestures[choice % gestures.size])
@@ -141,9 +150,13 @@ const rearrangements: List<Text> = [
   "afy",
 ]
 
-test "no way of rearranging the board loses, doubles or alters a scene" (choices: List<u8>) {
+test "no way of rearranging the board loses, doubles or alters a scene" (
+  choices: List<u8>,
+  today: SampleDay,
+) {
   set_time_limit(120s)
   var user = on_approved_sample()
+  user.app.set_today(january(today))
   script = user.script()
   for choice in choices.first_items(40) {
     _ = user.press(rearrangements[choice % rearrangements.size])

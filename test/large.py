@@ -8,10 +8,12 @@ import time
 from keyboard import Program
 
 SCENES, PER_DAY, PER_EPISODE, FILMED, SUBJECTS = 3600, 18, 30, 3000, 100
+TODAY = datetime.datetime.now(datetime.timezone(datetime.timedelta(hours=9))).date()
 
 
 def date(days):
-    return str(datetime.date(2027, 1, 1) + datetime.timedelta(days))
+    # The next scene to film is today's, in Seoul.
+    return str(TODAY + datetime.timedelta(days - FILMED // PER_DAY))
 
 
 def scene(at):
