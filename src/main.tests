@@ -4,6 +4,7 @@ import extra/tui
 import server/scenarios {
   HostProcess, becomes_true, main_host, read_file, run_command, start_command, write_file,
 }
+import ./scene { Scene }
 import ./schedule { Schedule }
 import ./sheet
 
@@ -275,5 +276,55 @@ test "whatever fails while it saves, the next run opens a whole order, with its 
     is_filmed = screen(second).contains("✓ 1-1")
     expect screen(second).contains("✓ Approved") and (is_filmed or not was_saved)
     expect sheets().size == 5 and sheets()[1].contains("Must match: 1-1") == is_filmed
+  })
+}
+
+const production_file = "drama/production.json"
+
+fn saved_text() -> Text {
+  read_file(production_file) else panic("production.json is there")
+}
+
+fn saved_scenes() -> List<Scene> { storage.decode(saved_text()).production.order() }
+
+// Returns the name and the bytes of each file that the program has added beside production.json.
+fn copies() -> List<(Text, List<u8>)> {
+  main_host()
+    .edit_disk(disk => disk.files.filter_map((path, contents) => {
+      name = try path.strip_prefix("drama/")
+      is_other = name == "production.json" or name.starts_with("sheets") or name.starts_with(".")
+      if is_other { none } else { ("{name}", copy contents) }
+    }))
+    .sorted()
+}
+
+// Types the keys, and waits until their save has been tried again, if it had to be.
+fn press_and_settle(program: HostProcess, keys: Str) {
+  program.type_text(keys)
+  _ = tasks.sleep(tick + 1s)
+}
+
+test "an edit to production.json is kept in a copy, valid or not" with scenarios {
+  scenarios.run(main, autostart: false, () => {
+    program = start_on("drama --sample")
+    edited = saved_text().replace("Opening up", "Closing up")
+    write_file(production_file, edited)
+    press_and_settle(program, "J")
+    expect copies() is [(name, kept)] and kept == edited.bytes and screen(program).contains(name)
+    expect "{saved_scenes()[1].id} {saved_scenes()[1].title}" == "1-1 Opening up"
+
+    first = copies()
+    press_and_settle(program, "K")
+    expect copies() == first
+
+    write_file(production_file, "oops")
+    press_and_settle(program, "J")
+    expect copies() is [earlier, (name, kept)]
+      and earlier == first[0]
+      and kept == "oops".bytes
+      and screen(program).contains(name)
+
+    program.type_text("q")
+    expect program.wait_for_exit(1s) == 0 and screen(start_on("drama")).contains("1-1 Opening up")
   })
 }
