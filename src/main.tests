@@ -2,7 +2,8 @@
 import tasks
 import extra/tui
 import server/scenarios {
-  HostProcess, becomes_true, main_host, read_file, run_command, start_command, write_file,
+  HostProcess, becomes_true, main_host, read_file, read_file_bytes, run_command, start_command,
+  write_file,
 }
 import ./scene { Scene }
 import ./schedule { Schedule }
@@ -326,5 +327,137 @@ test "an edit to production.json is kept in a copy, valid or not" with scenarios
 
     program.type_text("q")
     expect program.wait_for_exit(1s) == 0 and screen(start_on("drama")).contains("1-1 Opening up")
+  })
+}
+
+// How many file calls to let through before one fails. It's more than a save with a copy makes.
+const most_calls = 90
+type CallCount = Int where 0 <= it <= most_calls
+
+type Event = write(List<u8>) | restore_backup | remove | move_scene(failing_call: CallCount?) | idle
+
+test "each outside edit stays in place until there's a change to save, and then has one copy" (
+  events: List<Event>,
+  are_sheets_blocked: Bool,
+) with scenarios {
+  set_time_limit(120s)
+  scenarios.run(main, autostart: false, () => {
+    // Sheets that can't be saved are tried again at every tick.
+    if are_sheets_blocked { write_file("drama/sheets", "a file that's in the way") }
+    program = start_on("drama --sample")
+    press_and_settle(program, mend_and_approve)
+    backup = saved_text().into_bytes()
+    var own = copy backup, saved_over = List<List<u8>>(), is_on_top = true
+    var expected: List<u8>? = backup
+    for event in events.first_items(8) {
+      match event {
+        :write(contents) => expected = contents
+        :restore_backup => expected = backup
+        :remove => expected = none
+        :move_scene(failing_call) => {
+          if expected is some(edited) and edited != own { saved_over.push(edited) }
+          if failing_call is some(count) {
+            main_host().edit_disk(disk => { disk.failing_calls = [count] })
+          }
+
+          press_and_settle(program, if is_on_top { "J" } else { "K" })
+          main_host().edit_disk(disk => { disk.failing_calls = [] })
+          is_on_top = not is_on_top
+          expect "{saved_scenes()[if is_on_top { 0 } else { 1 }].id}" == "1-1"
+          own = saved_text().into_bytes()
+          expected = own
+        }
+        :idle => {}
+      }
+
+      if event is :write(_) | :restore_backup and expected is some(contents) {
+        write_file(production_file, contents)
+      }
+
+      if event is :remove and read_file_bytes(production_file) is not none {
+        scenarios.remove_file(production_file)
+      }
+
+      _ = tasks.sleep(tick + 1s)
+      expect read_file_bytes(production_file) == expected
+      expect copies().map(((_, kept)) => copy kept) == saved_over
+      if copies().last() is some((name, _)) { expect screen(program).contains(name) }
+    }
+
+    program.type_text("q")
+    expect program.wait_for_exit(10s) is not none and read_file_bytes(production_file) == expected
+    expect copies().all(((name, _)) => program.stderr().contains(name))
+  })
+}
+
+test "whichever call fails, an edit gets one copy and the program's own saves get none"
+    with scenarios {
+  set_time_limit(120s)
+  scenarios.run(main, autostart: false, () => {
+    program = start_on("drama --sample")
+    is_edited = each(true, false)
+    if is_edited { write_file(production_file, "oops") }
+    count = each(0..=most_calls)
+    main_host().edit_disk(disk => { disk.failing_calls = [count] })
+    program.type_text("J")
+    _ = tasks.sleep(1s)
+    is_left = main_host().edit_disk(disk => not replace(edit disk.failing_calls, []).is_empty())
+    if count == most_calls { expect is_left }  // So no call was left out.
+
+    // The second try has something else to write.
+    press_and_settle(program, "J")
+    expect "{saved_scenes()[2].id}" == "1-1" and not screen(program).contains("Not saved")
+    expect copies().size == if is_edited { 1 } else { 0 }
+    expect copies().all(((name, kept)) => kept == "oops".bytes and screen(program).contains(name))
+  })
+}
+
+test "an edit outlasts any fault or power cut in the save that replaces it" with scenarios {
+  scenarios.run(main, autostart: false, () => {
+    program = start_on("drama --sample")
+    write_file(production_file, "oops")
+    simulate(() => {
+      program.type_text("Jq")
+      _ = program.wait_for_exit(1m)
+    })
+
+    scenarios.power_loss()
+    expect saved_text() == "oops"
+      or (copies().any(((_, kept)) => kept == "oops".bytes) and "{saved_scenes()[1].id}" == "1-1")
+  })
+}
+
+test "a copy waits for room, takes a free name, and is named even if it's made on quitting"
+    with scenarios {
+  scenarios.run(main, autostart: false, () => {
+    for session in 1..=2 {
+      program = start_on("drama --sample")
+      own = saved_text()
+      earlier = copies()
+      write_file(production_file, "oops")
+      scenarios.set_disk_fault(:full)
+      press(program, "J", "Not saved")
+      expect saved_text() == "oops" and copies() == earlier
+
+      scenarios.set_disk_fault(:ok)
+      program.type_text(each("q", "\x03"))
+      expect program.wait_for_exit(1s) is not none
+        and saved_scenes().size == 15
+        and saved_text() != own
+      expect copies().size == session and copies().starts_with(earlier)
+      expect copies().last() is some((name, kept))
+        and kept == "oops".bytes
+        and program.stderr().contains(name)
+    }
+  })
+}
+
+test "approving an approved order has nothing to save over an edit" with scenarios {
+  scenarios.run(main, autostart: false, () => {
+    program = start_on("drama --sample")
+    press_and_settle(program, mend_and_approve)
+    write_file(production_file, "oops")
+    press_and_settle(program, "a")
+    expect saved_text() == "oops" and copies().is_empty()
   })
 }
