@@ -3,8 +3,6 @@
 ## Open questions
 - **Should a day that wraps after the next day's call be marked?** It isn't, and it can be approved.
   Each day is only compared with its own limit.
-- **What if production.json is edited while the program is open?** The next change in the program
-  saves over that edit, with no warning. The alternative is to notice, and ask which to keep.
 
 ## Rules that must always hold
 1. No order that I've approved needs an earlier state after an irreversible change.
@@ -14,6 +12,7 @@
 5. A daily sheet names every filmed scene that each of its scenes must match, and no other.
 6. I don't lose work: moving a scene never drops or doubles one, and what I change is saved, or I'm told that it isn't.
 7. No key marks a scene as filmed on a day that hasn't come.
+8. An edit that I saved to production.json before the program began its own save is never lost.
 
 ## Other rules
 - An unscheduled scene holds up approval only if the order would destroy a state that it needs.
@@ -33,6 +32,9 @@
 - A scene that ends after midnight counts for the date that it ends on: editing begins a day later, and it isn't overdue until that date is over. One that ends at midnight exactly keeps its own date.
 - "Today" is the date in Seoul, whatever the computer's time zone.
 - A production.json that says it's approved, but whose order is impossible, opens as a draft. Any other mistake in it stops the program, and the file is left alone.
+- Before the program saves over a production.json that isn't what it last read or wrote, it copies that version, valid or not. The copy takes the first number that's free. If it can't be made, the file is left alone, with the usual warning. The program's own saves never cause a copy, and a missing file is saved afresh.
+- An edited production.json stays where it is until there's a change to save. Trying the sheets again, or approving an order that's already approved, isn't one.
+- The latest copy's name stays on the screen until the program ends, which then prints the name of each copy that it made.
 - The saved sheets are always those of the last approved order, so a draft doesn't change them. If they can't be saved, the warning stays and they're tried again, even after a draft and a restart, since production.json keeps that order beside the draft. The sheet of a day that's been dropped is removed at the next approval.
 - A day that gets a new date takes its scenes with it. A day that's removed leaves them unscheduled.
 - A location is known by its name, whatever its case, so there's no list of them to keep up. That goes for production.json too, where two times for one move are a mistake however they're spelled.

@@ -11,10 +11,12 @@ import extra/term_ui as ui
 import ./app { App }
 import ./plan { Plan }
 import ./production { Production }
+import ./production_file { ProductionFile }
 import ./sample
 import ./storage
 import ./units { Refusal }
 import ./view
+import ./wording
 
 // Schedules a drama's scenes among its filming days, and keeps the production in FOLDER.
 data Options {
@@ -30,10 +32,20 @@ const time_to_stop = 5s
 // How often it looks at the date if no key is pressed, and tries a failed save again.
 const tick = 5s
 
+// Nothing can save over production.json without looking at it first.
+claim never uses files except [
+  io.make_folders,
+  io.lock,
+  ProductionFile.read,
+  ProductionFile.write,
+  storage.save_sheets,
+]
+
 type Failure { message: LogLine }
 
 type State {
   app: App,
+  file: ProductionFile,
   // The revision of the production that the folder holds, which is none until the first save.
   saved_revision: Int? = none,
   // The last approved order, until its sheets are saved.
@@ -51,7 +63,8 @@ fn today_in_seoul() -> Date { time.date(Clock.now() + 9h) }
 
 fn open(folder: Path, wants_sample: Bool) -> State {
   today = today_in_seoul()
-  contents = (storage.load(folder) else storage.Contents {
+  var file = ProductionFile(folder)
+  contents = (storage.load(edit file) else storage.Contents {
     production: Production(if wants_sample { sample.drama(today) } else { Plan {} }),
   }) catch e {
     reason: LogLine = match e {
@@ -64,11 +77,12 @@ fn open(folder: Path, wants_sample: Bool) -> State {
 
   State {
     app: App(contents.production, today),
+    file,
     owed_sheets: contents.owed_sheets.map(owed => Frozen.of(owed)),
   }
 }
 
-fn save_changes(folder: Path, edit state: State) {
+fn save_changes(edit state: State) {
   // A change counts as saved, and a warning is taken down, only once a save has succeeded.
   claim if succeeds
       and (old state.saved_revision != state.app.revision
@@ -84,10 +98,12 @@ fn save_changes(folder: Path, edit state: State) {
   if state.saved_revision == state.app.revision and state.app.save_problem is none { return }
   if state.app.production.is_approved { state.owed_sheets = state.app.production }
   earlier = state.earlier_order()
-  storage.save(folder, state.app.production, earlier, state.app.today)
+  storage.save(edit state.file, state.app.production, earlier, state.app.today)
 
   // These come after the draft, so that sheets which can't be saved don't cost the user's work.
-  if earlier is some(owed) { storage.save_sheets(folder, owed, state.app.today) }
+  if earlier is some(owed) {
+    storage.save_sheets(state.file.folder, owed, state.app.today)
+  }
 
   state.owed_sheets = none
   state.saved_revision = state.app.revision
@@ -95,27 +111,26 @@ fn save_changes(folder: Path, edit state: State) {
 }
 
 // Work goes on after a save fails, with a warning that stays until one succeeds.
-fn save_or_warn(folder: Path, edit state: State) {
+fn save_or_warn(edit state: State) {
   claim state.saved_revision == state.app.revision or state.app.save_problem is not none
 
-  save_changes(folder, edit state) catch e { state.app.save_problem = "{e}" }
+  save_changes(edit state) catch e { state.app.save_problem = "{e}" }
+  state.app.latest_copy = state.file.copies.last()
 }
 
-fn keep_up(folder: Path, edit state: State) {
+fn keep_up(edit state: State) {
   is_due = ui.every("tick", tick)
-  if ui.has_changed("revision", "{state.app.revision}") or is_due {
-    save_or_warn(folder, edit state)
-  }
+  if ui.has_changed("revision", "{state.app.revision}") or is_due { save_or_warn(edit state) }
 }
 
 // Takes over the terminal, runs the view until it ends, and then puts the terminal back.
-fn run_on_screen(folder: Path, edit state: State) -> ui.Ending {
+fn run_on_screen(edit state: State) -> ui.Ending {
   options = ui.Options { uses_mouse: false, uses_alt: false }
   (ending, received) = terminal.full_screen(time_to_stop, screen => with ScreenIo = screen.io() {
     ui.run(edit state, options, (edit draft, edit provider) => with ui.View = edit provider {
       draft.app.set_today(today_in_seoul())
       view.show(edit draft.app)
-      keep_up(folder, edit draft)
+      keep_up(edit draft)
     })
   }) catch e {
     fail Failure { message: "can't use the terminal: {e}" }
@@ -124,6 +139,24 @@ fn run_on_screen(folder: Path, edit state: State) -> ui.Ending {
   // If a signal stopped the program, it exits by that signal once main has returned.
   if received is some(signal) { Signals.exit_with_signal(signal) }
   ending
+}
+
+fn work(edit state: State) -> ui.Ending {
+  // Saving at once finishes any sheets that a crash left stale, and shows a folder that can't be
+  // written before any work is put into it.
+  save_or_warn(edit state)
+  ending = run_on_screen(edit state)
+  save_changes(edit state) catch e {
+    Console.print(storage.encode(state.app.production, state.earlier_order()))
+    fail Failure { message: "can't save, so production.json is printed above: {e}" }
+  }
+
+  ending
+}
+
+// The screen names only the latest copy, and is gone before the last save.
+fn list_copies(file: ProductionFile) {
+  for name in file.copies { io.print_error(wording.copy_kept(name)) }
 }
 
 fn run(folder: Path, wants_sample: Bool) -> ui.Ending {
@@ -138,16 +171,13 @@ fn run(folder: Path, wants_sample: Bool) -> ui.Ending {
     fail Failure { message: "can't lock the folder: {e}" }
   }
 
-  // Saving at once finishes any sheets that a crash left stale, and shows a folder that can't be
-  // written before any work is put into it.
   var state = open(folder, wants_sample)
-  save_or_warn(folder, edit state)
-  ending = run_on_screen(folder, edit state)
-  save_changes(folder, edit state) catch e {
-    Console.print(storage.encode(state.app.production, state.earlier_order()))
-    fail Failure { message: "can't save, so production.json is printed above: {e}" }
+  ending = work(edit state) catch failure {
+    list_copies(state.file)
+    fail failure
   }
 
+  list_copies(state.file)
   ending
 }
 

@@ -1,4 +1,5 @@
 // These tests run the real main on a simulated machine, where waiting takes no time.
+import sim
 import tasks
 import extra/tui
 import server/scenarios {
@@ -280,11 +281,9 @@ test "whatever fails while it saves, the next run opens a whole order, with its 
   })
 }
 
-const production_file = "drama/production.json"
+const saved_path = "drama/production.json"
 
-fn saved_text() -> Text {
-  read_file(production_file) else panic("production.json is there")
-}
+fn saved_text() -> Text { read_file(saved_path) else panic("production.json is there") }
 
 fn saved_scenes() -> List<Scene> { storage.decode(saved_text()).production.order() }
 
@@ -309,7 +308,7 @@ test "an edit to production.json is kept in a copy, valid or not" with scenarios
   scenarios.run(main, autostart: false, () => {
     program = start_on("drama --sample")
     edited = saved_text().replace("Opening up", "Closing up")
-    write_file(production_file, edited)
+    write_file(saved_path, edited)
     press_and_settle(program, "J")
     expect copies() is [(name, kept)] and kept == edited.bytes and screen(program).contains(name)
     expect "{saved_scenes()[1].id} {saved_scenes()[1].title}" == "1-1 Opening up"
@@ -318,7 +317,7 @@ test "an edit to production.json is kept in a copy, valid or not" with scenarios
     press_and_settle(program, "K")
     expect copies() == first
 
-    write_file(production_file, "oops")
+    write_file(saved_path, "oops")
     press_and_settle(program, "J")
     expect copies() is [earlier, (name, kept)]
       and earlier == first[0]
@@ -371,21 +370,21 @@ test "each outside edit stays in place until there's a change to save, and then 
       }
 
       if event is :write(_) | :restore_backup and expected is some(contents) {
-        write_file(production_file, contents)
+        write_file(saved_path, contents)
       }
 
-      if event is :remove and read_file_bytes(production_file) is not none {
-        scenarios.remove_file(production_file)
+      if event is :remove and read_file_bytes(saved_path) is not none {
+        scenarios.remove_file(saved_path)
       }
 
       _ = tasks.sleep(tick + 1s)
-      expect read_file_bytes(production_file) == expected
+      expect read_file_bytes(saved_path) == expected
       expect copies().map(((_, kept)) => copy kept) == saved_over
       if copies().last() is some((name, _)) { expect screen(program).contains(name) }
     }
 
     program.type_text("q")
-    expect program.wait_for_exit(10s) is not none and read_file_bytes(production_file) == expected
+    expect program.wait_for_exit(10s) is not none and read_file_bytes(saved_path) == expected
     expect copies().all(((name, _)) => program.stderr().contains(name))
   })
 }
@@ -396,7 +395,7 @@ test "whichever call fails, an edit gets one copy and the program's own saves ge
   scenarios.run(main, autostart: false, () => {
     program = start_on("drama --sample")
     is_edited = each(true, false)
-    if is_edited { write_file(production_file, "oops") }
+    if is_edited { write_file(saved_path, "oops") }
     count = each(0..=most_calls)
     main_host().edit_disk(disk => { disk.failing_calls = [count] })
     program.type_text("J")
@@ -415,7 +414,7 @@ test "whichever call fails, an edit gets one copy and the program's own saves ge
 test "an edit outlasts any fault or power cut in the save that replaces it" with scenarios {
   scenarios.run(main, autostart: false, () => {
     program = start_on("drama --sample")
-    write_file(production_file, "oops")
+    write_file(saved_path, "oops")
     simulate(() => {
       program.type_text("Jq")
       _ = program.wait_for_exit(1m)
@@ -434,7 +433,7 @@ test "a copy waits for room, takes a free name, and is named even if it's made o
       program = start_on("drama --sample")
       own = saved_text()
       earlier = copies()
-      write_file(production_file, "oops")
+      write_file(saved_path, "oops")
       scenarios.set_disk_fault(:full)
       press(program, "J", "Not saved")
       expect saved_text() == "oops" and copies() == earlier
@@ -452,11 +451,36 @@ test "a copy waits for room, takes a free name, and is named even if it's made o
   })
 }
 
+test "a second edit that lands while the first is being copied is kept too" with scenarios {
+  set_time_limit(120s)
+  scenarios.run(main, autostart: false, () => {
+    program = start_on("drama --sample")
+    write_file(saved_path, "first")
+    operation = each(1..=most_calls)
+    (_, was_in_time) = sim.pause_at_file_operation(
+      operation,
+      1m,
+      () => press_and_settle(program, "J"),
+      _ => {
+        write_file(saved_path, "second")
+        copies().is_empty()
+      },
+    )
+
+    if operation == most_calls { expect was_in_time is none }  // So no operation was left out.
+    _ = tasks.sleep(tick + 1s)
+    if was_in_time == true {
+      expect copies().any(((_, kept)) => kept == "second".bytes)
+        and "{saved_scenes()[1].id}" == "1-1"
+    }
+  })
+}
+
 test "approving an approved order has nothing to save over an edit" with scenarios {
   scenarios.run(main, autostart: false, () => {
     program = start_on("drama --sample")
     press_and_settle(program, mend_and_approve)
-    write_file(production_file, "oops")
+    write_file(saved_path, "oops")
     press_and_settle(program, "a")
     expect saved_text() == "oops" and copies().is_empty()
   })

@@ -4,6 +4,7 @@ import json { Json }
 import time { Date }
 import ./plan { Plan }
 import ./production { Production }
+import ./production_file { ProductionFile }
 import ./scene { Scene }
 import ./schedule { Schedule }
 import ./sheet
@@ -47,12 +48,17 @@ pub fn decode(text: [u8]) -> Contents {
 }
 
 // Returns none if nothing has been saved there yet.
-pub fn load(folder: Path) -> Contents? { decode(try read_if_there("{folder}/production.json")) }
+pub fn load(edit file: ProductionFile) -> Contents? { decode(try file.read()) }
 
-pub fn save(folder: Path, production: Production, owed_sheets: Production?, today: Date) {
-  claim if succeeds { io.save returned _ }
+pub fn save(
+  edit file: ProductionFile,
+  production: Production,
+  owed_sheets: Production?,
+  today: Date,
+) {
+  claim if succeeds { ProductionFile.write returned _ }
   claim if succeeds {
-    any io.save(_, contents, _) returned _ { contents == encode(production, owed_sheets) }
+    any ProductionFile.write(_, contents) returned _ { contents == encode(production, owed_sheets) }
   }
 
   claim if succeeds and production.is_approved { save_sheets returned _ }
@@ -60,8 +66,8 @@ pub fn save(folder: Path, production: Production, owed_sheets: Production?, toda
   // The crew never gets a sheet for an order that isn't approved.
   claim if not production.is_approved { save_sheets never called }
 
-  io.save("{folder}/production.json", encode(production, owed_sheets))
-  if production.is_approved { save_sheets(folder, production, today) }
+  file.write(encode(production, owed_sheets))
+  if production.is_approved { save_sheets(file.folder, production, today) }
 }
 
 // Brings the sheets up to date. One that's already right isn't touched.

@@ -1,4 +1,4 @@
-// How days, times and the work between scenes are written, on the screen and on the sheets.
+// How days, times and other things are written, where the screen shares them with what's printed.
 import time { Date }
 import ./scene { Scene }
 import ./timetable { Reset, Slot }
@@ -31,6 +31,8 @@ pub fn preparation(slot: Slot, scene: Scene) -> List<Text> {
   move = slot.move else return resets
   ["Move {move.from} → {scene.location}, {move.minutes} min"] + resets
 }
+
+pub fn copy_kept(name: Str) -> Text { "Your edit to production.json is kept in {name}." }
 
 expect clock(0) == "00:00" and clock(1439) == "23:59" and clock(1515) == "01:15+1"
 expect short_date(Date { year: 2027, month: 1, day: 10 }) == "Sun 10 Jan"

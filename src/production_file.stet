@@ -1,0 +1,95 @@
+// Reads and writes the bytes of production.json. The user may edit it while the program is open, so
+// a version that isn't the program's own is copied before it's saved over.
+import file_changes
+import io
+
+// This is frozen because the event loop copies it at each key.
+type Version = Frozen<List<u8>>
+
+pub type ProductionFile {
+  pub readonly folder: Path,
+  // What was last read or written.
+  known: Version? = none,
+  // What the last save tried to write, if it failed. It may have gone through all the same.
+  attempted: Version? = none,
+  // The names of the copies that this run has made, with the latest last.
+  pub readonly copies: List<Text> = [],
+  // The name of a copy that failed, which may also be there all the same.
+  attempted_copy: Text? = none,
+}
+
+pub fn ProductionFile.new(folder: Path) -> ProductionFile { ProductionFile { folder } }
+
+fn ProductionFile.path(self) -> Path { "{@folder}/production.json" }
+
+fn matches(version: Version?, contents: [u8]) -> Bool {
+  version is some(bytes) and bytes.value == contents
+}
+
+// Returns none if nothing has been saved there yet.
+pub fn ProductionFile.read(edit self) -> List<u8>? {
+  contents = try file_changes.snapshot(@path()).bytes
+  @known = Frozen.of(copy contents)
+  contents
+}
+
+pub fn ProductionFile.write(edit self, contents: [u8]) {
+  // It's written, unless it's just what was last read or written.
+  claim if succeeds and not matches(old @known, contents) {
+    any file_changes.Snapshot.replace_if_unchanged(_, _, written, _) returned _ {
+      written == contents
+    }
+  }
+
+  // What it saves over is the program's own, or has been copied.
+  claim before file_changes.Snapshot.replace_if_unchanged(found, _, _, _) {
+    if found.bytes is some(replaced) { is_safe_to_replace(old self, replaced) }
+  }
+
+  // So is anything that a later save will take for its own, even after a failure.
+  claim every version: List<u8> {
+    if matches(@known, version) or matches(@attempted, version) {
+      version == contents or is_safe_to_replace(old self, version)
+    }
+  }
+
+  found = file_changes.snapshot(@path())
+  if found.bytes is some(current) {
+    if not matches(@known, current) and not matches(@attempted, current) {
+      // If there's nothing new to save, the edit stays where it is.
+      if matches(@known, contents) and @attempted is none { return }
+      name = @save_copy(current)
+      @copies.push(name)
+    }
+
+    @known = Frozen.of(copy current)
+  }
+
+  @attempted = Frozen.of(copy contents)
+  found.replace_if_unchanged(@path(), contents)
+  @known = @attempted.take()
+}
+
+spec fn is_safe_to_replace(file: ProductionFile, contents: [u8]) -> Bool {
+  matches(file.known, contents)
+    or matches(file.attempted, contents)
+    or any io.save_new(_, kept, _) returned _ { kept == contents }
+}
+
+// Saves these contents under the first name that's free, and returns that name.
+fn ProductionFile.save_copy(edit self, edited: [u8]) -> Text {
+  // One that failed is made again from the start, so that a retry leaves one copy and not two.
+  if @attempted_copy is some(name) and file_changes.snapshot("{@folder}/{name}").bytes == edited {
+    io.remove("{@folder}/{name}")
+  }
+
+  var number = 1
+  while io.exists("{@folder}/{copy_name(number)}") { number += 1 }
+  name = copy_name(number)
+  @attempted_copy = name
+  io.save_new("{@folder}/{name}", edited)
+  @attempted_copy = none
+  name
+}
+
+fn copy_name(number: Int) -> Text { "production.edited-{number}.json" }
