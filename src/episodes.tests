@@ -1,6 +1,7 @@
-import ./driver { Driver, down, escape, on_approved_sample, on_nothing, on_sample }
-import ./fixtures { january, plan_of, scene_on }
+import ./driver { Driver, down, escape, on_approved_sample, on_nothing, on_sample, on_the_ninth }
+import ./fixtures { day_on, january, plan_of, plan_over, scene_on }
 import ./production { Production }
+import ./scene { Scene }
 
 const screen_key = "2"
 
@@ -70,4 +71,50 @@ test "a scene that's being shot at midnight isn't overdue, or on the wrong day" 
   user.app.set_today(january(13))
   expect user.press("").contains("Was 1-1 shot on Mon 11 Jan?")
   expect user.press("n" + screen_key).contains("1 overdue: 1-1")
+}
+
+// The night of the 10th wraps at 08:00, within its limit, and the 11th's call is at 07:00.
+fn on_colliding_days() -> Driver {
+  on_the_ninth(
+    plan_over(
+      [day_on(10, call_hour: 20), day_on(11, call_hour: 7), day_on(12)],
+      [
+        Scene { ..scene_on(10, "1-1"), minutes: 600 },
+        Scene { ..scene_on(10, "1-2"), minutes: 120 },
+        scene_on(11, "1-3"),
+      ],
+    )
+  )
+}
+
+test "a scene that runs into a later day's call is marked, and puts its episode at risk" {
+  var user = on_colliding_days()
+  board = user.press("")
+  expect board.contains("• 1-1") and board.contains("! 1-2") and board.contains("• 1-3")
+  expect board.contains("720/720 min") and board.contains("✓ Approved")
+
+  warning = "Runs into the call of Mon 11 Jan, 07:00"
+  expect not board.contains("Runs into") and user.press("j").contains(warning)
+  _ = user.press("ks")
+  expect user.app.dialog is some(:sheet(page))
+    and page.count("Runs into") == 1
+    and page.cut_text("SCENE 1-2").1?.contains(warning) == true
+
+  episodes = user.press(escape + screen_key)
+  expect episodes.contains("At risk: 1 scene") and not episodes.contains("limit")
+  expect episodes.contains("1 running into a later day's call: 1-2")
+}
+
+test "a scene may end exactly at the next call, or after that of a day with no scenes" {
+  var user = on_colliding_days()
+  (keys, outlook) =
+    each(("lE\t\x1508:00\r", "On track, 5 days spare"), ("lL", "On track, 4 days spare"))
+  expect not user.press(keys + "h").contains("! 1-")
+  expect user.press(screen_key).contains(outlook)
+}
+
+test "a filmed scene that ran into a call is no risk" {
+  var user = on_colliding_days()
+  user.app.set_today(january(11))
+  expect user.press("fyfy").contains("✓ 1-2") and user.press(screen_key).contains("On track")
 }
