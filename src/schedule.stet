@@ -45,6 +45,16 @@ spec fn runs_into_editing(plan: Plan, order: [Scene], episode: Episode) -> Bool 
   }
 }
 
+// The scene at this place in the order ends after the call of this day, which is later than its
+// own and has scenes.
+spec fn runs_into_call(plan: Plan, order: [Scene], at: Int, later: Day) -> Bool {
+  order.get(at)?.day is some(date)
+    and date.day_number() < later.date.day_number()
+    and order.any(scene => scene.day == later.date)
+    and date.day_number() * minutes_per_day + wrap_time(plan, order, at)
+      > later.date.day_number() * minutes_per_day + later.call
+}
+
 pub fn Schedule.new(production: Production, today: Date) -> Schedule {
   // It has every scene, marked as filmed, impossible or past its day's limit exactly if it is.
   claim identical(result.order, production.filmed + production.plan.scenes)
@@ -73,6 +83,17 @@ pub fn Schedule.new(production: Production, today: Date) -> Schedule {
   claim every at, episode in production.plan.episodes {
     if runs_into_editing(production.plan, result.order, episode) {
       result.outlooks[at].is_at_risk()
+    }
+  }
+
+  // No episode is on track while the crew is due elsewhere before one of its scenes can end.
+  claim every index, episode in production.plan.episodes {
+    every at in production.filmed.size..result.order.size {
+      if result.order[at].id.episode == episode.number and any day in production.plan.days {
+        runs_into_call(production.plan, result.order, at, day)
+      } {
+        result.outlooks[index].is_at_risk()
+      }
     }
   }
 
