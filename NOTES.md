@@ -1,8 +1,7 @@
 # Notes
 
 ## Open questions
-- **Should a day that wraps after the next day's call be marked?** It isn't, and it can be approved.
-  Each day is only compared with its own limit.
+None.
 
 ## Rules that must always hold
 1. No order that I've approved needs an earlier state after an irreversible change.
@@ -13,11 +12,14 @@
 6. I don't lose work: moving a scene never drops or doubles one, and what I change is saved, or I'm told that it isn't.
 7. No key marks a scene as filmed on a day that hasn't come.
 8. An edit that I saved to production.json before the program began its own save is never lost.
+9. No episode is "On track" while one of its unfilmed scenes runs into a later day's call.
 
 ## Other rules
 - An unscheduled scene holds up approval only if the order would destroy a state that it needs.
 - Two unscheduled scenes aren't compared until one has a day, even if both cut the same hair on camera.
 - A day that runs over its limit only warns. It's shown in red, and the scenes that end after the limit put their episodes at risk, but it can be approved.
+- A scene that ends after the call of a later day that has scenes is marked like one past its day's limit, and puts its episode at risk unless it's filmed. Ending exactly at that call is fine. This only warns: lengths, times and approval don't change.
+- Its details and its sheet name the first call that it runs into, even once it's filmed. If it's also past its day's limit, that's the reason that its episode gives.
 - Filming is final. A scene can't be unmarked, so marking one asks first.
 - A subject is in its first state when filming begins. A scene that doesn't tag it leaves it alone.
 - A reset that can't be done adds no time, and later resets are counted as if it had been done. So lengths after a clash are provisional.

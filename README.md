@@ -26,7 +26,8 @@ A scene can't be marked as filmed before its day. You can catch up afterwards, b
 - **Filmed scenes stay fixed.** No key, on any screen or dialog, changes, removes or reorders one, and that includes undo. That they come back the same after a restart is only tested.
 - **No key marks a scene as filmed on a day that hasn't come,** on any screen or dialog. Reading today's date in Seoul, and asking about a day that's over, are only tested.
 - **A day's length** is the sum of all its scenes, the moves between them, and each subject's reset from the state that it was left in. A reset takes its shortcut's time, or else that of every change on the way. A move takes its route's time, or else the usual one, and two spellings of a location are one place. The minutes listed before a scene add up to those that are counted, and a scene is marked as past its day's limit exactly when it ends after it.
-- **An episode is ready** exactly when it has scenes and all are filmed. It's at risk exactly when it has no scenes, or one is too late to edit, or one that isn't filmed is unscheduled, overdue, impossible or past its day's limit. A scene that ends after midnight counts for the date that it ends on, and a filmed one counts as shot when it was planned. Which scene and which reason it then lists are only tested, as are the days to spare.
+- **A scene is marked as running into a later day's call** exactly when it ends after the call of a later day that has scenes, and the mark has the first such day in the plan. No episode is on track while one of its unfilmed scenes does that. Saying so in the details and on the sheet is only tested.
+- **An episode is ready** exactly when it has scenes and all are filmed. It's at risk exactly when it has no scenes, or one is too late to edit, or one that isn't filmed is unscheduled, overdue, impossible, past its day's limit or running into a later day's call. A scene that ends after midnight counts for the date that it ends on, and a filmed one counts as shot when it was planned. Which scene and which reason it then lists are only tested, as are the days to spare.
 - **Those marks, lengths and outlooks are never stale.** They're proved of the schedule that the screens and sheets read, which is always that of the current production. Drawing them, and noticing that the date has changed, are only tested.
 - **A daily sheet** has each of its day's scenes, and for each tag a "Must match" list of exactly the filmed scenes that show the subject in one of the tag's states. For a scene that's filmed itself, those are the ones that were filmed before it. That the page names no scene elsewhere that it shouldn't is only tested, as are its times, its layout and picking the day to show or save.
 - **Edits lose nothing.** Moving a scene to another day loses and doubles none. A day that gets a new date or is removed changes only its own scenes' day, and keeps their order. Every tag follows a subject or a state to a name that's free, so renaming hides no clash among the scenes that are left to film. Removing a state makes no change between the others reversible. That the keys and forms ask for the right edit, and swapping two scenes in a lane, are only tested.

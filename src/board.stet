@@ -68,6 +68,10 @@ pub fn details(app: App) {
       "{scene.id} {scene.title} · {scene.location} · {scene.minutes} min{filmed}",
       style: styles.heading,
     )
+    if app.schedule.entries[at].runs_into is some(later) {
+      ui.text("! {wording.runs_into(later)}", style: styles.bad)
+    }
+
     for clash in app.schedule.clashes.filter(each => each.needed_at == at) {
       ui.text(
         "✗ {clash.explain(app.production.plan.subjects, app.schedule.order)}",

@@ -1,6 +1,6 @@
 // Says whether an episode is ready, and which scenes could make it miss its broadcast.
 import time { Date, days_between }
-import ./plan { Episode }
+import ./plan { Day, Episode }
 import ./scene { Scene, SceneId }
 import ./units { minutes_per_day }
 
@@ -11,6 +11,7 @@ pub table Risk | label: Str {
   late         | "too late to edit"
   overdue      | "overdue"
   overtime     | "past the day's limit"
+  collision    | "running into a later day's call"
 }
 
 // A scene, with what the rest of the schedule means for it.
@@ -21,6 +22,8 @@ pub data Entry {
   is_overtime: Bool,
   // When it ends, in minutes after its day's date begins. On a night shoot that's over a day.
   wrap: Int,
+  // The first later day that has scenes, and whose call comes before it ends.
+  runs_into: Day?,
 }
 
 pub data Outlook {
@@ -46,7 +49,8 @@ spec fn is_safe(entry: Entry, episode: Episode, today: Date) -> Bool {
     and (entry.is_filmed
       or (not is_over_by(entry, today.day_number())
         and not entry.is_impossible
-        and not entry.is_overtime))
+        and not entry.is_overtime
+        and entry.runs_into is none))
 }
 
 // Counts the midnights that pass between the start of its day's date and its last minute.
@@ -65,12 +69,16 @@ fn Entry.spare_days(self, episode: Episode) -> Int? {
 pub fn Entry.risk(self, episode: Episode, today: Date) -> Risk? {
   claim (result is none) == is_safe(self, episode, today)
 
+  // It never blames a limit that wasn't passed.
+  claim if result is some(:overtime) { @is_overtime }
+
   if @is_impossible and not @is_filmed { return :impossible }
   day = @scene.day else return :unscheduled
   if @spare_days(episode) is some(spare) and spare < 0 { return :late }
   if @is_filmed { return none }
   if day.is_before(today) and not @is_on(today) { return :overdue }
-  if @is_overtime { :overtime } else { none }
+  if @is_overtime { return :overtime }
+  if @runs_into is none { none } else { :collision }
 }
 
 pub fn Outlook.is_ready(self) -> Bool { 0 < @filmed_count and @filmed_count == @scene_count }
@@ -96,6 +104,24 @@ pub spec fn is_outlook(outlook: Outlook, entries: [Entry], episode: Episode, tod
     and outlook.scene_count == entries.count(entry => entry.scene.id.episode == episode.number)
     and outlook.filmed_count
       == entries.count(entry => entry.scene.id.episode == episode.number and entry.is_filmed)
+}
+
+// It runs into its episode's editing, or is still to be filmed and runs into a call.
+pub spec fn is_harmful(entry: Entry, episode: Episode) -> Bool {
+  (entry.scene.day is some(day)
+      and day.day_number() * minutes_per_day + entry.wrap
+        > (episode.airs.day_number() - episode.editing_days + 1) * minutes_per_day)
+    or (not entry.is_filmed and entry.runs_into is not none)
+}
+
+pub proof fn harm_is_a_risk(outlook: Outlook, entries: [Entry], episode: Episode, today: Date) {
+  require is_outlook(outlook, entries, episode, today)
+
+  claim every entry in entries {
+    if entry.scene.id.episode == episode.number and is_harmful(entry, episode) {
+      outlook.is_at_risk()
+    }
+  }
 }
 
 pub fn outlook(entries: [Entry], episode: Episode, today: Date) -> Outlook {

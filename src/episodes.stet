@@ -31,7 +31,7 @@ pub fn show(edit app: App) {
   })
 
   ui.separator()
-  ui.column(height: :fixed(5), padding: (1, 0), () => {
+  ui.column(height: :fixed(Risk.all.size), padding: (1, 0), () => {
     outlook = app.schedule.outlooks.get(app.item) else return ui.text("Press n to add an episode.")
     for risk in Risk.all {
       ids = outlook.risks.filter_map(((id, found)) => if found == risk { "{id}" } else { none })

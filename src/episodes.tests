@@ -118,3 +118,19 @@ test "a filmed scene that ran into a call is no risk" {
   user.app.set_today(january(11))
   expect user.press("fyfy").contains("✓ 1-2") and user.press(screen_key).contains("On track")
 }
+
+test "an episode that has every kind of risk lists them all" {
+  var plan = plan_of([
+    scene_on(11, "1-1", "hair=cut"),
+    Scene { ..scene_on(12, "1-2"), minutes: 120 },
+    Scene { ..scene_on(12, "1-3"), minutes: 300 },
+    scene_on(13, "1-4", "hair=long"),
+    scene_on(14, "1-5"),
+    scene_on(0, "1-6"),
+  ])
+  (plan.days[1].call, plan.days[2].call) = (23 * 60, 0)
+  var user = Driver(Production(plan))
+  user.app.set_today(january(12))
+  screen = user.press(screen_key)
+  expect Risk.all.all(risk => screen.contains("1 {risk.label}: 1-"))
+}

@@ -15,7 +15,7 @@ Board
   f          mark the next scene as filmed
   s          read the day's sheet
 
-  ✓ filmed    ✗ impossible    ! ends after the day's limit
+  ✓ filmed    ✗ impossible    ! past its day's limit or a later day's call
   ↓ the minutes of moves and resets before a scene
 
 States

@@ -107,7 +107,7 @@ fn card(app: App, at: Size, is_selected: Bool, width: Size) -> List<Run> {
     ("✓", styles.good)
   } else if entry.is_impossible {
     ("✗", styles.bad)
-  } else if entry.is_overtime {
+  } else if entry.is_overtime or entry.runs_into is not none {
     ("!", styles.bad)
   } else {
     ("•", styles.plain)

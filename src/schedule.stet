@@ -1,6 +1,6 @@
 // Everything that follows from a production. It's worked out afresh after each change.
-import time { Date }
-import ./broadcast { Entry, Outlook, is_outlook }
+import time { Date, days_between }
+import ./broadcast { Entry, Outlook, is_harmful, is_outlook }
 import ./continuity { Clash, is_impossible }
 import ./plan { Day, Episode, Plan }
 import ./production { Production }
@@ -67,6 +67,13 @@ pub fn Schedule.new(production: Production, today: Date) -> Schedule {
       and entry.wrap == wrap_time(production.plan, result.order, at)
   }
 
+  // A scene has the first call that it runs into, if there's any.
+  claim every at, entry in result.entries {
+    entry.runs_into == production.plan.days.first_where(
+      day => runs_into_call(production.plan, result.order, at, day)
+    )
+  }
+
   // Each of the plan's days has its own timetable, and each episode its own outlook.
   claim result.days.size == production.plan.days.size
   claim every at, day in production.plan.days {
@@ -119,15 +126,29 @@ pub fn Schedule.new(production: Production, today: Date) -> Schedule {
   }
 
   prove every at in 0..order.size { overtime.has(at) == is_past_limit(plan, order, at) }
+  busy = Set.of(order.filter_map(scene => scene.day))
+  wraps = List.filled_by(order.size, at => wrap_of(days, order[at], at))
+  prove every at in 0..order.size { wraps[at] == wrap_time(plan, order, at) }
   entries = List.filled_by(order.size, at => Entry {
     scene: order[at],
     is_filmed: at < production.filmed.size,
     is_impossible: impossible.has(at),
     is_overtime: overtime.has(at),
-    wrap: wrap_of(days, order[at], at),
+    wrap: wraps[at],
+    runs_into: first_call_run_into(plan, order, busy, at, wraps[at]),
   })
 
   outlooks = plan.episodes.map(episode => broadcast.outlook(entries, episode, today))
+  prove every index, episode in plan.episodes {
+    every at in 0..order.size {
+      if order[at].id.episode == episode.number and is_harmful(entries[at], episode) {
+        outlooks[index].is_at_risk()
+      }
+    }
+  } by {
+    broadcast.harm_is_a_risk(outlooks[index], entries, episode, today)
+  }
+
   Schedule { order, entries, clashes, days, outlooks }
 }
 
@@ -137,6 +158,27 @@ fn wrap_of(days: [ShootingDay], scene: Scene, at: Size) -> Int {
   slot = shooting.timetable.slots.first_where(each => each.at == at)
     else panic("a day has a slot for each of its scenes")
   shooting.day.call + slot.ends
+}
+
+// `busy` has the dates that have scenes, and `wrap` is when the scene at this place in the order
+// ends.
+fn first_call_run_into(plan: Plan, order: [Scene], busy: Set<Date>, at: Size, wrap: Int) -> Day? {
+  proved require at < order.size and wrap == wrap_time(plan, order, at)
+  proved require every date: Date { busy.has(date) == order.any(scene => scene.day == date) }
+
+  claim result == plan.days.first_where(day => runs_into_call(plan, order, at, day))
+
+  date = try order[at].day
+  for later in plan.days {
+    days_later = days_between(date, later.date)
+    if days_later > 0
+        and days_later * minutes_per_day + later.call < wrap
+        and busy.has(later.date) {
+      return later
+    }
+  }
+
+  none
 }
 
 spec fn ShootingDay.ends_late(self, at: Int) -> Bool {

@@ -1,4 +1,4 @@
-import ./fixtures { january, plan_of, scene_on }
+import ./fixtures { january, plan_of, plan_over, scene_on }
 import ./units { CallTime, Minutes }
 
 // Episode 1 has to be shot by the 13th.
@@ -76,4 +76,34 @@ test "a scene is late or overdue by the date that the clock shows in its last mi
 
   outlook = Schedule(Production(plan), january(today)).outlooks[0]
   expect outlook.risks.map(((_, risk)) => "{risk.name}") == expected
+}
+
+data DrawnDay { skips_a_date: Bool, call: CallTime, scenes: List<Minutes> }
+
+test "a scene runs into the first call, on a later day with scenes, that a clock shows before its end" (
+  drawn: List<DrawnDay>,
+) {
+  var days = List<Day>(), scenes = List<Scene>(), date = 10
+  var ends = List<Moment>(), calls = List<(Day, Moment)>()
+  for each in drawn.first_items(5) {
+    date += if each.skips_a_date { 2 } else { 1 }
+    day = Day { date: january(date), call: each.call, limit: minutes_per_day }
+    days.push(day)
+    var clock = day.date.start_of_day() + 1m * day.call
+    if not each.scenes.is_empty() { calls.push((day, clock)) }
+    for minutes in each.scenes.first_items(4) {
+      scenes.push(Scene { ..scene_on(date, "1-{scenes.size + 1}"), minutes })
+      clock += 1m * minutes
+      ends.push(clock)
+    }
+  }
+
+  worked_out = Schedule(Production(plan_over(days, scenes, airs: 31)), january(9))
+  for at, entry in worked_out.entries {
+    own = entry.scene.day else panic("each scene has a day")
+    missed = calls.first_where(((day, call)) => day.date.is_after(own) and call < ends[at])
+    expect entry.runs_into == missed?.0
+    is_listed = worked_out.outlooks[0].risks.any(((id, _)) => id == entry.scene.id)
+    expect is_listed == (missed is not none or entry.is_overtime)
+  }
 }

@@ -1,4 +1,5 @@
 // A daily sheet: the day's timetable, and the filmed scenes that each of its scenes must match.
+import ./plan { Day }
 import ./production { Production }
 import ./scene { Scene, SceneId, Tag, spelling }
 import ./schedule { Schedule, ShootingDay }
@@ -63,6 +64,7 @@ pub fn text(production: Production, schedule: Schedule, shooting: ShootingDay) -
     page.add(
       scene_lines(production.filmed.first_items(slot.at), scene, slot.at < production.filmed.size)
     )
+    page.add(call_warning(schedule.entries[slot.at].runs_into))
     begins = ends
   }
 
@@ -88,6 +90,11 @@ fn lead_in(slot: Slot, scene: Scene, begins: Int, starts: Int) -> Text {
   }
 
   lines + time_column(starts)
+}
+
+fn call_warning(runs_into: Day?) -> Text {
+  later = runs_into else return ""
+  "{indent}! {wording.runs_into(later)}\n"
 }
 
 fn time_column(minutes: Int) -> Text { "{wording.clock(minutes)} ".pad_end(indent.size) }

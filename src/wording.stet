@@ -1,5 +1,6 @@
 // How days, times and other things are written, where the screen shares them with what's printed.
 import time { Date }
+import ./plan { Day }
 import ./scene { Scene }
 import ./timetable { Reset, Slot }
 import ./units { minutes_per_day }
@@ -30,6 +31,10 @@ pub fn preparation(slot: Slot, scene: Scene) -> List<Text> {
   resets = slot.resets.map(work => reset(work))
   move = slot.move else return resets
   ["Move {move.from} → {scene.location}, {move.minutes} min"] + resets
+}
+
+pub fn runs_into(later: Day) -> Text {
+  "Runs into the call of {short_date(later.date)}, {clock(later.call)}"
 }
 
 pub fn copy_kept(name: Str) -> Text { "Your edit to production.json is kept in {name}." }
