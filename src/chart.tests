@@ -18,3 +18,10 @@ test "the cursor runs through the days to the unscheduled scenes, and the board 
   _ = user.press("1")
   expect user.lane() == "3-5"
 }
+
+test "t opens at the highlighted subject" {
+  var user = on_sample()
+  expect user.press(screen_key + down + down + "t").contains("States in 1-1")
+  screen = user.press(right + "\r")
+  expect screen.contains("Ji-woo's hair: long · Café window: smashed")
+}
