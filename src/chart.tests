@@ -1,4 +1,7 @@
-import ./driver { down, on_sample, right }
+import ./driver { Driver, down, on_sample, right }
+import ./fixtures { hair, plan_of, scene_on }
+import ./production { Production }
+import ./scene { Tag }
 
 const screen_key = "5"
 
@@ -24,4 +27,30 @@ test "t opens at the highlighted subject" {
   expect user.press(screen_key + down + down + "t").contains("States in 1-1")
   screen = user.press(right + "\r")
   expect screen.contains("Ji-woo's hair: long · Café window: smashed")
+}
+
+// More subjects than the chart or the dialog has room for.
+const subject_count = 30
+type Row = Int where 0 <= it < subject_count
+
+test "tagging from the chart changes the highlighted subject in the highlighted scene, and no other" (
+  row: Row,
+) {
+  var plan = plan_of([scene_on(11, "1-1"), scene_on(12, "1-2"), scene_on(0, "1-3")])
+  plan.subjects = List.filled_by(subject_count, at => Subject { ..hair(), name: "wig {at}." })
+  var user = Driver(Production(plan))
+  column = each(0..3)
+  _ = user.press(screen_key + down.repeat(row) + right.repeat(column))
+  expect ui.highlighted_text(user.render()).contains("wig {row}.")
+  _ = user.press("t")
+  expect ui.highlighted_text(user.render())
+    .lines()
+    .any(line => line.contains("wig {row}.") and line.contains("not in the scene"))
+  _ = user.press(right + "\r")
+  plan.scenes[column].tags["wig {row}."] = Tag { opens: "long", closes: "long" }
+  expect user.app.production.plan == plan
+
+  // The board has no highlighted subject, so there it opens at the first.
+  _ = user.press("1t")
+  expect user.app.dialog is some(:tags(draft)) and draft.row == 0
 }
