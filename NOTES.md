@@ -30,6 +30,7 @@ None.
 - Only the next scene of an approved order can be marked as filmed. If the crew shot another, move that one up and approve again.
 - A scene whose day is after today can't be marked. The refusal names its day, and changes nothing. One whose day is over is marked after a question about that date, unless it ran into today.
 - A saved production that has filmed scenes on future days still opens, and they stay fixed.
+- On the continuity chart, `t` opens at the highlighted subject.
 - Undo goes back 100 changes, but not past a filming or the start of the session.
 - A scene that ends after midnight counts for the date that it ends on: editing begins a day later, and it isn't overdue until that date is over. One that ends at midnight exactly keeps its own date.
 - "Today" is the date in Seoul, whatever the computer's time zone.

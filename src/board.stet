@@ -40,7 +40,7 @@ pub fn show(edit app: App) {
   if ui.is_pressed(:char('m')) { app.attempt((edit it) => day_editing.pick(edit it)) }
   if ui.is_pressed(:char('n')) { scene_editing.add(edit app) }
   if is_pressed(:enter, 'e') { app.attempt((edit it) => scene_editing.change(edit it)) }
-  if ui.is_pressed(:char('t')) { app.attempt((edit it) => tagging.open(edit it)) }
+  if ui.is_pressed(:char('t')) { app.attempt((edit it) => tagging.open(edit it, row: 0)) }
   if ui.is_pressed(:char('x')) { app.attempt((edit it) => scene_editing.remove(edit it)) }
   if ui.is_pressed(:char('N')) { day_editing.add(edit app) }
   if ui.is_pressed(:char('E')) { app.attempt((edit it) => day_editing.change(edit it)) }

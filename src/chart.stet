@@ -27,7 +27,9 @@ pub fn show(edit app: App) {
   app.item = min(app.item, last)
   if board.is_pressed(:up, 'k') { app.item = max(app.item - 1, 0) }
   if board.is_pressed(:down, 'j') { app.item = min(app.item + 1, last) }
-  if ui.is_pressed(:char('t')) { app.attempt((edit it) => tagging.open(edit it)) }
+  if ui.is_pressed(:char('t')) {
+    app.attempt((edit it) => tagging.open(edit it, row: it.item))
+  }
 
   ui.canvas((edit frame) => draw(edit frame, app))
   ui.column(padding: (1, 0), () => {

@@ -9,15 +9,16 @@ import ./subject { Subject }
 import ./units { Refusal }
 
 // The tags of the plan's scene at index `scene`, as edited so far. `row` is a subject's index.
-pub data Draft { scene: Size, tags: Map<Text, Tag>, row: Size = 0 }
+pub data Draft { scene: Size, tags: Map<Text, Tag>, row: Size }
 
-pub fn open(edit app: App) {
+// Opens the selected scene's tags, with the cursor on the subject at index `row`.
+pub fn open(edit app: App, row: Size) {
   scene = app.selected_in_plan()
   if app.production.plan.subjects.is_empty() {
     fail Refusal { reason: "There's nothing to tag yet. Add a subject on the States screen." }
   }
 
-  app.dialog = :tags(Draft { scene, tags: app.production.plan.scenes[scene].tags })
+  app.dialog = :tags(Draft { scene, tags: app.production.plan.scenes[scene].tags, row })
 }
 
 // Steps through the subject's states, with "not in the scene" between the last and the first.
