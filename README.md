@@ -32,7 +32,7 @@ A scene can't be marked as filmed before its day. You can catch up afterwards, b
 - **A daily sheet** has each of its day's scenes, and for each tag a "Must match" list of exactly the filmed scenes that show the subject in one of the tag's states. For a scene that's filmed itself, those are the ones that were filmed before it. That the page names no scene elsewhere that it shouldn't is only tested, as are its times, its layout and picking the day to show or save.
 - **Edits lose nothing.** Moving a scene to another day loses and doubles none. A day that gets a new date or is removed changes only its own scenes' day, and keeps their order. Every tag follows a subject or a state to a name that's free, so renaming hides no clash among the scenes that are left to film. Removing a state makes no change between the others reversible. That the keys and forms ask for the right edit, and swapping two scenes in a lane, are only tested.
 - **Saving.** Every change to the production is counted, and an attempt to save ends with that production written, unless it's just what was last read or written, or with a warning set. Sheets are only ever saved from an approved order. That a save is attempted after each change, that failed sheets are tried again, and what ends up in the folder, are only tested.
-- **An edit to production.json isn't saved over without a copy.** A save replaces only contents that the program had read or written, or has just saved in a new file. That the copy is named to you, and that retries make no extra copies, are only tested. An edit that lands in the last instant of the program's own save can still be lost.
+- **An edit to production.json isn't saved over without a copy.** A save replaces only contents that the program had read, had tried to write, or has saved in a new file. That the copy is named to you, and that retries make no extra copies, are only tested. An edit that lands in the last instant of the program's own save can still be lost.
 
 These are about calls that return. A key that panics is dropped, with a message on the screen.
 

@@ -22,10 +22,6 @@ pub fn ProductionFile.new(folder: Path) -> ProductionFile { ProductionFile { fol
 
 fn ProductionFile.path(self) -> Path { "{@folder}/production.json" }
 
-fn matches(version: Version?, contents: [u8]) -> Bool {
-  version is some(bytes) and bytes.value == contents
-}
-
 // Returns none if nothing has been saved there yet.
 pub fn ProductionFile.read(edit self) -> List<u8>? {
   contents = try file_changes.snapshot(@path()).bytes
@@ -35,7 +31,7 @@ pub fn ProductionFile.read(edit self) -> List<u8>? {
 
 pub fn ProductionFile.write(edit self, contents: [u8]) {
   // It's written, unless it's just what was last read or written.
-  claim if succeeds and not matches(old @known, contents) {
+  claim if succeeds and (old @known)?.value != contents {
     any file_changes.Snapshot.replace_if_unchanged(_, _, written, _) returned _ {
       written == contents
     }
@@ -48,16 +44,16 @@ pub fn ProductionFile.write(edit self, contents: [u8]) {
 
   // So is anything that a later save will take for its own, even after a failure.
   claim every version: List<u8> {
-    if matches(@known, version) or matches(@attempted, version) {
+    if @known?.value == version or @attempted?.value == version {
       version == contents or is_safe_to_replace(old self, version)
     }
   }
 
   found = file_changes.snapshot(@path())
   if found.bytes is some(current) {
-    if not matches(@known, current) and not matches(@attempted, current) {
+    if @known?.value != current and @attempted?.value != current {
       // If there's nothing new to save, the edit stays where it is.
-      if matches(@known, contents) and @attempted is none { return }
+      if @known?.value == contents and @attempted is none { return }
       name = @save_copy(current)
       @copies.push(name)
     }
@@ -71,8 +67,8 @@ pub fn ProductionFile.write(edit self, contents: [u8]) {
 }
 
 spec fn is_safe_to_replace(file: ProductionFile, contents: [u8]) -> Bool {
-  matches(file.known, contents)
-    or matches(file.attempted, contents)
+  file.known?.value == contents
+    or file.attempted?.value == contents
     or any io.save_new(_, kept, _) returned _ { kept == contents }
 }
 
