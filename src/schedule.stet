@@ -168,6 +168,8 @@ fn first_call_run_into(plan: Plan, order: [Scene], busy: Set<Date>, at: Size, wr
 
   claim result == plan.days.first_where(day => runs_into_call(plan, order, at, day))
 
+  // Most scenes are over by midnight, so there's no need to look through the days for them.
+  if wrap <= minutes_per_day { return none }
   date = try order[at].day
   for later in plan.days {
     days_later = days_between(date, later.date)
