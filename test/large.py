@@ -60,8 +60,15 @@ for name, keys, expected in [
     start = time.monotonic()
     program.press(keys, expected)
     print(f"{name}: {time.monotonic() - start:.2f} s")
+
+edited = (folder / "production.json").read_bytes().replace("장면".encode(), b"Scene")
+(folder / "production.json").write_bytes(edited)
+start = time.monotonic()
+program.press("1J", "production.edited-1.json")
+print(f"move over an edit: {time.monotonic() - start:.2f} s")
 program.quit()
 
+assert [path.read_bytes() for path in folder.glob("production.edited-*")] == [edited]
 assert len(json.loads((folder / "production.json").read_bytes())["filmed"]) == FILMED + 1
 assert len(list((folder / "sheets").iterdir())) == SCENES // PER_DAY
 last_sheet = (folder / "sheets" / f"{date(199)}.txt").read_text(encoding="utf-8").split()
