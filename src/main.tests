@@ -352,7 +352,8 @@ test "each outside edit stays in place until there's a change to save, and then 
       match event {
         :write(contents) => expected = contents
         :restore_backup => expected = backup
-        :remove => expected = none
+        // A save that's tried again makes a missing file afresh.
+        :remove => expected = if are_sheets_blocked { own } else { none }
         :move_scene(failing_call) => {
           if expected is some(edited) and edited != own { saved_over.push(edited) }
           if failing_call is some(count) {
