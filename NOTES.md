@@ -1,7 +1,7 @@
 # Notes
 
 ## Open questions
-None.
+- When a breakdown's missing scenes are kept, should a filmed scene that has no row still be listed? It is for now, since the ticket makes no exception, but a few revised pages then list the rest of their episode's filmed scenes.
 
 ## Rules that must always hold
 1. No order that I've approved needs an earlier state after an irreversible change.
@@ -13,6 +13,9 @@ None.
 7. No key marks a scene as filmed on a day that hasn't come.
 8. An edit that I saved to production.json before the program began its own save is never lost.
 9. No episode is "On track" while one of its unfilmed scenes runs into a later day's call.
+10. A breakdown is applied whole, exactly as previewed, or not at all.
+11. Bringing one in never changes a filmed scene, or the days and order of the scenes that stay.
+12. Writing a breakdown and bringing it straight back changes nothing, whatever the names in it are.
 
 ## Other rules
 - An unscheduled scene holds up approval only if the order would destroy a state that it needs.
@@ -44,3 +47,17 @@ None.
 - A name that's typed is trimmed, and its letters are joined into syllables. One that's left alone in a form stays exactly as it was.
 - A subject or a state can't be removed while a scene is tagged with it, or renamed once a filmed one is. Its times can always be corrected, which also changes the lengths of days that are over.
 - Removing a state adds its change to the next one, which becomes irreversible if either was.
+
+### Breakdowns
+- `o` takes the first free name from breakdown-1.csv on. It has every scene, filmed or not, and a column for every subject.
+- A name that a spreadsheet would run as a formula or turn into a date, such as `=1+1` or `3-4`, is written with a `'` before it, which is dropped on the way back in. Any other `'` is part of the name.
+- A path that's typed is trimmed, and starts from the folder that the program was started in. `~` isn't expanded. The last one is remembered until the program ends.
+- The headings are the first row that isn't empty. The first five go by their position, so a subject can be called Title. A file with only headings changes nothing.
+- A column is empty only if its heading is too. A cell under no heading is a mistake, and a row that ends early has empty cells for the rest.
+- Any mistake refuses the whole file, even one in a filmed scene's row. The cells under a wrong heading aren't checked, nor are the rows from a broken quote on.
+- A title or location that differs from the scene's own only in Unicode form, or in the spaces around it, stays exactly as it was. A location takes the spelling that other scenes, moves or earlier rows give it, as in the form.
+- If states have `>` in their names, a cell may have two readings. The scene's present tag is kept if it's one of them, and otherwise the cell is a mistake.
+- A new scene goes at the end of Unscheduled. A known one keeps its day and place, and its tags for subjects that have no column.
+- A preview always opens with the missing scenes to be cut, and only in episodes that have rows. It lists a filmed scene whose row differs, or is missing from such an episode.
+- An episode's outlook has changed if the words in the Outlook column have. A scene that was impossible already isn't listed. An open preview follows the date at midnight.
+- A breakdown is one change to save and to undo. One that would change nothing keeps the approval and the undo history.
