@@ -31,6 +31,9 @@ pub type Dialog =
   | pick_day(Size)
   | tags(tagging.Draft)
 
+// What a key has asked of the disk. Main does it before the next key is read.
+pub type Request = write_breakdown
+
 pub type App {
   // These are frozen because the event loop copies the App at each key.
   pub readonly production: Frozen<Production>,
@@ -51,6 +54,7 @@ pub type App {
   history: List<Frozen<Plan>> = [],
   pub notice: Notice? = none,
   pub dialog: Dialog? = none,
+  pub request: Request? = none,
 }
   // The schedule that's shown is never stale.
   claim identical(@schedule.value, Schedule(@production, @today))

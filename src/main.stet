@@ -8,7 +8,9 @@ import system
 import terminal
 import time { Date }
 import extra/term_ui as ui
-import ./app { App }
+import ./app { App, Notice, carries_on }
+import ./breakdown
+import ./breakdown_file
 import ./plan { Plan }
 import ./production { Production }
 import ./production_file { ProductionFile }
@@ -39,6 +41,7 @@ claim never uses files except [
   ProductionFile.read,
   ProductionFile.write,
   storage.save_sheets,
+  breakdown_file.save,
 ]
 
 type Failure { message: LogLine }
@@ -118,6 +121,22 @@ fn save_or_warn(edit state: State) {
   state.app.latest_copy = state.file.copies.last()
 }
 
+fn write_breakdown(edit app: App, folder: Path) {
+  path = breakdown_file.save(folder, breakdown.text(app.production)) catch e {
+    fail Refusal { reason: "Can't write the breakdown: {e}" }
+  }
+
+  app.notice = Notice { text: "Wrote the breakdown to {path.display()}" }
+}
+
+fn serve_request(edit app: App, folder: Path) {
+  claim carries_on(old app, app)
+
+  match app.request.take() else return {
+    :write_breakdown => app.attempt((edit it) => write_breakdown(edit it, folder))
+  }
+}
+
 fn keep_up(edit state: State) {
   is_due = ui.every("tick", tick)
   if ui.has_changed("revision", "{state.app.revision}") or is_due { save_or_warn(edit state) }
@@ -130,6 +149,7 @@ fn run_on_screen(edit state: State) -> ui.Ending {
     ui.run(edit state, options, (edit draft, edit provider) => with ui.View = edit provider {
       draft.app.set_today(today_in_seoul())
       view.show(edit draft.app)
+      serve_request(edit draft.app, draft.file.folder)
       keep_up(edit draft)
     })
   }) catch e {

@@ -486,3 +486,30 @@ test "approving an approved order has nothing to save over an edit" with scenari
     expect saved_text() == "oops" and copies().is_empty()
   })
 }
+
+// These keys leave the sample as the breakdowns' cases start from it.
+const approve_on_first_day = "aHHHa"
+
+test "each breakdown is written to a new file, which is named" with scenarios {
+  scenarios.run(main, autostart: false, () => {
+    write_file("drama/breakdown-2.csv", "mine")
+    program = start_on("drama --sample")
+    press(program, approve_on_first_day + "o", "drama/breakdown-1.csv")
+    first = breakdown.text(storage.decode(saved_text()).production)
+    expect read_file("drama/breakdown-1.csv") == first and screen(program).contains("✓ Approved")
+
+    press(program, "xo", "drama/breakdown-3.csv")
+    expect read_file("drama/breakdown-3.csv") is some(second) and second.lines().size == 15
+    expect read_file("drama/breakdown-1.csv") == first
+    expect read_file("drama/breakdown-2.csv") == "mine"
+  })
+}
+
+test "a breakdown that can't be written says so, and leaves no file" with scenarios {
+  scenarios.run(main, autostart: false, () => {
+    program = start_on("drama --sample")
+    scenarios.set_disk_fault(:full)
+    press(program, "o", "Can't write the breakdown")
+    expect copies().is_empty()
+  })
+}
