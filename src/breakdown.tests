@@ -1,6 +1,6 @@
+import csv
 import ./fixtures { january, plan_of, scene_on }
 import ./sample
-import ./scene { Scene }
 
 test "a breakdown has the headings, and then every scene in story order" {
   written = text(Production(sample.drama(january(9))))

@@ -3,6 +3,7 @@ import time { Date }
 import ./plan { Day, Episode, Plan, Route }
 import ./scene { Scene, SceneId, Tag }
 import ./subject { Change, Shortcut, Subject }
+import ./units { Name }
 
 pub fn hair() -> Subject {
   Subject {
@@ -78,3 +79,36 @@ pub fn plan_over(days: [Day], scenes: [Scene], airs: Int = 18) -> Plan {
 }
 
 pub fn ids(scenes: [Scene]) -> Text { scenes.map(each => "{each.id}").join(" ") }
+
+// What means something in CSV, to a spreadsheet or in a subject's cell.
+const awkward_pieces: List<Text> = [
+  "a",
+  "A",
+  "b",
+  " ",
+  " > ",
+  ">",
+  ",",
+  ";",
+  `"`,
+  "'",
+  "=",
+  "+",
+  "-",
+  "@",
+  "＝",
+  "3",
+  "true",
+  "Title",
+  "e\u{301}",
+  "\u{338}",
+  "\u{a0}",
+  "\u{feff}",
+  "\u{1112}\u{1161}",
+]
+
+pub fn awkward_name(choices: [u8]) -> Name {
+  joined =
+    choices.first_items(6).map(choice => awkward_pieces[choice % awkward_pieces.size]).join("")
+  Name.of(joined) else "{joined}a"
+}
