@@ -16,14 +16,16 @@ pub SceneId is Ordered
 pub SceneId is FromText {
   fn read(text: Str) -> SceneId? {
     (episode, rest) = text.cut('-')
-    scene = (try rest).upper_ascii()
-    digits = scene.skip(0, ascii_set("0123456789"))
-    SceneId {
-      episode: try Number.of(try episode.to_int()),
-      number: try Number.of(try scene[..digits].to_int()),
-      letter: try Letter.of(scene[digits..]),
-    }
+    (number, letter) = try read_number_and_letter(try rest)
+    SceneId { episode: try Number.of(try episode.to_int()), number, letter }
   }
+}
+
+// Reads the 12A of 3-12A.
+pub fn read_number_and_letter(text: Str) -> (Number, Letter)? {
+  scene = text.upper_ascii()
+  digits = scene.skip(0, ascii_set("0123456789"))
+  (try Number.of(try scene[..digits].to_int()), try Letter.of(scene[digits..]))
 }
 
 pub spec fn spelling(id: SceneId) -> [u8] {
