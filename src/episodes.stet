@@ -65,7 +65,7 @@ fn cell(episode: Episode, outlook: Outlook, column: Size) -> Run {
   }
 }
 
-fn verdict(outlook: Outlook) -> Run {
+pub fn verdict(outlook: Outlook) -> Run {
   if outlook.is_ready() {
     if outlook.is_at_risk() {
       return Run { text: "Ready, but shot late", style: styles.bad }
