@@ -1,8 +1,10 @@
 // The state of the interface, and what the user can do to it. There are no ports here, so the
 // caller says what day it is.
 import time { Date }
+import ./breakdown_reader { Mistakes }
 import ./form { Form }
 import ./plan { Plan }
+import ./preview { Preview }
 import ./production { Production, films_nothing_ahead, keeps_filmed, refuse_if_ahead }
 import ./scene { SceneId }
 import ./schedule { Schedule }
@@ -30,9 +32,11 @@ pub type Dialog =
   | form(Form)
   | pick_day(Size)
   | tags(tagging.Draft)
+  | mistakes(Frozen<Mistakes>)
+  | preview(Frozen<Preview>)
 
 // What a key has asked of the disk. Main does it before the next key is read.
-pub type Request = write_breakdown
+pub type Request = read_breakdown | write_breakdown
 
 pub type App {
   // These are frozen because the event loop copies the App at each key.
@@ -55,6 +59,8 @@ pub type App {
   pub notice: Notice? = none,
   pub dialog: Dialog? = none,
   pub request: Request? = none,
+  // The last one that was typed.
+  pub breakdown_path: Text = "",
 }
   // The schedule that's shown is never stale.
   claim identical(@schedule.value, Schedule(@production, @today))

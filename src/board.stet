@@ -3,6 +3,7 @@ import extra/term_ui as ui
 import extra/tui
 import ./app { App, carries_on }
 import ./day_editing
+import ./importing
 import ./lanes
 import ./scene_editing
 import ./styles
@@ -45,6 +46,7 @@ pub fn show(edit app: App) {
   if ui.is_pressed(:char('N')) { day_editing.add(edit app) }
   if ui.is_pressed(:char('E')) { app.attempt((edit it) => day_editing.change(edit it)) }
   if ui.is_pressed(:char('X')) { app.attempt((edit it) => day_editing.remove(edit it)) }
+  if ui.is_pressed(:char('i')) { importing.ask_for_path(edit app) }
   if ui.is_pressed(:char('o')) { app.request = :write_breakdown }
 
   ui.canvas((edit frame) => lanes.draw(edit frame, app))

@@ -1,5 +1,6 @@
 // The files that breakdowns are kept in.
 import io
+import system
 
 // Saves these contents under the first name that's free, and returns its path.
 pub fn save(folder: Path, contents: [u8]) -> Path {
@@ -14,3 +15,17 @@ pub fn save(folder: Path, contents: [u8]) -> Path {
 }
 
 fn numbered(folder: Path, number: Int) -> Path { "{folder}/breakdown-{number}.csv" }
+
+// `typed` is a path from the user, who may keep a spreadsheet anywhere.
+pub fn read(typed: Str) -> List<u8> {
+  claim never uses files except [files.read]
+
+  path = system.any_path(typed)
+
+  // Reading a pipe or a device could freeze the screen for good.
+  if io.stat(path) is some(found) and found.kind is not :file | :folder {
+    fail io.error(path, :not_file)
+  }
+
+  io.read(path)
+}

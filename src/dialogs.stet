@@ -5,6 +5,7 @@ import ./app { App, carries_on }
 import ./day_editing
 import ./episodes
 import ./form { Field, Form }
+import ./importing
 import ./moves
 import ./scene_editing
 import ./states
@@ -17,6 +18,7 @@ const help_page: Str = embed "help.txt"
 pub fn show(edit app: App) {
   claim carries_on(old app, app)
 
+  importing.follow_date(edit app)
   match app.dialog else return {
     :confirm_filming => confirm_filming(edit app)
     :help => read_page(edit app, "Keys", help_page)
@@ -24,6 +26,8 @@ pub fn show(edit app: App) {
     :form(form) => fill_in(edit app, form)
     :pick_day(lane) => day_editing.show_picker(edit app, lane)
     :tags(draft) => tagging.show(edit app, draft)
+    :mistakes(mistakes) => importing.show_mistakes(edit app, mistakes)
+    :preview(shown) => importing.show_preview(edit app, shown)
   }
 }
 
@@ -91,7 +95,12 @@ fn fill_in(edit app: App, take form: Form) {
       }
     )
     if form.problem is some(problem) { ui.text(problem, style: styles.bad) }
-    key_hints([("↑↓", "field"), ("Ctrl-U", "clear"), ("Enter", "save"), ("Esc", "cancel")])
+    if form.target is :breakdown {
+      key_hints([("Ctrl-U", "clear"), ("Enter", "preview"), ("Esc", "cancel")])
+    } else {
+      key_hints([("↑↓", "field"), ("Ctrl-U", "clear"), ("Enter", "save"), ("Esc", "cancel")])
+    }
+
     if ui.is_pressed(:escape) { is_canceled = true }
   })
 
@@ -133,5 +142,6 @@ fn submit(edit app: App, form: Form) {
     :state(subject, position) => states.submit_state(edit app, subject, position, form.fields)
     :shortcut(subject, at) => states.submit_shortcut(edit app, subject, at, form.fields)
     :move(between) => moves.submit(edit app, between, form.fields)
+    :breakdown => importing.submit(edit app, form.fields)
   }
 }

@@ -3,6 +3,7 @@ import extra/term_ui as ui
 import extra/tui { Frame }
 import ./app { App }
 import ./fixtures { january }
+import ./importing
 import ./plan { Plan }
 import ./production { Production }
 import ./sample
@@ -56,6 +57,12 @@ pub fn on_the_ninth(plan: Plan) -> Driver {
   user.app.set_today(january(9))
   _ = user.press("a")
   user
+}
+
+// Does what main does with a breakdown's file, and returns the text on the screen.
+pub fn Driver.bring_in(edit self, contents: [u8]) -> Text {
+  importing.open(edit @app, contents)
+  @press("")
 }
 
 // Lists the scenes in the selected lane.

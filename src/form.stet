@@ -15,6 +15,8 @@ pub type Target =
   | shortcut(subject: Size, at: Size?)
   // Here a none means the usual move.
   | move((Name, Name)?)
+  // This one only asks for a file.
+  | breakdown
 
 // `hint` is shown while the field is empty. If there are `choices`, the value is one of them.
 pub data Field { label: Text, value: Text = "", hint: Text = "", choices: List<Text> = [] }

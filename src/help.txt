@@ -14,6 +14,7 @@ Board
   a          approve the order, and save the daily sheets
   f          mark the next scene as filmed
   s          read the day's sheet
+  i          bring in a breakdown from a spreadsheet, after a preview
   o          write every scene to a new breakdown, for a spreadsheet
 
   ✓ filmed    ✗ impossible    ! past its day's limit or a later day's call

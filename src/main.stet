@@ -11,6 +11,7 @@ import extra/term_ui as ui
 import ./app { App, Notice, carries_on }
 import ./breakdown
 import ./breakdown_file
+import ./importing
 import ./plan { Plan }
 import ./production { Production }
 import ./production_file { ProductionFile }
@@ -41,6 +42,7 @@ claim never uses files except [
   ProductionFile.read,
   ProductionFile.write,
   storage.save_sheets,
+  breakdown_file.read,
   breakdown_file.save,
 ]
 
@@ -121,6 +123,14 @@ fn save_or_warn(edit state: State) {
   state.app.latest_copy = state.file.copies.last()
 }
 
+fn read_breakdown(edit app: App) {
+  contents = breakdown_file.read(app.breakdown_path) catch e {
+    fail Refusal { reason: "Can't read {e}" }
+  }
+
+  importing.open(edit app, contents)
+}
+
 fn write_breakdown(edit app: App, folder: Path) {
   path = breakdown_file.save(folder, breakdown.text(app.production)) catch e {
     fail Refusal { reason: "Can't write the breakdown: {e}" }
@@ -133,6 +143,9 @@ fn serve_request(edit app: App, folder: Path) {
   claim carries_on(old app, app)
 
   match app.request.take() else return {
+    :read_breakdown => read_breakdown(edit app) catch refusal {
+      importing.ask_for_path(edit app, refusal.reason)
+    }
     :write_breakdown => app.attempt((edit it) => write_breakdown(edit it, folder))
   }
 }

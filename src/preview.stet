@@ -22,6 +22,7 @@ pub type Preview {
   // The date that the episodes' outlooks go by.
   pub readonly today: Date,
   pub readonly plan: Plan,
+  pub readonly has_changes: Bool,
   pub readonly counts: Text,
   pub readonly items: List<Item>,
 }
@@ -53,7 +54,7 @@ pub fn Preview.new(
     {impossible.size} newly impossible, {days.size.with_noun("day", "days")} and {outlooks.size.with_noun("episode", "episodes")} affected
     """
   items = scene_items(scenes, plan.subjects) + filmed + impossible + days + outlooks
-  Preview { rows, missing, today, plan, counts, items }
+  Preview { rows, missing, today, has_changes: plan != production.plan, plan, counts, items }
 }
 
 fn scene_items(scenes: Differences, subjects: [Subject]) -> List<Item> {
