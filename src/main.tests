@@ -1,4 +1,5 @@
 // These tests run the real main on a simulated machine, where waiting takes no time.
+import codec
 import sim
 import tasks
 import extra/tui
@@ -6,6 +7,7 @@ import server/scenarios {
   HostProcess, becomes_true, main_host, read_file, read_file_bytes, run_command, start_command,
   write_file,
 }
+import ./fixtures { id }
 import ./scene { Scene }
 import ./schedule { Schedule }
 import ./sheet
@@ -511,5 +513,97 @@ test "a breakdown that can't be written says so, and leaves no file" with scenar
     scenarios.set_disk_fault(:full)
     press(program, "o", "Can't write the breakdown")
     expect copies().is_empty()
+  })
+}
+
+const revised_pages = """
+  Episode,Scene,Title,Location,Minutes
+  1,3,The wrong order,Café,150
+  1,3a,"Wait, come back",café,40
+  """
+
+test "a breakdown that's brought straight back changes nothing" with scenarios {
+  scenarios.run(main, autostart: false, () => {
+    program = start_on("drama --sample")
+    press(program, approve_on_first_day, "✓ Approved")
+    before = saved_text()
+    press(program, "oidrama/breakdown-1.csv\r", "Nothing would change.")
+    press(program, "y", "Nothing has changed.")
+    expect saved_text() == before and screen(program).contains("✓ Approved")
+  })
+}
+
+test "y saves what was previewed, whatever has become of the file, and leaves the sheets"
+    with scenarios {
+  scenarios.run(main, autostart: false, () => {
+    write_file("pages.csv", revised_pages)
+    program = start_on("drama --sample")
+    press(program, approve_on_first_day, "✓ Approved")
+    approved = sheets()
+    press(program, "ipages.csv\r", "1 to add, 4 to cut, 1 to change")
+    if each(true, false) {
+      scenarios.remove_file("pages.csv")
+    } else {
+      write_file("pages.csv", revised_pages.replace("150", "5"))
+    }
+
+    press(program, "c", "555 → 585 min")
+    press(program, "y", "585/600 min")
+    expect not storage.decode(saved_text()).production.is_approved and sheets() == approved
+    expect saved_scenes().size == 16 and saved_scenes()[1].minutes == 150
+  })
+}
+
+test "whatever fails while it's saved, a breakdown is there whole or not at all" with scenarios {
+  scenarios.run(main, autostart: false, () => {
+    write_file("pages.csv", revised_pages)
+    program = start_on("drama --sample")
+    before = saved_scenes()
+    press(program, "ipages.csv\r", "1 to add")
+    simulate(() => {
+      program.type_text("yq")
+      _ = program.wait_for_exit(1m)
+    })
+
+    was_saved = program.exit_code() == 0
+    scenarios.power_loss()
+    after = saved_scenes()
+    is_whole = after.size == 12 and after[0].minutes == 150 and "{after[11].id}" == "1-3A"
+    expect is_whole or (after == before and not was_saved)
+  })
+}
+
+test "a Korean breakdown comes in from UTF-8, and is refused from CP949" with scenarios {
+  scenarios.run(main, autostart: false, () => {
+    headings = "episode,scene,title,location,minutes,,\r\n"
+    write_file("utf8.csv", "\u{feff}{headings}{`2,6,"그가 ""안녕""이라고 했다", 옥상 ,45,,`}\r\n")
+    row = codec.from_hex(
+      "322c362c22b1d7b0a1202222bec8b3e72222c0ccb6f3b0ed20c7dfb4d9222c20bfc1bbf3202c34352c2c0d0a"
+    ) else panic("that's hex")
+    write_file("cp949.csv", concat([headings, row]))
+    program = start_on("drama --sample")
+    press(program, "icp949.csv\r", `Save it as "CSV UTF-8".`)
+    press(program, "\x15utf8.csv\rcy", "Brought in the breakdown.")
+    added = Scene { id: id("2-6"), title: `그가 "안녕"이라고 했다`, location: "옥상", minutes: 45 }
+    expect saved_scenes().size == 16 and saved_scenes()[15] == added
+  })
+}
+
+test "a file that can't be used leaves its path to be mended, and i starts with the last one"
+    with scenarios {
+  scenarios.run(main, autostart: false, () => {
+    write_file("scripts/pages.csv", revised_pages)
+    write_file("scripts/empty.csv", "")
+    program = start_on("drama --sample")
+    before = saved_text()
+    press(program, "i\r", "Type the path of a CSV file.")
+    press(program, "scripts\r", "Can't read \"scripts\"")
+    press(program, "/empty.csv\r", "That file is empty.")
+    press(program, "\x15scripts/pages\r", "no such file")
+    press(program, ".csv \r", "1 to add")
+    press(program, "n", "q quit")
+    press(program, "i", "scripts/pages.csv")
+    press(program, "\r", "1 to add")
+    expect saved_text() == before
   })
 }
