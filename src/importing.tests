@@ -2,7 +2,10 @@ import ./breakdown
 import ./driver { Driver, down, end, escape, home, on_the_ninth }
 import ./episodes
 import ./fixtures { january }
+import ./production { Production }
 import ./sample
+import ./scene { SceneId, Tag }
+import ./units { Minutes }
 
 // The sample after a, H, H, H and a, on Saturday 9 January.
 fn on_approved_ninth() -> Driver {
@@ -20,7 +23,7 @@ fn Driver.dialog_rows(edit self) -> List<Text> {
   })
 }
 
-fn Driver.outlook(edit self, episode: Int) -> Text {
+fn Driver.outlook(self, episode: Int) -> Text {
   verdict = episodes.verdict(@app.schedule.outlooks[episode - 1])
   verdict.text
 }
@@ -177,4 +180,109 @@ test "a preview's outlooks follow the date" {
   expect user.bring_in(revised_episode).contains("Episode 1: On track")
   user.app.set_today(january(10))
   expect user.dialog_rows().all(row => not row.starts_with("Episode 1"))
+}
+
+// A row for one of the sample's scenes, or for one of the three after them in an episode.
+data DrawnRow { episode: u8, number: u8, minutes: Minutes?, hair: (u8, u8)? }
+
+const hair = "Ji-woo's hair"
+
+// Returns the scene that a row stands for, as it should be on the board.
+fn DrawnRow.scene(self, production: Production) -> Scene {
+  id = SceneId { episode: 1 + @episode % 3, number: 1 + @number % 8 }
+  var scene = production.order().first_where(each => each.id == id)
+    else Scene { id, title: "New", location: "Café", minutes: 30 }
+  if @minutes is some(minutes) { scene.minutes = minutes }
+  if @hair is some((opens, closes)) {
+    states = production.plan.subjects[0].states()
+    if opens % 4 == 3 {
+      scene.tags.retain((name, _) => name != hair)
+    } else {
+      scene.tags[hair] = Tag { opens: states[opens % 4], closes: states[closes % 3] }
+    }
+  }
+
+  scene
+}
+
+fn file_of(rows: [Scene]) -> Text {
+  var file = "Episode,Scene,Title,Location,Minutes,{hair}\n"
+  for row in rows {
+    cell = row.tags.get(hair).map(tag => "{tag.opens}>{tag.closes}") else ""
+    file.add(
+      "{row.id.episode},{row.id.number},\"{row.title}\",{row.location},{row.minutes},{cell}\n"
+    )
+  }
+
+  file
+}
+
+fn Driver.is_impossible(self, id: SceneId) -> Bool {
+  @app.schedule.entries.any(entry => entry.scene.id == id and entry.is_impossible)
+}
+
+test "y does what the rows say, and the preview said all of that and no more" (
+  drawn: List<DrawnRow>,
+  filmed: u8,
+  keeps: Bool,
+) {
+  set_time_limit(120s)
+  var user = on_approved_ninth()
+  _ = user.press("kkkk" + "fy".repeat(filmed % 6))
+  user.session = ui.Session.new((100, 200))
+  before = copy user
+  production = before.app.production
+  var rows = List<Scene>()
+  for row in drawn.map(each => each.scene(production)) {
+    if rows.all(each => each.id != row.id) { rows.push(row) }
+  }
+
+  _ = user.bring_in(file_of(rows))
+  shown = user.press(if keeps { "c" } else { "" })
+  _ = user.press("y")
+
+  var expected = List<Scene>()
+  for at, scene in production.order() {
+    row = rows.first_where(each => each.id == scene.id)
+    is_missing = row is none and rows.any(each => each.id.episode == scene.id.episode)
+    differs = row is some(given) and given != scene
+    is_filmed = at < production.filmed.size
+    is_cut = is_missing and not keeps and not is_filmed
+    expect shown.contains("{scene.id} {scene.title} is filmed")
+      == (is_filmed and (is_missing or differs))
+    expect shown.contains("Change {scene.id} ") == (differs and not is_filmed)
+    expect shown.contains("Cut {scene.id} ") == is_cut
+    if not is_cut {
+      expected.push(if is_filmed { scene } else { row else scene })
+    }
+  }
+
+  for row in rows {
+    is_new = production.order().all(scene => scene.id != row.id)
+    expect shown.contains("Add {row.id} ") == is_new
+    if is_new { expected.push(row) }
+  }
+
+  expect user.app.production.order() == expected and user.app.production.filmed == production.filmed
+  is_same = expected == production.order()
+  expect user.app.production.is_approved == is_same
+    and shown.contains("Nothing would change") == is_same
+  for scene in expected {
+    expect shown.contains("✗ {scene.id} ") == user.is_impossible(scene.id)
+  }
+
+  for at, day in production.plan.days {
+    (was, now) = (before.lengths()[at], user.lengths()[at])
+    expect shown.contains("{day.date.day} Jan: {was} → {now} min") == (was != now)
+  }
+
+  for episode in 1..=3 {
+    (was, now) = (before.outlook(episode), user.outlook(episode))
+    expect shown.contains("Episode {episode}: {was} → {now}") == (was != now)
+  }
+
+  if not is_same {
+    _ = user.press("u")
+    expect user.app.production.plan == production.plan
+  }
 }
