@@ -1,7 +1,9 @@
 #!/usr/bin/env python3
 """Runs the built program on a daily drama: 120 episodes, 3,600 scenes, 200 days and 100 subjects."""
+import csv
 import datetime
 import json
+import os
 import pathlib
 import time
 
@@ -28,6 +30,12 @@ def scene(at):
         "tags": {f"Subject {each}": {"opens": state, "closes": state} for each in subjects},
         "day": date(at // PER_DAY),
     }
+
+
+def timed(name, keys, expected):
+    start = time.monotonic()
+    program.press(keys, expected)
+    print(f"{name}: {time.monotonic() - start:.2f} s")
 
 
 scenes = [scene(at) for at in range(SCENES)]
@@ -57,15 +65,11 @@ for name, keys, expected in [
     ("chart", "5", "for good"),
     ("moves", "4", "usual"),
 ]:
-    start = time.monotonic()
-    program.press(keys, expected)
-    print(f"{name}: {time.monotonic() - start:.2f} s")
+    timed(name, keys, expected)
 
 edited = (folder / "production.json").read_bytes().replace("장면".encode(), b"Scene")
 (folder / "production.json").write_bytes(edited)
-start = time.monotonic()
-program.press("1J", "production.edited-1.json")
-print(f"move over an edit: {time.monotonic() - start:.2f} s")
+timed("move over an edit", "1J", "production.edited-1.json")
 program.quit()
 
 assert [path.read_bytes() for path in folder.glob("production.edited-*")] == [edited]
@@ -74,3 +78,42 @@ assert len(list((folder / "sheets").iterdir())) == SCENES // PER_DAY
 last_sheet = (folder / "sheets" / f"{date(199)}.txt").read_text(encoding="utf-8").split()
 assert "61-1" in last_sheet and "101-1" in last_sheet
 assert "60-30" not in last_sheet and "101-2" not in last_sheet
+
+
+def saved_scenes():
+    saved = json.loads((folder / "production.json").read_bytes())
+    return saved["filmed"], saved["plan"]["scenes"]
+
+
+# The breakdown goes out and comes straight back, and then comes back with every row changed.
+filmed, waiting = saved_scenes()
+program = Program("daily")
+timed("write a breakdown", "o", "breakdown-1.csv")
+timed("preview no change", "idaily/breakdown-1.csv\r", "Nothing would change.")
+with open(folder / "breakdown-1.csv", encoding="utf-8-sig", newline="") as file:
+    headings, *rows = csv.reader(file)
+assert len(headings) == 5 + SUBJECTS and [f"{row[0]}-{row[1]}" for row in rows] == [
+    each["id"] for each in scenes
+]
+with open("revised.csv", "w", encoding="utf-8", newline="") as file:
+    csv.writer(file).writerows([headings] + [row[:4] + [30, "before"] + row[6:] for row in rows])
+timed("preview every row changed", "ni\x15revised.csv\r", f"{len(waiting)} to change")
+timed("keep the missing scenes", "c", "are kept")
+timed("apply", "y", "Brought in")
+program.quit()
+changed = {"Subject 0": {"opens": "before", "closes": "before"}}
+revised = [{**each, "minutes": 30, "tags": {**each["tags"], **changed}} for each in waiting]
+assert saved_scenes() == (filmed, revised)
+
+# The whole drama comes in at once. A pipe that nobody writes to doesn't freeze the screen.
+saved = {"is_approved": False, "filmed": [], "plan": {**plan, "scenes": []}}
+(folder / "production.json").write_text(json.dumps(saved), encoding="utf-8")
+os.mkfifo("pipe")
+program = Program("daily")
+program.press("ipipe\r", "Can't read")
+timed("preview all as new", f"\x15{(folder / 'breakdown-1.csv').resolve()}\r", f"{SCENES} to add")
+timed("apply", "y", "Brought in")
+program.quit()
+assert [(each["id"], each["tags"]) for each in saved_scenes()[1]] == [
+    (each["id"], each["tags"]) for each in scenes
+]
