@@ -21,6 +21,22 @@ If you edit production.json while the program is open, it doesn't read or merge 
 
 A scene can't be marked as filmed before its day. You can catch up afterwards, but **the program can't know when a scene was really shot.** It asks whether that was on the scene's day, and takes your word for good. If it was shot on another day, move it there and approve the order before you mark it, or its episode may say "Ready" when it was shot too late.
 
+## Breakdowns
+On the board, `o` writes every scene to a new file, such as `drama/breakdown-1.csv`, which a spreadsheet can open. `i` asks for the path of one to bring in. Save it as "CSV UTF-8", with these five headings and then any of your subjects, and add its episodes, subjects and states first.
+
+    Episode,Scene,Title,Location,Minutes,Min-jun's face
+    1,1,Opening up,Café,90,
+    1,2,Late for the bus,Bukchon,80,unhurt
+    1,3,The wrong order,Café,150,bruised
+    1,3A,"Wait, come back",Café,40,unhurt > bruised
+    1,5,Ramyeon at two,Rooftop,100,unhurt
+
+A subject's cell is its state, or a change on camera, or empty if it isn't in the scene. A subject with no column keeps its tags.
+
+On the sample, that file adds 1-3A to Unscheduled, changes 1-3 where it stands, and cuts 1-4, since episode 1 has rows and 1-4 has none. You see that first, with any scenes that become impossible, and the days and episodes that change. If the file has only a few revised pages, press `c` to keep the missing scenes. Then `y` applies it, as one change that `u` undoes, and `n` leaves everything as it was.
+
+A filmed scene is never changed or cut, but you're told if its row differs or is missing. A file with mistakes is refused whole, and they're listed by row and column.
+
 ## What's proved
 - **No approved order needs an earlier state after an irreversible change,** even if it was read from an edited file. That covers filmed and unscheduled scenes, but unscheduled ones aren't compared with each other. Approval refuses no other order, filming a scene never leaves another impossible, and every reset in an approved order can be done. A scene is marked as impossible exactly when it needs such a state. The sentence that says why is only tested.
 - **Filmed scenes stay fixed.** No key, on any screen or dialog, changes, removes or reorders one, and that includes undo. That they come back the same after a restart is only tested.
@@ -31,6 +47,8 @@ A scene can't be marked as filmed before its day. You can catch up afterwards, b
 - **Those marks, lengths and outlooks are never stale.** They're proved of the schedule that the screens and sheets read, which is always that of the current production. Drawing them, and noticing that the date has changed, are only tested.
 - **A daily sheet** has each of its day's scenes, and for each tag a "Must match" list of exactly the filmed scenes that show the subject in one of the tag's states. For a scene that's filmed itself, those are the ones that were filmed before it. That the page names no scene elsewhere that it shouldn't is only tested, as are its times, its layout and picking the day to show or save.
 - **Edits lose nothing.** Moving a scene to another day loses and doubles none. A day that gets a new date or is removed changes only its own scenes' day, and keeps their order. Every tag follows a subject or a state to a name that's free, so renaming hides no clash among the scenes that are left to film. Removing a state makes no change between the others reversible. That the keys and forms ask for the right edit, and swapping two scenes in a lane, are only tested.
+- **A breakdown's plan.** Given its rows, the scenes that stay keep their days and their order, and take their rows' details. The new ones follow them, unscheduled and in the rows' order. A scene is cut exactly when you're cutting, it isn't filmed, and its episode has rows but it has none. Nothing else in the plan changes, and nor does a filmed scene. A key in the preview applies the whole plan that the preview holds, or nothing, and one that changes nothing keeps the approval. The comparison that the preview is worded from misses no scene that's added, cut or changed. Reading the file, the preview's words, undoing it, and that what `o` wrote comes back unchanged, are only tested.
+- **`o` only creates a file,** with a call that fails if the name is taken, and `i` only reads one. Since you can type any path, the program is allowed to read any file, but it writes only in its folder.
 - **Saving.** Every change to the production is counted, and an attempt to save ends with that production written, unless it's just what was last read or written, or with a warning set. Sheets are only ever saved from an approved order. That a save is attempted after each change, that failed sheets are tried again, and what ends up in the folder, are only tested.
 - **An edit to production.json isn't saved over without a copy.** A save replaces only contents that the program had read, had tried to write, or has saved in a new file. That the copy is named to you, and that retries make no extra copies, are only tested. An edit that lands in the last instant of the program's own save can still be lost.
 
@@ -39,7 +57,7 @@ These are about calls that return. A key that panics is dropped, with a message 
 ## What's checked or tested
 Every edit and every file is checked as the program runs: ids and names are unique, a move has one time, what a scene names exists, the order follows the days, and the filmed scenes don't clash among themselves. That check is what refuses a name that's taken, or a new name for something that a filmed scene is tagged with.
 
-The screens, the forms, what undo brings back, and loading are only tested. The tests include random keys, days and sheets compared with ones worked out by hand, a failing disk, power cuts, two copies at once, and a drama of 3,600 scenes, where approving or filming takes about a second.
+The screens, the forms, what undo brings back, and loading are only tested. The tests include random keys, days and sheets compared with ones worked out by hand, a failing disk, power cuts, two copies at once, and a drama of 3,600 scenes, where approving or filming takes about a second, and writing, previewing or applying a breakdown about a tenth of one. Random breakdowns are compared with a plain model, and written and read back with awkward names.
 
 ## Where things are
 | In src/ | What they have |
@@ -50,4 +68,6 @@ The screens, the forms, what undo brings back, and loading are only tested. The 
 | app, form, view, dialogs | The interface's state, and what its screens share |
 | board, lanes, scene_editing, day_editing, tagging | The board |
 | episodes, states, moves, chart | The other screens |
+| spreadsheet, breakdown, breakdown_reader, locations, breakdown_file | Writing and reading a breakdown |
+| revision, preview, importing | What a breakdown would do, and its dialogs |
 | main, storage, production_file, sample | Starting, loading and saving |

@@ -64,7 +64,7 @@ fn is_shifted(arrow: tui.Key, capital: Char) -> Bool {
 
 pub fn details(app: App) {
   ui.column(height: :fixed(detail_rows), padding: (1, 0), () => {
-    at = app.selected() else return ui.text(next_step(app), style: styles.muted)
+    at = app.selected() else return guidance(app)
     scene = app.schedule.order[at]
     filmed = if app.schedule.entries[at].is_filmed { " · filmed" } else { "" }
     ui.label(
@@ -93,6 +93,16 @@ pub fn details(app: App) {
       )
     }
   })
+}
+
+fn guidance(app: App) {
+  ui.text(next_step(app), style: styles.muted)
+  if app.screen is :board {
+    ui.text(
+      "Press i to bring in a breakdown from a spreadsheet, or o to write one.",
+      style: styles.muted,
+    )
+  }
 }
 
 // Says what to do in an empty lane, which leads a new user through setting up a production.

@@ -20,6 +20,13 @@ Board
   ✓ filmed    ✗ impossible    ! past its day's limit or a later day's call
   ↓ the minutes of moves and resets before a scene
 
+Breakdowns
+  A breakdown is a spreadsheet saved as "CSV UTF-8". Its headings are
+  Episode, Scene, Title, Location and Minutes, and then any subjects. A
+  subject's cell is a state, or "whole > smashed" for a change on camera.
+  Add the episodes, subjects and states first. In the preview, c switches
+  between cutting the scenes that have no row and keeping them.
+
 States
   A subject is one thing that has to match, such as an actor's hair or a
   window. List its states in story order, and say how long each takes to

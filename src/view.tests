@@ -29,6 +29,16 @@ test "? lists the keys" {
   expect not user.press(escape).contains("move the scene to any day")
 }
 
+test "the help and an empty board name the keys for breakdowns" {
+  var user = on_nothing()
+  expect user.press("")
+    .contains("Press i to bring in a breakdown from a spreadsheet, or o to write")
+  expect user.press("2n\r1").contains("Press i to bring in")
+  _ = user.press("?")
+  expect user.row_with("bring in").contains(" i bring in a breakdown")
+  expect user.row_with("write every").contains(" o write every scene to a new breakdown")
+}
+
 // Single keys, and runs of them that get through a dialog, which random keys seldom would.
 const gestures: List<Text> = [
   "h",
