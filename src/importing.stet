@@ -64,6 +64,9 @@ pub fn show_preview(edit app: App, take shown: Frozen<Preview>) {
   claim identical(app.production, old app.production) or identical(app.production.plan, shown.plan)
   claim carries_on(old app, app)
 
+  // If nothing would change, the approval stays.
+  claim if shown.plan == old app.production.plan { identical(app.production, old app.production) }
+
   (rule, switch, other) = match shown.missing {
     :cut =>
       ("Scenes that are missing from the file's episodes are cut.", "keep missing", Missing.keep)
@@ -102,9 +105,6 @@ fn apply(edit app: App, shown: Preview) {
   } else {
     identical(app.production, old app.production)
   }
-
-  // If nothing would change, the approval stays.
-  claim if shown.plan == old app.production.plan { identical(app.production, old app.production) }
 
   followed = app.selected().map(at => app.schedule.order[at].id)
   app.revise((edit plan) => plan = shown.plan)
