@@ -1,7 +1,8 @@
 # Notes
 
 ## Open questions
-- When a breakdown's missing scenes are kept, should a filmed scene that has no row still be listed? It is for now, since the ticket makes no exception, but a few revised pages then list the rest of their episode's filmed scenes.
+- What should `P` do on a day that's partly filmed? The ticket leaves a postponed day empty, but filmed scenes stay fixed (rule 3). For now they stay on their day, and only the rest move.
+- Should `P` pass over filming days that are already over? It doesn't for now, since the ticket says the next filming day. Scenes that land on one are overdue, and another `P` moves them on.
 
 ## Rules that must always hold
 1. No order that I've approved needs an earlier state after an irreversible change.
@@ -16,6 +17,8 @@
 10. A breakdown is applied whole, exactly as previewed, or not at all.
 11. Bringing one in never changes a filmed scene, or the days and order of the scenes that stay.
 12. Writing a breakdown and bringing it straight back changes nothing, whatever the names in it are.
+13. Postponing never drops or doubles a scene, and never changes the shooting order.
+14. However many days slide, postponing is one change, and one `u` takes all of it back.
 
 ## Other rules
 - An unscheduled scene holds up approval only if the order would destroy a state that it needs.
@@ -48,6 +51,11 @@
 - A subject or a state can't be removed while a scene is tagged with it, or renamed once a filmed one is. Its times can always be corrected, which also changes the lengths of days that are over.
 - Removing a state adds its change to the next one, which becomes irreversible if either was.
 
+### Postponing
+- `P` is refused, with the reason and no change, on Unscheduled, on an empty day, on a day whose scenes are all filmed, and if it would need a day after the year 9999.
+- The postponed day keeps its own hours. A spare day that's used loses its own, and the days after it are left alone.
+- The cursor goes to the first scene that moved. The footer counts the scenes that moved on all the days, and names the last day that received some.
+
 ### Breakdowns
 - `o` takes the first free name from breakdown-1.csv on. It has every scene, filmed or not, and a column for every subject.
 - A name that a spreadsheet would run as a formula or turn into a date, such as `=1+1` or `3-4`, is written with a `'` before it, which is dropped on the way back in. Any other `'` is part of the name.
@@ -58,6 +66,6 @@
 - A title or location that differs from the scene's own only in Unicode form, or in the spaces around it, stays exactly as it was. A location takes the spelling that other scenes, moves or earlier rows give it, as in the form.
 - If states have `>` in their names, a cell may have two readings. The scene's present tag is kept if it's one of them, and otherwise the cell is a mistake.
 - A new scene goes at the end of Unscheduled. A known one keeps its day and place, and its tags for subjects that have no column.
-- A preview always opens with the missing scenes to be cut, and only in episodes that have rows. It lists a filmed scene whose row differs, or is missing from such an episode.
+- A preview always opens with the missing scenes to be cut, and only in episodes that have rows. It lists and counts a filmed scene whose row differs. One that's missing from such an episode is listed and counted only while the missing scenes are to be cut.
 - An episode's outlook has changed if the words in the Outlook column have. A scene that was impossible already isn't listed. An open preview follows the date at midnight.
 - A breakdown is one change to save and to undo. One that would change nothing keeps the approval and the undo history.
