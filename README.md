@@ -35,7 +35,7 @@ A subject's cell is its state, or a change on camera, or empty if it isn't in th
 
 On the sample, that file adds 1-3A to Unscheduled, changes 1-3 where it stands, and cuts 1-4, since episode 1 has rows and 1-4 has none. You see that first, with any scenes that become impossible, and the days and episodes that change. If the file has only a few revised pages, press `c` to keep the missing scenes. Then `y` applies it, as one change that `u` undoes, and `n` leaves everything as it was.
 
-A filmed scene is never changed or cut, but you're told if its row differs or is missing. A file with mistakes is refused whole, and they're listed by row and column.
+A filmed scene is never changed or cut, but you're told if its row differs, or if it has none while the missing scenes are to be cut. A file with mistakes is refused whole, and they're listed by row and column.
 
 ## What's proved
 - **No approved order needs an earlier state after an irreversible change,** even if it was read from an edited file. That covers filmed and unscheduled scenes, but unscheduled ones aren't compared with each other. Approval refuses no other order, filming a scene never leaves another impossible, and every reset in an approved order can be done. A scene is marked as impossible exactly when it needs such a state. The sentence that says why is only tested.

@@ -133,6 +133,20 @@ test "a filmed scene stays as it is, and I'm told that its row differs" {
   expect user.press(each("y", "n", escape)).contains("✓ Approved") and user.app.production == before
 }
 
+test "a filmed scene that has no row isn't listed or counted while the missing scenes are kept" {
+  var user = on_approved_ninth()
+  expect user.press("kkkkfy").contains("✓ 1-1")
+  cutting = user.bring_in("Episode,Scene,Title,Location,Minutes\n1,2,Late for the bus,Bukchon,85")
+  expect cutting.contains("1 filmed scene differs")
+  expect cutting.contains("1-1 Opening up is filmed and stays, though the file has no row for it")
+
+  _ = user.press("c")
+  rows = user.dialog_rows()
+  expect rows[0] == "0 to add, 0 to cut, 1 to change, 0 filmed scenes differ"
+  expect rows.has("Change 1-2 Late for the bus") and rows.all(row => not row.contains("1-1"))
+  expect user.press("c") == cutting
+}
+
 test "a file with mistakes is refused, and they're all listed" {
   var user = on_approved_ninth()
   before = user.app.production
@@ -249,7 +263,7 @@ test "y does what the rows say, and the preview said all of that and no more" (
     is_filmed = at < production.filmed.size
     is_cut = is_missing and not keeps and not is_filmed
     expect shown.contains("{scene.id} {scene.title} is filmed")
-      == (is_filmed and (is_missing or differs))
+      == (is_filmed and ((is_missing and not keeps) or differs))
     expect shown.contains("Change {scene.id} ") == (differs and not is_filmed)
     expect shown.contains("Cut {scene.id} ") == is_cut
     if not is_cut {

@@ -45,7 +45,7 @@ pub fn Preview.new(
   after = Schedule(revised, today)
 
   scenes = differences(production.plan.scenes, plan.scenes)
-  filmed = filmed_items(filmed_differences(production.filmed, rows), plan.subjects)
+  filmed = filmed_items(filmed_differences(production.filmed, rows, missing), plan.subjects)
   impossible = impossible_items(before, after, plan.subjects)
   days = day_items(before, after)
   outlooks = outlook_items(before, after, plan)

@@ -56,13 +56,18 @@ test "it lists a scene that becomes impossible, even if that's new or has no row
   ]
 }
 
-test "it lists a filmed scene whose row differs or is missing, whether scenes are cut or kept" {
+test "it lists a filmed scene whose row differs or is missing while scenes are to be cut" {
   filmed = ["1-1", "1-2", "1-3", "2-1"].map(name => scene_on(11, name, "hair=long"))
   rows = [scene_on(0, "1-1", "hair=cut"), scene_on(0, "1-3", "hair=long")]
-  expect lines_of(Production(plan_of([]), filmed), rows, each(Missing.all)) == [
+  expect lines_of(Production(plan_of([]), filmed), rows, :cut) == [
     "0 to add, 0 to cut, 0 to change, 2 filmed scenes differ\n0 newly impossible, 0 days and 0 episodes affected",
     "1-1 Scene 1-1 is filmed, and may need a reshoot",
     `  hair: stays "long", though the file has "cut"`,
     "1-2 Scene 1-2 is filmed and stays, though the file has no row for it",
+  ]
+  expect lines_of(Production(plan_of([]), filmed), rows, :keep) == [
+    "0 to add, 0 to cut, 0 to change, 1 filmed scene differs\n0 newly impossible, 0 days and 0 episodes affected",
+    "1-1 Scene 1-1 is filmed, and may need a reshoot",
+    `  hair: stays "long", though the file has "cut"`,
   ]
 }

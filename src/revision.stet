@@ -100,14 +100,19 @@ pub fn differences(before: [Scene], after: [Scene]) -> Differences {
   Differences { added: without(after, before), removed: without(before, after), changed }
 }
 
-// Compares the rows with the filmed scenes of their episodes, which they can't change.
-pub fn filmed_differences(filmed: [Scene], rows: [Scene]) -> Differences {
+// Compares the rows with the filmed scenes of their episodes, which they can't change. While the
+// missing scenes are kept, having no row isn't a difference.
+pub fn filmed_differences(filmed: [Scene], rows: [Scene], missing: Missing) -> Differences {
   episodes = Set.of(rows.map(row => row.id.episode))
   ids = Set.of(filmed.map(scene => scene.id))
-  differences(
+  found = differences(
     filmed
       .filter(scene => episodes.has(scene.id.episode))
       .map(scene => Scene { ..scene, day: none }),
     rows.filter(row => ids.has(row.id)),
   )
+  match missing {
+    :cut => found
+    :keep => Differences { ..found, removed: [] }
+  }
 }

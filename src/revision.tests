@@ -39,8 +39,8 @@ test "the differences are the scenes that are added, removed or changed" {
 }
 
 test "a filmed scene differs if its row does, or is missing from an episode that has rows" {
-  found = filmed_differences(underway().filmed, rows())
+  found = filmed_differences(underway().filmed, rows(), :cut)
   expect ids(found.changed.map(pair => pair.0)) == "1-1" and ids(found.removed) == "1-2"
-  expect filmed_differences(underway().filmed, [scene_on(0, "2-2")])
+  expect filmed_differences(underway().filmed, [scene_on(0, "2-2")], each(Missing.all))
     == Differences { added: [], removed: [], changed: [] }
 }
