@@ -5,7 +5,7 @@ import unicode
 import ./continuity { differ_only_in_names }
 import ./scene { Number, Scene, has_state_renamed, has_subject_renamed }
 import ./subject { Subject, is_renamed, state_names }
-import ./units { CallTime, Minutes, Name, is_same_name }
+import ./units { CallTime, Minutes, Name, Refusal, is_same_name }
 
 // `limit` is the longest that the crew may work.
 pub data Day { date: Date, call: CallTime, limit: Minutes }
@@ -162,6 +162,46 @@ fn Plan.move_all(edit self, from: Date, to: Date?) {
   }
 
   @scenes.sort_by(each => day_rank(each.day))
+}
+
+// How many scenes a postponement moved, and the last day that received some.
+pub data Slide { scene_count: Size, stopped_at: Date }
+
+// Slides this day's scenes to the next day, and that day's to the one after, as far as the first
+// that's empty. If none is, a day is added. The hours go with the scenes, and the dates stay.
+pub fn Plan.postpone(edit self, at: Size) -> Slide {
+  require at < @days.size
+
+  stop = @next_empty_day(at)
+  if stop == @days.size {
+    last = @days[stop - 1]
+    date = last.date.plus_days(1) else fail Refusal { reason: "There's no date after {last.date}." }
+    @days.push(Day { ..last, date })
+  }
+
+  for from in reverse at..stop {
+    @days[from + 1] = Day { ..@days[from], date: @days[from + 1].date }
+  }
+
+  var scene_count = 0
+  for edit each in @scenes {
+    from = @days.find_where(day => each.day == day.date) else continue
+    if at <= from < stop {
+      each.day = @days[from + 1].date
+      scene_count += 1
+    }
+  }
+
+  Slide { scene_count, stopped_at: @days[stop].date }
+}
+
+// Returns the index of the first later day that has no scenes, or the number of days if all have.
+fn Plan.next_empty_day(self, after: Size) -> Size {
+  for at in after + 1..@days.size {
+    if @scenes.all(scene => scene.day != @days[at].date) { return at }
+  }
+
+  @days.size
 }
 
 // No two subjects, or states of one, share a name, and every tag names states that exist.
