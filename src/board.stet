@@ -46,6 +46,7 @@ pub fn show(edit app: App) {
   if ui.is_pressed(:char('N')) { day_editing.add(edit app) }
   if ui.is_pressed(:char('E')) { app.attempt((edit it) => day_editing.change(edit it)) }
   if ui.is_pressed(:char('X')) { app.attempt((edit it) => day_editing.remove(edit it)) }
+  if ui.is_pressed(:char('P')) { app.attempt((edit it) => day_editing.postpone(edit it)) }
   if ui.is_pressed(:char('i')) { importing.ask_for_path(edit app) }
   if ui.is_pressed(:char('o')) { app.request = :write_breakdown }
 

@@ -1,4 +1,4 @@
-// Adding, editing and removing the filming days on the board, and picking one for a scene.
+// Adding, editing, postponing and removing the board's filming days, and picking one for a scene.
 import extra/term_ui as ui
 import ./app { App, Notice }
 import ./dialogs
@@ -42,6 +42,27 @@ pub fn remove(edit app: App) {
   app.revise((edit plan) => plan.remove_day(at))
   app.notice = Notice {
     text: "Removed the day, and unscheduled its scenes. Press u to bring it back.",
+  }
+}
+
+// Filmed scenes stay fixed, so on a day that's partly filmed only the rest move.
+pub fn postpone(edit app: App) {
+  at = selected_day(app)
+  places = app.lane_scenes(app.lane)
+  if places.is_empty() {
+    fail Refusal { reason: "This day has no scenes to postpone." }
+  }
+
+  first = places.first_where(place => place >= app.production.filmed.size)
+    else fail Refusal { reason: "This day's scenes are all filmed, so they stay fixed." }
+
+  var postponed = copy app.production.plan
+  slide = postponed.postpone(at)
+  app.revise((edit plan) => plan = copy postponed)
+  app.select(first)
+  scenes = slide.scene_count.with_noun("scene", "scenes")
+  app.notice = Notice {
+    text: "{scenes} moved, as far as {wording.short_date(slide.stopped_at)}. Press u to undo that.",
   }
 }
 

@@ -1,4 +1,7 @@
-import ./driver { down, escape, on_approved_sample, on_nothing, on_sample, up }
+import ./driver {
+  Driver, down, end, escape, home, on_approved_ninth, on_approved_sample, on_nothing, on_sample, up,
+}
+import ./fixtures { ids }
 
 test "the first day is today, and each new one follows the last" {
   var user = on_nothing()
@@ -34,4 +37,80 @@ test "a scene can be sent straight to any day" {
   expect user.lane() == "3-4 1-1"
   _ = user.press("m" + up + escape)
   expect user.lane() == "3-4 1-1"
+}
+
+// Lists each day with its scenes, as in "Mon 11 Jan: 2-4 2-5".
+fn Driver.days(self) -> List<Text> {
+  @app.production.plan.days.map(day => {
+    scenes = @app.schedule.order.filter(scene => scene.day == day.date)
+    "{wording.short_date(day.date)}: {ids(scenes)}"
+  })
+}
+
+test "P slides a day and those after it along, and one u takes that back" {
+  var user = on_approved_ninth()
+  before = user.app.production.plan
+  screen = user.press("llP")
+  expect screen.contains("5 scenes moved, as far as Thu 14 Jan.") and screen.contains("Draft")
+  expect user.days()[2..]
+    == ["Mon 11 Jan: ", "Tue 12 Jan: 2-4 2-5 3-1", "Wed 13 Jan: 3-3", "Thu 14 Jan: 3-4"]
+  expect user.lengths() == [555, 550, 0, 440, 145, 190] and user.selected() == "2-4"
+  expect ids(user.app.schedule.order.filter(scene => scene.day is none)) == "3-5"
+  expect user.outlook(1) == "On track, 1 day spare" and user.outlook(2) == "On track, 0 days spare"
+  expect user.outlook(3) == "At risk: 2 scenes"
+  expect user.press("u").contains("Draft") and user.app.production.plan == before
+}
+
+test "a night shoot that slides is still one" {
+  var user = on_approved_ninth()
+  _ = user.fill("llE", ["2027-01-11", "18:00", "480"])
+  _ = user.press("hP")
+  expect user.days()[2..4] == ["Mon 11 Jan: 1-2 2-2 2-3 1-5", "Tue 12 Jan: 2-4 2-5 3-1"]
+  expect user.app.production.plan.days.map(day => "{wording.clock(day.call)} {day.limit}")
+    == ["08:00 600", "08:00 600", "08:00 600", "18:00 480", "08:00 600", "08:00 600"]
+}
+
+test "the slide stops at a spare day" {
+  var user = on_approved_ninth()
+  expect user.press("lllL" + home + "lP").contains("12 scenes moved, as far as Tue 12 Jan.")
+  expect user.lengths() == [0, 555, 550, 440, 385] and user.days()[4] == "Wed 13 Jan: 3-4 3-3"
+  expect user.outlook(each(1, 2)) == "On track, 0 days spare"
+}
+
+test "days off stay free" {
+  var user = on_approved_ninth()
+  _ = user.fill(end + "E", ["2027-01-15"])
+  expect user.outlook(3) == "At risk: 2 scenes"
+  _ = user.press("hP")
+  expect user.days()[3..] == ["Tue 12 Jan: ", "Fri 15 Jan: 3-3", "Sat 16 Jan: 3-4"]
+  expect user.outlook(3) == "At risk: 3 scenes"
+}
+
+test "a second P postpones the same scenes again, and is undone by itself" {
+  var user = on_approved_ninth()
+  expect user.press(end + "PP").contains("1 scene moved, as far as Fri 15 Jan.")
+  expect user.days()[4..] == ["Wed 13 Jan: ", "Thu 14 Jan: ", "Fri 15 Jan: 3-4"]
+  _ = user.press("u")
+  expect user.days()[4..] == ["Wed 13 Jan: ", "Thu 14 Jan: 3-4"] and user.selected() == "3-4"
+}
+
+test "P says why it can't postpone Unscheduled, an empty day or one that's all filmed" {
+  var user = on_approved_ninth()
+  (keys, reason) = each(
+    (home, "This lane isn't a filming day."),
+    ("N\ra", "This day has no scenes to postpone."),
+    ("kkkk" + "fy".repeat(5) + "h", "This day's scenes are all filmed, so they stay fixed."),
+  )
+  _ = user.press(keys)
+  before = user.app.production
+  screen = user.press("P")
+  expect screen.contains(reason) and screen.contains("✓ Approved") and user.app.production == before
+}
+
+test "if the rain comes halfway through a day, what's filmed stays and the rest moves" {
+  var user = on_approved_ninth()
+  expect user.press("kkkkfyfykkP").contains("12 scenes moved, as far as Thu 14 Jan.")
+  expect user.days()[..3]
+    == ["Sat 9 Jan: 1-1 1-3", "Sun 10 Jan: 2-1 1-4 3-2", "Mon 11 Jan: 1-2 2-2 2-3 1-5"]
+  expect user.selected() == "2-1"
 }

@@ -2,6 +2,7 @@
 import extra/term_ui as ui
 import extra/tui { Frame }
 import ./app { App }
+import ./episodes
 import ./fixtures { january }
 import ./importing
 import ./plan { Plan }
@@ -59,6 +60,13 @@ pub fn on_the_ninth(plan: Plan) -> Driver {
   user
 }
 
+// The sample after a, H, H, H and a, on Saturday 9 January.
+pub fn on_approved_ninth() -> Driver {
+  var user = on_the_ninth(sample.drama(january(9)))
+  expect user.press("HHHa").contains("✓ Approved") and user.lengths() == [555, 550, 440, 145, 190]
+  user
+}
+
 // Does what main does with a breakdown's file, and returns the text on the screen.
 pub fn Driver.bring_in(edit self, contents: [u8]) -> Text {
   importing.open(edit @app, contents)
@@ -71,6 +79,11 @@ pub fn Driver.lane(self) -> Text {
 }
 
 pub fn Driver.lengths(self) -> List<Int> { @app.schedule.days.map(day => day.timetable.length) }
+
+pub fn Driver.outlook(self, episode: Int) -> Text {
+  verdict = episodes.verdict(@app.schedule.outlooks[episode - 1])
+  verdict.text
+}
 
 pub fn on_nothing() -> Driver { Driver(Production(Plan {})) }
 

@@ -1,18 +1,9 @@
 import ./breakdown
-import ./driver { Driver, down, end, escape, home, on_the_ninth }
-import ./episodes
+import ./driver { Driver, down, end, escape, home, on_approved_ninth }
 import ./fixtures { january }
 import ./production { Production }
-import ./sample
 import ./scene { SceneId, Tag }
 import ./units { Minutes }
-
-// The sample after a, H, H, H and a, on Saturday 9 January.
-fn on_approved_ninth() -> Driver {
-  var user = on_the_ninth(sample.drama(january(9)))
-  expect user.press("HHHa").contains("✓ Approved") and user.lengths() == [555, 550, 440, 145, 190]
-  user
-}
 
 // Returns the dialog's rows, without its borders or any that are blank.
 fn Driver.dialog_rows(edit self) -> List<Text> {
@@ -21,11 +12,6 @@ fn Driver.dialog_rows(edit self) -> List<Text> {
     row = inside.trim_suffix("│").trim()
     if row.is_empty() or row.starts_with("─") { none } else { "{row}" }
   })
-}
-
-fn Driver.outlook(self, episode: Int) -> Text {
-  verdict = episodes.verdict(@app.schedule.outlooks[episode - 1])
-  verdict.text
 }
 
 const revised_episode = """

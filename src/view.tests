@@ -26,6 +26,7 @@ test "a new user is led from nothing to an approved order" {
 test "? lists the keys" {
   var user = on_sample()
   expect user.press("?").contains("move the scene to any day")
+  expect user.row_with("postpone").contains(" P postpone the day")
   expect not user.press(escape).contains("move the scene to any day")
 }
 
