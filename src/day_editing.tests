@@ -1,7 +1,9 @@
 import ./driver {
   Driver, down, end, escape, home, on_approved_ninth, on_approved_sample, on_nothing, on_sample, up,
 }
-import ./fixtures { ids }
+import ./fixtures { ids, january, plan_over, scene_on }
+import ./production { Production }
+import ./units { CallTime, Minutes }
 
 test "the first day is today, and each new one follows the last" {
   var user = on_nothing()
@@ -113,4 +115,88 @@ test "if the rain comes halfway through a day, what's filmed stays and the rest 
   expect user.days()[..3]
     == ["Sat 9 Jan: 1-1 1-3", "Sun 10 Jan: 2-1 1-4 3-2", "Mon 11 Jan: 1-2 2-2 2-3 1-5"]
   expect user.selected() == "2-1"
+}
+
+// A day of a plain model of the board. Its date is a day of January.
+data Lane { date: Int, call: CallTime, limit: Minutes, filmed: List<Text>, waiting: List<Text> }
+
+// Carries each day's scenes on to the next, and returns how many moved and the last lane's index.
+fn slide(edit lanes: List<Lane>, from: Size) -> (Int, Size) {
+  var carried = copy lanes[from], at = from, count = 0
+  lanes[from].waiting = []
+  while not carried.waiting.is_empty() {
+    count += carried.waiting.size
+    at += 1
+    if at == lanes.size {
+      lanes.push(Lane { date: lanes[at - 1].date + 1, call: 0, limit: 0, filmed: [], waiting: [] })
+    }
+
+    arriving = Lane { ..carried, date: lanes[at].date, filmed: lanes[at].filmed }
+    carried = replace(edit lanes[at], arriving)
+  }
+
+  (count, at)
+}
+
+// It also has a scene that's unscheduled.
+fn production_of(lanes: [Lane]) -> Production {
+  days = lanes.map(lane => Day { date: january(lane.date), call: lane.call, limit: lane.limit })
+  filmed = lanes.flat_map(lane => lane.filmed.map(name => scene_on(lane.date, name)))
+  waiting = lanes.flat_map(lane => lane.waiting.map(name => scene_on(lane.date, name)))
+  Production(plan_over(days, waiting + [scene_on(0, "1-1")]), filmed)
+}
+
+data DrawnDay { days_off: u8, call: CallTime, limit: Minutes, scenes: u8 }
+
+// Each day's scenes are out of story order, and the first `filmed` of all the scenes are filmed.
+fn lanes_of(drawn: [DrawnDay], filmed: Int) -> List<Lane> {
+  var lanes = List<Lane>(), date = 0, count = 0
+  for day in drawn {
+    date += 1 + day.days_off % 3
+    var lane = Lane { date, call: day.call, limit: day.limit, filmed: [], waiting: [] }
+    for _ in 0..day.scenes % 4 {
+      count += 1
+      name = "1-{100 - count}"
+      if count <= filmed { lane.filmed.push(name) } else { lane.waiting.push(name) }
+    }
+
+    lanes.push(lane)
+  }
+
+  lanes
+}
+
+test "P does what a plain model does, keeps the order, and each is taken back by one u" (
+  drawn: List<DrawnDay>,
+  filmed: u8,
+  presses: List<u8>,
+) {
+  set_time_limit(120s)
+  var lanes = lanes_of(drawn.first_items(7), filmed % 6)
+  var user = Driver(production_of(lanes)), earlier = List<Frozen<Production>>()
+  order = ids(user.app.schedule.order)
+  for press in presses.first_items(8) {
+    before = user.app.production
+    lane = press % (lanes.size + 1)
+    screen = user.press(home + "l".repeat(lane) + "P")
+    if lane > 0 and lanes[lane - 1].waiting.first() is some(first) {
+      expect user.selected() == first
+      (count, stop) = slide(edit lanes, lane - 1)
+      scenes = count.with_noun("scene", "scenes")
+      expect user.row_with(" moved").starts_with("{scenes} moved")
+      expect screen.contains("as far as {wording.short_date(january(lanes[stop].date))}.")
+      earlier.push(before)
+    } else {
+      expect user.app.notice?.is_refusal == true
+    }
+
+    expect user.app.production.value == production_of(lanes)
+    expect ids(user.app.schedule.order) == order
+  }
+
+  for production in earlier.reversed() {
+    expect user.press("u").contains("Undone.") and user.app.production == production
+  }
+
+  expect user.press("u").contains("nothing to undo")
 }

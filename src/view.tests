@@ -54,6 +54,7 @@ const gestures: List<Text> = [
   "u",
   "x",
   "X",
+  "P",
   "!",
   "e",
   "E",
@@ -155,6 +156,7 @@ const rearrangements: List<Text> = [
   "m{down}{down}\r",
   "m{up}\r",
   "X",
+  "P",
   "N\r",
   "E\x7f9\r",
   "u",
