@@ -607,3 +607,45 @@ test "a file that can't be used leaves its path to be mended, and i starts with 
     expect saved_text() == before
   })
 }
+
+test "a postponement is saved as a draft, and its sheets wait for approval" with scenarios {
+  scenarios.run(main, autostart: false, () => {
+    program = start_on("drama --sample")
+    press(program, approve_on_first_day, "✓ Approved")
+    approved = sheets()
+    added_sheet = "drama/sheets/{today_in_seoul().plus_days(5) else panic("that's a date")}.txt"
+
+    // The third day becomes a night shoot, and the second is postponed.
+    press(program, "llE\t\x1518:00\t\x15480\rhP", "9 scenes moved")
+    saved = storage.decode(saved_text()).production
+    expect not saved.is_approved and saved.plan.days.size == 6
+    expect sheets() == approved and read_file(added_sheet) is none
+
+    press(program, "a", "✓ Approved")
+    expect read_file(added_sheet) is some(page)
+      and page.contains("SCENE 3-4")
+      and approved_sheets() == sheets() + [page]
+    expect not sheets()[1].contains("SCENE") and sheets()[2].contains("SCENE 1-2")
+    expect sheets()[3].contains("SCENE 2-4") and sheets()[3].contains("Call 18:00")
+  })
+}
+
+test "whatever fails while it's saved, every day has slid or none has" with scenarios {
+  scenarios.run(main, autostart: false, () => {
+    program = start_on("drama --sample")
+    before = saved_scenes()
+    slid = before.map(scene => Scene { ..scene, day: scene.day?.plus_days(1) })
+    var is_dropped = false
+    simulate(() => {
+      // A key that panics is dropped, and the screen says so. Quitting then has nothing to save.
+      program.type_text("P")
+      is_dropped = becomes_true(1s, () => screen(program).contains("A bug stopped the last change"))
+      program.type_text("q")
+      _ = program.wait_for_exit(1m)
+    })
+
+    was_saved = program.exit_code() == 0 and not is_dropped
+    scenarios.power_loss()
+    expect saved_scenes() == slid or (saved_scenes() == before and not was_saved)
+  })
+}

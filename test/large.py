@@ -117,3 +117,14 @@ program.quit()
 assert [(each["id"], each["tags"]) for each in saved_scenes()[1]] == [
     (each["id"], each["tags"]) for each in scenes
 ]
+
+# The first day is rained off, so that every scene slides.
+saved = {"is_approved": False, "filmed": [], "plan": {**plan, "scenes": scenes}}
+(folder / "production.json").write_text(json.dumps(saved), encoding="utf-8")
+program = Program("daily")
+timed("postpone every day", "P", f"{SCENES:,} scenes moved")
+timed("postpone again and undo", "Pu", "Undone")
+program.quit()
+assert [(each["id"], each["day"]) for each in saved_scenes()[1]] == [
+    (each["id"], date(at // PER_DAY + 1)) for at, each in enumerate(scenes)
+]
