@@ -55,7 +55,7 @@ pub type App {
   pub lane: Size = 0,
   pub row: Size = 0,
   // The plans to go back to, with the latest last.
-  history: List<Frozen<Plan>> = [],
+  pub readonly history: List<Frozen<Plan>> = [],
   pub notice: Notice? = none,
   pub dialog: Dialog? = none,
   pub request: Request? = none,
@@ -187,6 +187,10 @@ pub fn App.revise(edit self, change: fn(edit Plan) fails Refusal) {
 }
 
 pub fn App.undo(edit self) {
+  claim if succeeds {
+    (old @history).last() is some(latest) and identical(@production.plan, latest.value)
+  }
+
   earlier = @history.pop() else fail Refusal { reason: "There's nothing to undo." }
   followed = @selected().map(at => @schedule.order[at].id)
   @set_plan(earlier)

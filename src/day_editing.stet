@@ -1,9 +1,9 @@
 // Adding, editing, postponing and removing the board's filming days, and picking one for a scene.
 import extra/term_ui as ui
-import ./app { App, Notice }
+import ./app { App, Notice, carries_on }
 import ./dialogs
 import ./form { Field, Form }
-import ./plan { Day }
+import ./plan { Day, is_same_order }
 import ./units { Refusal }
 import ./wording
 
@@ -47,6 +47,22 @@ pub fn remove(edit app: App) {
 
 // Filmed scenes stay fixed, so on a day that's partly filmed only the rest move.
 pub fn postpone(edit app: App) {
+  claim carries_on(old app, app)
+
+  // No scene is dropped or doubled, and the shooting order stays.
+  claim identical(app.production.filmed, old app.production.filmed)
+  claim is_same_order(old app.production.plan.scenes, app.production.plan.scenes)
+
+  // However many days slide, it's one change, and the plan from before it is the next to undo to.
+  claim identical(app.production, old app.production)
+    or (app.revision == old app.revision + 1
+      and not app.production.is_approved
+      and app.history.last() is some(latest)
+      and identical(latest.value, old app.production.plan))
+  claim if fails {
+    identical(app.production, old app.production) and identical(app.history, old app.history)
+  }
+
   at = selected_day(app)
   places = app.lane_scenes(app.lane)
   if places.is_empty() {

@@ -172,6 +172,21 @@ pub data Slide { scene_count: Size, stopped_at: Date }
 pub fn Plan.postpone(edit self, at: Size) -> Slide {
   require at < @days.size
 
+  claim is_same_order(old @scenes, @scenes)
+  claim identical(self, Plan { ..old self, days: @days, scenes: @scenes })
+  claim if fails { identical(self, old self) }
+  claim fails
+    == ((old @days)[at + 1..].all(day => has_scenes(old self, day))
+      and (old @days)[old @days.size - 1].date.plus_days(1) is none)
+  claim if succeeds {
+    end = (old self).next_empty_day(at)
+    have_hours_slid(old @days, @days, at, end)
+      and result.stopped_at == @days[end].date
+      and if is_calendar_sound(old self) { have_scenes_slid(old self, self, at, end) }
+  }
+
+  claim if succeeds and is_calendar_sound(old self) { is_only_delayed(old @scenes, @scenes) }
+
   stop = @next_empty_day(at)
   if stop == @days.size {
     last = @days[stop - 1]
@@ -179,29 +194,137 @@ pub fn Plan.postpone(edit self, at: Size) -> Slide {
     @days.push(Day { ..last, date })
   }
 
-  for from in reverse at..stop {
-    @days[from + 1] = Day { ..@days[from], date: @days[from + 1].date }
-  }
-
-  var scene_count = 0
-  for edit each in @scenes {
-    from = @days.find_where(day => each.day == day.date) else continue
-    if at <= from < stop {
-      each.day = @days[from + 1].date
-      scene_count += 1
-    }
+  @slide_hours(at, stop)
+  scene_count = @slide_scenes(at, stop)
+  prove if is_calendar_sound(old self) { is_only_delayed(old @scenes, @scenes) } by {
+    slide_only_delays(old self, self, at, stop)
   }
 
   Slide { scene_count, stopped_at: @days[stop].date }
 }
 
+fn Plan.slide_hours(edit self, at: Size, stop: Size) {
+  require stop < @days.size
+
+  @days = List.filled_by(@days.size, index => {
+    if at < index <= stop {
+      Day { ..@days[index - 1], date: @days[index].date }
+    } else {
+      @days[index]
+    }
+  })
+}
+
+// Returns how many moved.
+fn Plan.slide_scenes(edit self, at: Size, stop: Size) -> Size {
+  require stop < @days.size
+
+  count = @scenes.count(scene => @day_after_slide(scene.day, at, stop) != scene.day)
+  @scenes = @scenes.map(scene => Scene { ..scene, day: @day_after_slide(scene.day, at, stop) })
+  count
+}
+
+fn Plan.day_after_slide(self, date: Date?, at: Size, stop: Size) -> Date? {
+  require stop < @days.size
+
+  from = @days.find_where(day => date == day.date) else return date
+  if at <= from < stop { @days[from + 1].date } else { date }
+}
+
 // Returns the index of the first later day that has no scenes, or the number of days if all have.
 fn Plan.next_empty_day(self, after: Size) -> Size {
+  require after < @days.size
+
+  claim after < result <= @days.size
+  claim every at in after + 1..result { has_scenes(self, @days[at]) }
+  claim result == @days.size or not has_scenes(self, @days[result])
+
   for at in after + 1..@days.size {
     if @scenes.all(scene => scene.day != @days[at].date) { return at }
   }
 
   @days.size
+}
+
+// They're the same scenes, in the same order, and only their days may differ.
+pub spec fn is_same_order(before: [Scene], after: [Scene]) -> Bool {
+  after.size == before.size
+    and every at, scene in before { identical(after[at], Scene { ..scene, day: after[at].day }) }
+}
+
+spec fn has_scenes(plan: Plan, day: Day) -> Bool { plan.scenes.any(scene => scene.day == day.date) }
+
+// The dates rise, and every scene's day is one of them, as a Production checks.
+spec fn is_calendar_sound(plan: Plan) -> Bool {
+  every later in 0..plan.days.size {
+    every earlier in 0..later {
+      day_rank(plan.days[earlier].date) < day_rank(plan.days[later].date)
+    }
+  }
+    and every scene in plan.scenes {
+      scene.day is none or plan.days.any(day => scene.day == day.date)
+    }
+}
+
+// The dates stay, and a new one follows the last. Each day that receives scenes takes their hours.
+spec fn have_hours_slid(before: [Day], after: [Day], at: Int, stop: Int) -> Bool {
+  0 <= at < stop <= before.size
+    and after.size == max(before.size, stop + 1)
+    and every index, day in after {
+      hours = if at < index <= stop { before[index - 1] } else { before[index] }
+      date = if index < before.size {
+        before[index].date
+      } else {
+        before[index - 1].date.plus_days(1)
+      }
+
+      day.date == date and day.call == hours.call and day.limit == hours.limit
+    }
+}
+
+// The scenes of the days from `at` up to `stop` go to the next day, and the others stay.
+spec fn have_scenes_slid(before: Plan, after: Plan, at: Int, stop: Int) -> Bool {
+  before.days.size <= after.days.size
+    and stop < after.days.size
+    and before.scenes.size == after.scenes.size
+    and every index, scene in before.scenes {
+      (scene.day is none) == (after.scenes[index].day is none) and every from, day in before.days {
+        if scene.day == day.date {
+          after.scenes[index].day
+            == after.days[if at <= from < stop { from + 1 } else { from }].date
+        }
+      }
+    }
+}
+
+// No scene is brought forward, and no day's work is split up or joined to another's.
+spec fn is_only_delayed(before: [Scene], after: [Scene]) -> Bool {
+  after.size == before.size
+    and every at in 0..before.size { day_rank(before[at].day) <= day_rank(after[at].day) }
+    and every a in 0..before.size {
+      every b in 0..before.size {
+        (after[a].day == after[b].day) == (before[a].day == before[b].day)
+      }
+    }
+}
+
+proof fn slide_only_delays(before: Plan, after: Plan, at: Size, stop: Size) {
+  require is_calendar_sound(before), have_hours_slid(before.days, after.days, at, stop)
+  require have_scenes_slid(before, after, at, stop)
+  require stop == before.days.size or not has_scenes(before, before.days[stop])
+
+  claim is_only_delayed(before.scenes, after.scenes)
+
+  prove every index in 0..before.days.size { after.days[index].date == before.days[index].date }
+  prove if stop == before.days.size {
+    day_rank(after.days[stop - 1].date) < day_rank(after.days[stop].date)
+  }
+
+  prove every later in 0..after.days.size {
+    every earlier in 0..later {
+      day_rank(after.days[earlier].date) < day_rank(after.days[later].date)
+    }
+  }
 }
 
 // No two subjects, or states of one, share a name, and every tag names states that exist.
