@@ -21,6 +21,11 @@ If you edit production.json while the program is open, it doesn't read or merge 
 
 A scene can't be marked as filmed before its day. You can catch up afterwards, but **the program can't know when a scene was really shot.** It asks whether that was on the scene's day, and takes your word for good. If it was shot on another day, move it there and approve the order before you mark it, or its episode may say "Ready" when it was shot too late.
 
+## A rained-off day
+On the board, `P` postpones the day under the cursor, without a question. Its scenes go to the next filming day, that day's go to the one after, and so on as far as the first that's empty. If there's none, a day is added on the date after the last. The dates stay as they are, so days off stay free, but each day that receives scenes takes their call time and limit.
+
+The postponed day stays on the board, empty but for any scenes that were already filmed. It's one change, which withdraws approval and which one `u` takes back. Press `a` for the new sheets.
+
 ## Breakdowns
 On the board, `o` writes every scene to a new file, such as `drama/breakdown-1.csv`, which a spreadsheet can open. `i` asks for the path of one to bring in. Save it as "CSV UTF-8", with these five headings and then any of your subjects, and add its episodes, subjects and states first.
 
@@ -47,6 +52,7 @@ A filmed scene is never changed or cut, but you're told if its row differs, or i
 - **Those marks, lengths and outlooks are never stale.** They're proved of the schedule that the screens and sheets read, which is always that of the current production. Drawing them, and noticing that the date has changed, are only tested.
 - **A daily sheet** has each of its day's scenes, and for each tag a "Must match" list of exactly the filmed scenes that show the subject in one of the tag's states. For a scene that's filmed itself, those are the ones that were filmed before it. That the page names no scene elsewhere that it shouldn't is only tested, as are its times, its layout and picking the day to show or save.
 - **Edits lose nothing.** Moving a scene to another day loses and doubles none. A day that gets a new date or is removed changes only its own scenes' day, and keeps their order. Every tag follows a subject or a state to a name that's free, so renaming hides no clash among the scenes that are left to film. Removing a state makes no change between the others reversible. That the keys and forms ask for the right edit, and swapping two scenes in a lane, are only tested.
+- **Postponing never drops or doubles a scene, or changes the shooting order.** However many days slide, it's one change that withdraws approval, and the plan from before it is the next that undo goes back to. The slide stops at the first later day that's empty, or at one that's added after the last. The other dates stay, and only the days that receive scenes change their hours, to those of the day before them on the board. Given that the days are in order and each scene's day exists, which is checked as the program runs, just the sliding days' scenes move, each to the next filming day. So none is brought forward, and no day gets two days' work. That `P` asks for the slide of the right day, when `P` or `u` is refused, the cursor and the footer are only tested.
 - **A breakdown's plan.** Given its rows, the scenes that stay keep their days and their order, and take their rows' details. The new ones follow them, unscheduled and in the rows' order. A scene is cut exactly when you're cutting, it isn't filmed, and its episode has rows but it has none. Nothing else in the plan changes, and nor does a filmed scene. A key in the preview applies the whole plan that the preview holds, or nothing, and one that changes nothing keeps the approval. The comparison that the preview is worded from misses no scene that's added, cut or changed. Reading the file, the preview's words, undoing it, and that what `o` wrote comes back unchanged, are only tested.
 - **`o` only creates a file,** with a call that fails if the name is taken, and `i` only reads one. Since you can type any path, the program is allowed to read any file, but it writes only in its folder.
 - **Saving.** Every change to the production is counted, and an attempt to save ends with that production written, unless it's just what was last read or written, or with a warning set. Sheets are only ever saved from an approved order. That a save is attempted after each change, that failed sheets are tried again, and what ends up in the folder, are only tested.
@@ -57,7 +63,7 @@ These are about calls that return. A key that panics is dropped, with a message 
 ## What's checked or tested
 Every edit and every file is checked as the program runs: ids and names are unique, a move has one time, what a scene names exists, the order follows the days, and the filmed scenes don't clash among themselves. That check is what refuses a name that's taken, or a new name for something that a filmed scene is tagged with.
 
-The screens, the forms, what undo brings back, and loading are only tested. The tests include random keys, days and sheets compared with ones worked out by hand, a failing disk, power cuts, two copies at once, and a drama of 3,600 scenes, where approving or filming takes about a second, and writing, previewing or applying a breakdown about a tenth of one. Random breakdowns are compared with a plain model, and written and read back with awkward names.
+The screens, the forms, what undo brings back after most changes, and loading are only tested. The tests include random keys, days and sheets compared with ones worked out by hand, a failing disk, power cuts, two copies at once, and a drama of 3,600 scenes, where approving or filming takes about a second, and postponing every day, or writing, previewing or applying a breakdown, about a tenth of one. Random postponements and breakdowns are compared with plain models, and breakdowns are written and read back with awkward names.
 
 ## Where things are
 | In src/ | What they have |
