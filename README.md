@@ -52,7 +52,7 @@ A filmed scene is never changed or cut, but you're told if its row differs, or i
 - **Those marks, lengths and outlooks are never stale.** They're proved of the schedule that the screens and sheets read, which is always that of the current production. Drawing them, and noticing that the date has changed, are only tested.
 - **A daily sheet** has each of its day's scenes, and for each tag a "Must match" list of exactly the filmed scenes that show the subject in one of the tag's states. For a scene that's filmed itself, those are the ones that were filmed before it. That the page names no scene elsewhere that it shouldn't is only tested, as are its times, its layout and picking the day to show or save.
 - **Edits lose nothing.** Moving a scene to another day loses and doubles none. A day that gets a new date or is removed changes only its own scenes' day, and keeps their order. Every tag follows a subject or a state to a name that's free, so renaming hides no clash among the scenes that are left to film. Removing a state makes no change between the others reversible. That the keys and forms ask for the right edit, and swapping two scenes in a lane, are only tested.
-- **Postponing never drops or doubles a scene, or changes the shooting order.** However many days slide, it's one change that withdraws approval, and the plan from before it is the next that undo goes back to. The slide stops at the first later day that's empty, or at one that's added after the last. The other dates stay, and only the days that receive scenes change their hours, to those of the day before them on the board. Given that the days are in order and each scene's day exists, which is checked as the program runs, just the sliding days' scenes move, each to the next filming day. So none is brought forward, and no day gets two days' work. That `P` asks for the slide of the right day, when `P` or `u` is refused, the cursor and the footer are only tested.
+- **Postponing never drops or doubles a scene, or changes the shooting order.** However many days slide, it's one change that withdraws approval, and the plan from before it is the next that undo goes back to. The slide stops at the first later day that's empty, or at one that's added after the last. The dates stay, and only the days that receive scenes change their hours, to those of the day before them on the board. Given that the days are in order and each scene's day exists, which is checked as the program runs, just the sliding days' scenes move, each to the next filming day. So none is brought forward, and no day gets two days' work. That `P` asks for the slide of the right day, when `P` or `u` is refused, the cursor and the footer are only tested.
 - **A breakdown's plan.** Given its rows, the scenes that stay keep their days and their order, and take their rows' details. The new ones follow them, unscheduled and in the rows' order. A scene is cut exactly when you're cutting, it isn't filmed, and its episode has rows but it has none. Nothing else in the plan changes, and nor does a filmed scene. A key in the preview applies the whole plan that the preview holds, or nothing, and one that changes nothing keeps the approval. The comparison that the preview is worded from misses no scene that's added, cut or changed. Reading the file, the preview's words, undoing it, and that what `o` wrote comes back unchanged, are only tested.
 - **`o` only creates a file,** with a call that fails if the name is taken, and `i` only reads one. Since you can type any path, the program is allowed to read any file, but it writes only in its folder.
 - **Saving.** Every change to the production is counted, and an attempt to save ends with that production written, unless it's just what was last read or written, or with a warning set. Sheets are only ever saved from an approved order. That a save is attempted after each change, that failed sheets are tried again, and what ends up in the folder, are only tested.
