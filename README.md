@@ -43,22 +43,38 @@ On the sample, that file adds 1-3A to Unscheduled, changes 1-3 where it stands, 
 A filmed scene is never changed or cut, but you're told if its row differs, or if it has none while the missing scenes are to be cut. A file with mistakes is refused whole, and they're listed by row and column.
 
 ## What's proved
-- **No approved order needs an earlier state after an irreversible change,** even if it was read from an edited file. That covers filmed and unscheduled scenes, but unscheduled ones aren't compared with each other. Approval refuses no other order, filming a scene never leaves another impossible, and every reset in an approved order can be done. A scene is marked as impossible exactly when it needs such a state. The sentence that says why is only tested.
+Unless a rule says otherwise, it's proved of what the program works out. That a key or a form asks for the right edit, and how the answer is worded and drawn, are only tested. The rules are about keys that finish: one that panics is dropped, with a message on the screen.
+
+### Continuity and filming
+- **No approved order needs an earlier state after an irreversible change,** even if it was read from an edited file. That covers filmed and unscheduled scenes, but unscheduled ones aren't compared with each other. Approval refuses no other order, filming a scene never leaves another impossible, and every reset in an approved order can be done. A scene is marked as impossible exactly when it needs such a state.
 - **Filmed scenes stay fixed.** No key, on any screen or dialog, changes, removes or reorders one, and that includes undo. That they come back the same after a restart is only tested.
 - **No key marks a scene as filmed on a day that hasn't come,** on any screen or dialog. Reading today's date in Seoul, and asking about a day that's over, are only tested.
-- **A day's length** is the sum of all its scenes, the moves between them, and each subject's reset from the state that it was left in. A reset takes its shortcut's time, or else that of every change on the way. A move takes its route's time, or else the usual one, and two spellings of a location are one place. The minutes listed before a scene add up to those that are counted, and a scene is marked as past its day's limit exactly when it ends after it.
-- **A scene is marked as running into a later day's call** exactly when it ends after the call of a later day that has scenes, and the mark has the first such day in the plan. No episode is on track while one of its unfilmed scenes does that. Saying so in the details and on the sheet is only tested.
-- **An episode is ready** exactly when it has scenes and all are filmed. It's at risk exactly when it has no scenes, or one is too late to edit, or one that isn't filmed is unscheduled, overdue, impossible, past its day's limit or running into a later day's call. A scene that ends after midnight counts for the date that it ends on, and a filmed one counts as shot when it was planned. Which scene and which reason it then lists are only tested, as are the days to spare.
-- **Those marks, lengths and outlooks are never stale.** They're proved of the schedule that the screens and sheets read, which is always that of the current production. Drawing them, and noticing that the date has changed, are only tested.
-- **A daily sheet** has each of its day's scenes, and for each tag a "Must match" list of exactly the filmed scenes that show the subject in one of the tag's states. For a scene that's filmed itself, those are the ones that were filmed before it. That the page names no scene elsewhere that it shouldn't is only tested, as are its times, its layout and picking the day to show or save.
-- **Edits lose nothing.** Moving a scene to another day loses and doubles none. A day that gets a new date or is removed changes only its own scenes' day, and keeps their order. Every tag follows a subject or a state to a name that's free, so renaming hides no clash among the scenes that are left to film. Removing a state makes no change between the others reversible. That the keys and forms ask for the right edit, and swapping two scenes in a lane, are only tested.
-- **Postponing never drops or doubles a scene, or changes the shooting order.** However many days slide, it's one change that withdraws approval, and the plan from before it is the next that undo goes back to. The slide stops at the first later day that's empty, or at one that's added after the last. The dates stay, and only the days that receive scenes change their hours, to those of the day before them on the board. Given that the days are in order and each scene's day exists, which is checked as the program runs, just the sliding days' scenes move, each to the next filming day. So none is brought forward, and no day gets two days' work. That `P` asks for the slide of the right day, when `P` or `u` is refused, the cursor and the footer are only tested.
-- **A breakdown's plan.** Given its rows, the scenes that stay keep their days and their order, and take their rows' details. The new ones follow them, unscheduled and in the rows' order. A scene is cut exactly when you're cutting, it isn't filmed, and its episode has rows but it has none. Nothing else in the plan changes, and nor does a filmed scene. A key in the preview applies the whole plan that the preview holds, or nothing, and one that changes nothing keeps the approval. The comparison that the preview is worded from misses no scene that's added, cut or changed. Reading the file, the preview's words, undoing it, and that what `o` wrote comes back unchanged, are only tested.
-- **`o` only creates a file,** with a call that fails if the name is taken, and `i` only reads one. Since you can type any path, the program is allowed to read any file, but it writes only in its folder.
-- **Saving.** Every change to the production is counted, and an attempt to save ends with that production written, unless it's just what was last read or written, or with a warning set. Sheets are only ever saved from an approved order. That a save is attempted after each change, that failed sheets are tried again, and what ends up in the folder, are only tested.
-- **An edit to production.json isn't saved over without a copy.** A save replaces only contents that the program had read, had tried to write, or has saved in a new file. That the copy is named to you, and that retries make no extra copies, are only tested. An edit that lands in the last instant of the program's own save can still be lost.
+- **A daily sheet** has each of its day's scenes. Each tag has a "Must match" list of exactly the filmed scenes that show the subject in one of the tag's states. A scene that's filmed itself lists only those filmed before it. That the rest of the page names no wrong scene is only tested, as are its times and picking the day to show or save.
 
-These are about calls that return. A key that panics is dropped, with a message on the screen.
+### Days and episodes
+- **A day's length** is the sum of its scenes, the moves between them, and each subject's reset from the state that it was left in, once makeup has washed off overnight. A reset takes its shortcut's time, or else that of every change on the way. One that can't be done adds nothing, so a draft with an impossible scene may look too short. A move takes its own time, or else the usual one, and a location is one place whatever its case. The minutes listed before a scene add up to those that are counted.
+- **A scene is marked as past its day's limit** exactly when it ends after that limit.
+- **A scene is marked as running into a later day's call** exactly when it ends after the call of a later day that has scenes. The mark names the first such day.
+- **An episode is ready** exactly when it has scenes and all are filmed.
+- **An episode is at risk** exactly when it has no scenes, or one is too late to edit, or one that isn't filmed is unscheduled, overdue, impossible, past its day's limit or running into a later day's call. A scene that ends after midnight counts for the date that it ends on, and a filmed one counts as shot when it was planned. Which scenes and reasons it lists are only tested, as are the days to spare.
+- **The marks, lengths and outlooks on the screen are never stale.** Noticing that the date has changed is only tested. The saved sheets don't follow a draft: they stay those of the last approved order.
+
+### Changing the plan
+- **Moving a scene to another day loses and doubles none.** A day that gets a new date or is removed changes only its own scenes' day, and keeps their order. Swapping two scenes in a lane is only tested.
+- **Renaming a subject or a state keeps its tags,** so it hides no clash among the scenes that are left to film.
+- **Removing a state** never lets you get back past an irreversible change between the states that remain.
+- **Postponing never drops or doubles a scene, or changes the shooting order.** However many days slide, `P` is one change, which withdraws approval, and the next undo goes back to the plan from before it. When `P` or `u` is refused is only tested.
+- **The slide stops at the first later day that's empty,** or at one that's added after the last. Each sliding day's unfilmed scenes go to the next filming day, with their call time and limit. No other scene, hours or date changes, so no scene is brought forward, and no day gets two days' work. This relies on the days being in order and each scene's day existing, which is checked as the program runs.
+
+### Bringing in and writing a breakdown
+- **The scenes that stay keep their days and their order,** and take their rows' details. The new ones follow them, unscheduled and in the rows' order. A scene is cut exactly when you're cutting, it isn't filmed, and its episode has rows but it has none. Nothing else in the plan changes, and nor does a filmed scene. Reading the rows from the file is only tested, as is getting back unchanged what `o` wrote.
+- **A key in the preview applies the whole breakdown, or nothing,** and one that changes nothing keeps the approval. The comparison behind the preview misses no unfilmed scene that's added, cut or changed. The rest of the preview, including the filmed scenes that differ, is only tested, as are `c` and undoing the breakdown.
+- **`o` never overwrites a file, and `i` only reads one.** Since you can type any path, the program is allowed to read any file, but it writes only in its folder.
+
+### Saving
+- **A save that fails leaves a warning.** Every change counts as unsaved until a save succeeds, and that writes production.json unless there's nothing new to write. That a save is tried after each change, that failed sheets are tried again, and what ends up in the files, are only tested.
+- **Sheets are only ever saved from an approved order.**
+- **An edit to production.json isn't saved over without a copy,** unless the program has read it, as it does at the start, or it lands in the last instant of the program's own save. That the copy is named to you, and that retries make no extra copies, are only tested. Sheets get no such copy: the program overwrites or removes any file in `sheets/` that's named like one.
 
 ## What's checked or tested
 Every edit and every file is checked as the program runs: ids and names are unique, a move has one time, what a scene names exists, the order follows the days, and the filmed scenes don't clash among themselves. That check is what refuses a name that's taken, or a new name for something that a filmed scene is tagged with.
