@@ -649,3 +649,23 @@ test "whatever fails while it's saved, every day has slid or none has" with scen
     expect saved_scenes() == slid or (saved_scenes() == before and not was_saved)
   })
 }
+
+// A terminal sends Alt and a key as Esc and then that key.
+fn alt(key: Str) -> Text { "\x1b{key}" }
+
+test "Alt with a key leaves a form open, and removes and films nothing" with scenarios {
+  scenarios.run(main, autostart: false, () => {
+    program = start_on("drama --sample")
+    press_and_settle(program, approve_on_first_day + "kkkk")
+    before = saved_text()
+    press(program, "e early" + alt("\x7f") + "box", "Opening up box")
+    press_and_settle(program, alt("f") + "y")
+    expect screen(program).contains("Edit 1-1")
+    press_and_settle(program, "\x1b")
+    expect not screen(program).contains("Edit 1-1")
+
+    press_and_settle(program, alt("x") + "t" + alt("x"))
+    expect screen(program).contains("States in 1-1") and screen(program).contains("✓ Approved")
+    expect saved_text() == before and copies().is_empty()
+  })
+}
