@@ -17,6 +17,8 @@ The sample films a flashback with long hair on the day after the haircut.
 
 `?` lists the board's keys, and `1` to `5` switch among the board, the episodes, the states, the location moves and a continuity chart. Each change is saved at once, in `drama/production.json`. NOTES.md has the finer rules.
 
+Esc by itself cancels a dialog. Alt, or Option on a Mac, edits or moves by words in a text field, as in Alt-Backspace, and does nothing elsewhere. A terminal sends Alt as an Esc before the key, so **Esc and a key that arrive together, within 50 ms, are taken as Alt.** That can also happen if you type both while the program is busy.
+
 If you edit production.json while the program is open, it doesn't read or merge that. Its next save first keeps your version beside it, as `production.edited-1.json` or the next free number, and tells you the name.
 
 A scene can't be marked as filmed before its day. You can catch up afterwards, but **the program can't know when a scene was really shot.** It asks whether that was on the scene's day, and takes your word for good. If it was shot on another day, move it there and approve the order before you mark it, or its episode may say "Ready" when it was shot too late.
@@ -92,4 +94,4 @@ The screens, the forms, what undo brings back after most changes, and loading ar
 | episodes, states, moves, chart | The other screens |
 | spreadsheet, breakdown, breakdown_reader, locations, breakdown_file | Writing and reading a breakdown |
 | revision, preview, importing | What a breakdown would do, and its dialogs |
-| main, storage, production_file, sample | Starting, loading and saving |
+| main, keyboard, storage, production_file, sample | Starting, loading and saving |

@@ -35,7 +35,7 @@ pub fn Driver.render(edit self) -> Frame {
 
 // Types the keys, and returns the text on the screen.
 pub fn Driver.press(edit self, keys: Str) -> Text {
-  @session.send_keys(keys, uses_alt: false)
+  @session.send_keys(keys)
   @render().text()
 }
 

@@ -100,7 +100,8 @@ test "a scene that runs into a later day's call is marked, and puts its episode 
     and page.count("Runs into") == 1
     and page.cut_text("SCENE 1-2").1?.contains(warning) == true
 
-  episodes = user.press(escape + screen_key)
+  _ = user.press(escape)
+  episodes = user.press(screen_key)
   expect episodes.contains("At risk: 1 scene") and not episodes.contains("limit")
   expect episodes.contains("1 running into a later day's call: 1-2")
 }

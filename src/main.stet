@@ -12,6 +12,7 @@ import ./app { App, Notice, carries_on }
 import ./breakdown
 import ./breakdown_file
 import ./importing
+import ./keyboard { WithoutAltEscape }
 import ./plan { Plan }
 import ./production { Production }
 import ./production_file { ProductionFile }
@@ -157,14 +158,16 @@ fn keep_up(edit state: State) {
 
 // Takes over the terminal, runs the view until it ends, and then puts the terminal back.
 fn run_on_screen(edit state: State) -> ui.Ending {
-  options = ui.Options { uses_mouse: false, uses_alt: false }
+  options = ui.Options { uses_mouse: false }
   (ending, received) = terminal.full_screen(time_to_stop, screen => with ScreenIo = screen.io() {
-    ui.run(edit state, options, (edit draft, edit provider) => with ui.View = edit provider {
-      draft.app.set_today(today_in_seoul())
-      view.show(edit draft.app)
-      serve_request(edit draft.app, draft.file.folder)
-      keep_up(edit draft)
-    })
+    with ScreenIo = WithoutAltEscape {} {
+      ui.run(edit state, options, (edit draft, edit provider) => with ui.View = edit provider {
+        draft.app.set_today(today_in_seoul())
+        view.show(edit draft.app)
+        serve_request(edit draft.app, draft.file.folder)
+        keep_up(edit draft)
+      })
+    }
   }) catch e {
     fail Failure { message: "can't use the terminal: {e}" }
   }

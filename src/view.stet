@@ -17,8 +17,9 @@ pub fn show(edit app: App) {
   // change that main can't see.
   claim carries_on(old app, app)
 
-  ui.intercept_keys(_ => {
-    app.notice = none
+  ui.intercept_keys(event => {
+    is_alt = event is :key(_, mods) and mods.has_alt
+    if not is_alt { app.notice = none }
     false
   })
 

@@ -10,7 +10,10 @@ import ./units { Name }
 test "a screen of any size can be drawn" (columns: u8, rows: u8) {
   var user = on_sample((Int(columns), Int(rows)))
   _ = user.press("ljj")
-  for keys in ["t", "m", "e", "s", "?", "2", "3", "4", "5"] { _ = user.press(escape + keys) }
+  for keys in ["t", "m", "e", "s", "?", "2", "3", "4", "5"] {
+    _ = user.press(escape)
+    _ = user.press(keys)
+  }
 }
 
 test "a new user is led from nothing to an approved order" {
