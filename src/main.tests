@@ -719,3 +719,75 @@ test "Alt with any key does nothing on any screen or dialog, but for words in a 
     expect saved_text() == saved and copies().is_empty()
   })
 }
+
+// `day` counts from today, which is the sample's first day.
+fn sheet_path(day: Int, copy_number: Int? = none) -> Text {
+  date = today_in_seoul().plus_days(day) else panic("that's a date")
+  edited = if copy_number is some(number) { ".edited-{number}" } else { "" }
+  "drama/sheets/{date}{edited}.txt"
+}
+
+// Returns the path and the bytes of each copy in sheets/.
+fn sheet_copies() -> Map<Text, List<u8>> {
+  Map.of_pairs(main_host().edit_disk(disk => disk.files.filter_map((path, contents) => {
+    is_copy = path.starts_with("drama/sheets/2") and path.contains(".edited-")
+    if is_copy { (copy path, copy contents) } else { none }
+  })))
+}
+
+// Adds a line to a file, and returns all that it then has.
+fn add_line(path: Str, line: Str) -> Text {
+  edited = "{read_file(path) else panic("{path} is there")}{line}\n"
+  write_file(path, edited)
+  edited
+}
+
+fn quit(program: HostProcess) {
+  program.type_text("q")
+  expect program.wait_for_exit(10s) == 0
+}
+
+fn start_approved() -> HostProcess {
+  program = start_on("drama --sample")
+  press(program, approve_on_first_day + "kkkk", "✓ Approved")
+  program
+}
+
+test "notes on a sheet, and a file that's named like one, are kept in copies" with scenarios {
+  scenarios.run(main, autostart: false, () => {
+    quit(start_approved())
+    own = sheets()
+    noted = add_line(sheet_path(0), "Scarf on the left")
+    write_file(sheet_path(-10), "mine")
+    second = start_on("drama")
+    expect read_file(sheet_path(0, 1)) == noted and read_file(sheet_path(-10, 1)) == "mine"
+    expect sheets() == own and read_file(sheet_path(-10)) is none
+    expect screen(second).contains(sheet_path(-10, 1).trim_prefix("drama/"))
+    quit(second)
+    expect [0, -10].all(day => second.stderr().contains(sheet_path(day, 1).trim_prefix("drama/")))
+
+    third = start_on("drama")
+    expect sheet_copies().size == 2
+    noted_again = add_line(sheet_path(0), "Umbrella in the right hand")
+    press(third, "fy", "✓ 1-1")
+    expect read_file(sheet_path(0, 2)) == noted_again and read_file(sheet_path(0, 1)) == noted
+  })
+}
+
+test "the program's own sheets get no copy after a restart, but a dropped day's notes do"
+    with scenarios {
+  scenarios.run(main, autostart: false, () => {
+    first = start_approved()
+    press(first, "fye\t\t\t\x15150\r", "Draft")
+    quit(first)
+    second = start_on("drama")
+    press(second, "a", "✓ Approved")
+    expect sheets()[0].contains("585 of 600 min")
+    press_and_settle(second, "llllXa")
+    expect read_file(sheet_path(4)) is none and sheet_copies().is_empty()
+
+    noted = add_line(sheet_path(3), "Bring the fan")
+    press_and_settle(second, "llllXa")
+    expect read_file(sheet_path(3)) is none and read_file(sheet_path(3, 1)) == noted
+  })
+}
