@@ -791,3 +791,76 @@ test "the program's own sheets get no copy after a restart, but a dropped day's 
     expect read_file(sheet_path(3)) is none and read_file(sheet_path(3, 1)) == noted
   })
 }
+
+// The sample's days, counted from the first, and one on each side.
+type NearDay = Int where -1 <= it <= 5
+
+// How many file calls to let through before one fails. It's more than saving five sheets makes.
+const most_sheet_calls = 400
+type SheetCallCount = Int where 0 <= it <= most_sheet_calls
+
+type Change = none_at_all | swap_scenes | film | postpone | remove_last_day
+
+// The keys that make a change, and then approve the order.
+table keys_for(change: Change) -> Str {
+  :none_at_all     => "a"
+  :swap_scenes     => "Ja"
+  :film            => "afy"
+  :postpone        => "Pa"
+  :remove_last_day => "\x1b[FXa"
+}
+
+type SheetEvent =
+  | write(NearDay, List<u8>)
+  | restore_first_version(NearDay)
+  | approve(Change, failing_call: SheetCallCount?)
+  | restart
+
+test "whatever the user saves in sheets/ stays in place or gets one copy, and nothing else does" (
+  events: List<SheetEvent>,
+) with scenarios {
+  set_time_limit(120s)
+  scenarios.run(main, autostart: false, () => {
+    var program = start_approved()
+    first_versions = sheets()
+    var own = Map.of_pairs(List.filled_by(5, day => (Int(day), copy first_versions[day].bytes)))
+    var edits = Map<Int, List<u8>>(), expected = Map<Text, List<u8>>()
+    for event in events.first_items(8) + [SheetEvent.approve(:none_at_all, none)] {
+      match event {
+        :write(day, contents) => edits[day] = contents
+        :restore_first_version(day) => edits[day] = copy first_versions[day.floor_mod(5)].bytes
+        :approve(change, failing_call) => {
+          failing_calls = [failing_call].filter_map(count => count.map(it => Int(it)))
+          main_host().edit_disk(disk => { disk.failing_calls = copy failing_calls })
+          press_and_settle(program, keys_for(change))
+          main_host().edit_disk(disk => { disk.failing_calls = [] })
+          _ = tasks.sleep(tick + 1s)
+        }
+        :restart => {
+          quit(program)
+          program = start_on("drama")
+        }
+      }
+
+      for day, contents in edits {
+        if event is :write(..) | :restore_first_version(_) {
+          write_file(sheet_path(day), contents)
+        } else if read_file_bytes(sheet_path(day)) != contents and own.get(day) != contents {
+          var number = 1
+          while expected.has(sheet_path(day, number)) { number += 1 }
+          expected[sheet_path(day, number)] = contents
+        }
+      }
+
+      expect sheet_copies() == expected
+      if event is :write(..) | :restore_first_version(_) { continue }
+      if approved_sheets() is none { continue }
+      expect not screen(program).contains("Not saved")
+      edits.clear()
+      own = Map.of_pairs(
+        [0, 1, 2, 3, 4, 5].filter_map(day => (day, try read_file_bytes(sheet_path(day))))
+      )
+      expect own.values().all(page => approved_sheets()?.any(it => it.bytes == page) == true)
+    }
+  })
+}
