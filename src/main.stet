@@ -121,7 +121,7 @@ fn save_or_warn(edit state: State) {
   claim state.saved_revision == state.app.revision or state.app.save_problem is not none
 
   save_changes(edit state) catch e { state.app.save_problem = "{e}" }
-  state.app.latest_copy = state.file.copies.last()
+  state.app.latest_copy = state.file.copies.names.last()
 }
 
 fn read_breakdown(edit app: App) {
@@ -192,7 +192,7 @@ fn work(edit state: State) -> ui.Ending {
 
 // The screen names only the latest copy, and is gone before the last save.
 fn list_copies(file: ProductionFile) {
-  for name in file.copies { io.print_error(wording.copy_kept(name)) }
+  for name in file.copies.names { io.print_error(wording.copy_kept(name)) }
 }
 
 fn run(folder: Path, wants_sample: Bool) -> ui.Ending {

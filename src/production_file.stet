@@ -2,6 +2,7 @@
 // a version that isn't the program's own is copied before it's saved over.
 import file_changes
 import io
+import ./copies { Copies }
 
 // This is frozen because the event loop copies it at each key.
 type Version = Frozen<List<u8>>
@@ -12,10 +13,7 @@ pub type ProductionFile {
   known: Version? = none,
   // What the last save tried to write, if it failed. It may have gone through all the same.
   attempted: Version? = none,
-  // The names of the copies that this run has made, with the latest last.
-  pub readonly copies: List<Text> = [],
-  // The name of a copy that failed, which may also be there all the same.
-  attempted_copy: Text? = none,
+  pub readonly copies: Copies = Copies(),
 }
 
 pub fn ProductionFile.new(folder: Path) -> ProductionFile { ProductionFile { folder } }
@@ -54,8 +52,7 @@ pub fn ProductionFile.write(edit self, contents: [u8]) {
     if @known?.value != current and @attempted?.value != current {
       // If there's nothing new to save, the edit stays where it is.
       if @known?.value == contents and @attempted is none { return }
-      name = @save_copy(current)
-      @copies.push(name)
+      _ = @copies.save(@folder, "production", "json", current)
     }
 
     @known = Frozen.of(copy current)
@@ -71,21 +68,3 @@ spec fn is_safe_to_replace(file: ProductionFile, contents: [u8]) -> Bool {
     or file.attempted?.value == contents
     or any io.save_new(_, kept, _) returned _ { kept == contents }
 }
-
-// Saves these contents under the first name that's free, and returns that name.
-fn ProductionFile.save_copy(edit self, edited: [u8]) -> Text {
-  // One that failed is made again from the start, so that a retry leaves one copy and not two.
-  if @attempted_copy is some(name) and file_changes.snapshot("{@folder}/{name}").bytes == edited {
-    io.remove("{@folder}/{name}")
-  }
-
-  var number = 1
-  while io.exists("{@folder}/{copy_name(number)}") { number += 1 }
-  name = copy_name(number)
-  @attempted_copy = name
-  io.save_new("{@folder}/{name}", edited)
-  @attempted_copy = none
-  name
-}
-
-fn copy_name(number: Int) -> Text { "production.edited-{number}.json" }
