@@ -19,6 +19,7 @@
 12. Writing a breakdown and bringing it straight back changes nothing, whatever the names in it are.
 13. Postponing never drops or doubles a scene, and never changes the shooting order.
 14. However many days slide, postponing is one change, and one `u` takes all of it back.
+15. Nothing that I saved in `sheets/` before the program began its own save is lost.
 
 ## Other rules
 - An unscheduled scene holds up approval only if the order would destroy a state that it needs.
@@ -43,7 +44,9 @@
 - A production.json that says it's approved, but whose order is impossible, opens as a draft. Any other mistake in it stops the program, and the file is left alone.
 - Before the program saves over a production.json that isn't what it last read or wrote, it copies that version, valid or not. The copy takes the first number that's free. If it can't be made, the file is left alone, with the usual warning. The program's own saves never cause a copy, and a missing file is saved afresh.
 - An edited production.json stays where it is until there's a change to save. Trying the sheets again, or approving an order that's already approved, isn't one.
-- The latest copy's name stays on the screen until the program ends, which then prints the name of each copy that it made.
+- The names of the latest copy of production.json, and of the latest copy of a sheet, stay on the screen until the program ends, which then prints the name of each copy that it made.
+- An edited sheet stays where it is until the sheets are next saved, which is at an approval, a filming, or the start with an approved order. A file that already has the right text counts as the program's own.
+- If an edited sheet can't be copied, it stays, with the usual warning. If it's copied but can't be replaced, as when it's read-only, it gets no second copy while the first still has its text.
 - The saved sheets are always those of the last approved order, so a draft doesn't change them. If they can't be saved, the warning stays and they're tried again, even after a draft and a restart, since production.json keeps that order beside the draft. The sheet of a day that's been dropped is removed at the next approval.
 - A day that gets a new date takes its scenes with it. A day that's removed leaves them unscheduled.
 - A location is known by its name, whatever its case, so there's no list of them to keep up. That goes for production.json too, where two times for one move are a mistake however they're spelled.

@@ -21,6 +21,8 @@ Esc by itself cancels a dialog. Alt, or Option on a Mac, edits or moves by words
 
 If you edit production.json while the program is open, it doesn't read or merge that. Its next save first keeps your version beside it, as `production.edited-1.json` or the next free number, and tells you the name.
 
+Notes on a sheet are kept in the same way. Before the program replaces or removes a file in `sheets/` that's named for a date, and isn't what it last wrote there, it keeps it as `2027-01-09.edited-1.txt` or the next free number. It knows its own sheets by the checksums in `drama/.sheets.json`. After a crash, or with an older version's sheets, it may not be able to tell, and makes a spare copy.
+
 A scene can't be marked as filmed before its day. You can catch up afterwards, but **the program can't know when a scene was really shot.** It asks whether that was on the scene's day, and takes your word for good. If it was shot on another day, move it there and approve the order before you mark it, or its episode may say "Ready" when it was shot too late.
 
 ## A rained-off day
@@ -76,7 +78,8 @@ Unless a rule says otherwise, it's proved of what the program works out. That a 
 ### Saving
 - **A save that fails leaves a warning.** Every change counts as unsaved until a save succeeds, and that writes production.json unless there's nothing new to write. That a save is tried after each change, that failed sheets are tried again, and what ends up in the files, are only tested.
 - **Sheets are only ever saved from an approved order.**
-- **An edit to production.json isn't saved over without a copy,** unless the program has read it, as it does at the start, or it lands in the last instant of the program's own save. That the copy is named to you, and that retries make no extra copies, are only tested. Sheets get no such copy: the program overwrites or removes any file in `sheets/` that's named like one.
+- **An edit to production.json isn't saved over without a copy,** unless the program has read it, as it does at the start, or it lands in the last instant of the program's own save. That the copy is named to you, and that retries make no extra copies, are only tested.
+- **A file in `sheets/` isn't replaced or removed without a copy,** unless it has a checksum that's recorded for that sheet, or the edit lands in the last instant of the program's own save. That only the program's own sheets are recorded, that they get no copy, and that copies are named to you and left alone, are only tested.
 
 ## What's checked or tested
 Every edit and every file is checked as the program runs: ids and names are unique, a move has one time, what a scene names exists, the order follows the days, and the filmed scenes don't clash among themselves. That check is what refuses a name that's taken, or a new name for something that a filmed scene is tagged with.
@@ -94,4 +97,4 @@ The screens, the forms, what undo brings back after most changes, and loading ar
 | episodes, states, moves, chart | The other screens |
 | spreadsheet, breakdown, breakdown_reader, locations, breakdown_file | Writing and reading a breakdown |
 | revision, preview, importing | What a breakdown would do, and its dialogs |
-| main, keyboard, storage, production_file, sample | Starting, loading and saving |
+| main, keyboard, storage, production_file, sheet_files, copies, sample | Starting, loading and saving |

@@ -46,8 +46,9 @@ pub type App {
   // Counts the changes to the production, so that main knows when to save it.
   pub readonly revision: Int = 0,
   pub save_problem: Text? = none,
-  // The name of the last copy that was made of an edit to production.json.
+  // The names of the last copies that were made of an edit to production.json, and to a sheet.
   pub latest_copy: Text? = none,
+  pub latest_sheet_copy: Text? = none,
   pub screen: Screen = :board,
   // The cursor on a screen that's a list.
   pub item: Size = 0,

@@ -17,6 +17,7 @@ import ./plan { Plan }
 import ./production { Production }
 import ./production_file { ProductionFile }
 import ./sample
+import ./sheet_files { SheetFiles }
 import ./storage
 import ./units { Refusal }
 import ./view
@@ -36,12 +37,13 @@ const time_to_stop = 5s
 // How often it looks at the date if no key is pressed, and tries a failed save again.
 const tick = 5s
 
-// Nothing can save over production.json without looking at it first.
+// Nothing can save over production.json or a sheet without looking at it first.
 claim never uses files except [
   io.make_folders,
   io.lock,
   ProductionFile.read,
   ProductionFile.write,
+  SheetFiles.open,
   storage.save_sheets,
   breakdown_file.read,
   breakdown_file.save,
@@ -52,6 +54,7 @@ type Failure { message: LogLine }
 type State {
   app: App,
   file: ProductionFile,
+  sheets: SheetFiles,
   // The revision of the production that the folder holds, which is none until the first save.
   saved_revision: Int? = none,
   // The last approved order, until its sheets are saved.
@@ -84,6 +87,7 @@ fn open(folder: Path, wants_sample: Bool) -> State {
   State {
     app: App(contents.production, today),
     file,
+    sheets: SheetFiles.open(folder),
     owed_sheets: contents.owed_sheets.map(owed => Frozen.of(owed)),
   }
 }
@@ -93,7 +97,7 @@ fn save_changes(edit state: State) {
   claim if succeeds
       and (old state.saved_revision != state.app.revision
         or old state.app.save_problem is not none) {
-    any storage.save(_, saved, _, _) returned _ { identical(saved, state.app.production.value) }
+    any storage.save(_, _, saved, _, _) returned _ { identical(saved, state.app.production.value) }
   }
 
   claim if fails {
@@ -104,11 +108,11 @@ fn save_changes(edit state: State) {
   if state.saved_revision == state.app.revision and state.app.save_problem is none { return }
   if state.app.production.is_approved { state.owed_sheets = state.app.production }
   earlier = state.earlier_order()
-  storage.save(edit state.file, state.app.production, earlier, state.app.today)
+  storage.save(edit state.file, edit state.sheets, state.app.production, earlier, state.app.today)
 
   // These come after the draft, so that sheets which can't be saved don't cost the user's work.
   if earlier is some(owed) {
-    storage.save_sheets(state.file.folder, owed, state.app.today)
+    storage.save_sheets(edit state.sheets, owed, state.app.today)
   }
 
   state.owed_sheets = none
@@ -122,6 +126,7 @@ fn save_or_warn(edit state: State) {
 
   save_changes(edit state) catch e { state.app.save_problem = "{e}" }
   state.app.latest_copy = state.file.copies.names.last()
+  state.app.latest_sheet_copy = state.sheets.copies.names.last()
 }
 
 fn read_breakdown(edit app: App) {
@@ -190,9 +195,10 @@ fn work(edit state: State) -> ui.Ending {
   ending
 }
 
-// The screen names only the latest copy, and is gone before the last save.
-fn list_copies(file: ProductionFile) {
-  for name in file.copies.names { io.print_error(wording.copy_kept(name)) }
+// The screen names only the latest copies, and is gone before the last save.
+fn list_copies(state: State) {
+  for name in state.file.copies.names { io.print_error(wording.copy_kept(name)) }
+  for name in state.sheets.copies.names { io.print_error(wording.sheet_copy_kept(name)) }
 }
 
 fn run(folder: Path, wants_sample: Bool) -> ui.Ending {
@@ -209,11 +215,11 @@ fn run(folder: Path, wants_sample: Bool) -> ui.Ending {
 
   var state = open(folder, wants_sample)
   ending = work(edit state) catch failure {
-    list_copies(state.file)
+    list_copies(state)
     fail failure
   }
 
-  list_copies(state.file)
+  list_copies(state)
   ending
 }
 

@@ -1,5 +1,6 @@
 // These tests run the real main on a simulated machine, where waiting takes no time.
 import codec
+import file_details
 import sim
 import tasks
 import extra/tui
@@ -862,5 +863,101 @@ test "whatever the user saves in sheets/ stays in place or gets one copy, and no
       )
       expect own.values().all(page => approved_sheets()?.any(it => it.bytes == page) == true)
     }
+  })
+}
+
+fn set_sheet_mode(day: Int, mode: Int) {
+  name = sheet_path(day).trim_prefix("drama/sheets/")
+  main_host().run_function(() => file_details.chmod("drama/sheets/{name}", mode))
+}
+
+test "notes stay in place while they can't be copied or replaced, and end up in one copy"
+    with scenarios {
+  scenarios.run(main, autostart: false, () => {
+    first = start_approved()
+    noted = add_line(sheet_path(2), "Bring the fan")
+    is_read_only = each(true, false)
+    if is_read_only {
+      set_sheet_mode(2, 0o444)
+    } else {
+      main_host().edit_disk(disk => { disk.denied = [sheet_path(2, 1)] })
+    }
+
+    press_and_settle(first, "Ja")
+    first.type_text("q")
+    expect first.wait_for_exit(10s) == 1
+    second = start_on("drama")
+    _ = tasks.sleep(2 * tick)
+    expect screen(second).contains("Not saved") and read_file(sheet_path(2)) == noted
+    expect sheet_copies().size == if is_read_only { 1 } else { 0 }
+
+    // The copy looks spare while the notes are still on the sheet.
+    if is_read_only { scenarios.remove_file(sheet_path(2, 1)) }
+    set_sheet_mode(2, 0o644)
+    main_host().edit_disk(disk => { disk.denied = [] })
+    expect becomes_true(10s, () => not screen(second).contains("Not saved"))
+    expect sheet_copies().size == 1 and read_file(sheet_path(2, 1)) == noted
+    expect approved_sheets() == sheets()
+  })
+}
+
+test "whichever call fails, notes get one copy and the program's own sheets get none"
+    with scenarios {
+  set_time_limit(120s)
+  scenarios.run(main, autostart: false, () => {
+    program = start_approved()
+    press_and_settle(program, "J")
+    noted = add_line(sheet_path(0), "Scarf on the left")
+    write_file(sheet_path(-1), "mine")
+    count = each(0..=most_sheet_calls)
+    main_host().edit_disk(disk => { disk.failing_calls = [count] })
+    program.type_text("a")
+    _ = tasks.sleep(1s)
+    is_left = main_host().edit_disk(disk => not replace(edit disk.failing_calls, []).is_empty())
+    if count == most_sheet_calls { expect is_left }  // So no call was left out.
+
+    // The second try has something else to write.
+    press_and_settle(program, "Ka")
+    expect approved_sheets() == sheets() and sheet_copies().size == 2
+    expect read_file(sheet_path(0, 1)) == noted and read_file(sheet_path(-1, 1)) == "mine"
+  })
+}
+
+test "notes outlast any fault or power cut in the save that replaces or removes them"
+    with scenarios {
+  scenarios.run(main, autostart: false, () => {
+    program = start_approved()
+    days = [0, -1]
+    for day in days { write_file(sheet_path(day), "mine") }
+    simulate(() => {
+      program.type_text("aq")
+      _ = program.wait_for_exit(1m)
+    })
+
+    scenarios.power_loss()
+    for day in days {
+      expect read_file(sheet_path(day)) == "mine" or read_file(sheet_path(day, 1)) == "mine"
+    }
+  })
+}
+
+test "with no record of the sheets, only those that have to change get a spare copy"
+    with scenarios {
+  scenarios.run(main, autostart: false, () => {
+    first = start_approved()
+    earlier = sheets()
+    press_and_settle(first, "J")
+    quit(first)
+    if each(true, false) {
+      scenarios.remove_file("drama/.sheets.json")
+    } else {
+      write_file("drama/.sheets.json", "oops")
+    }
+
+    second = start_on("drama")
+    press_and_settle(second, "a")
+    press_and_settle(second, "kkkkfy")
+    expect screen(second).contains("✓ 1-3")
+    expect sheet_copies().size == 1 and read_file(sheet_path(0, 1)) == earlier[0]
   })
 }

@@ -1,5 +1,4 @@
 // Keeps a production in its folder, as production.json and a sheet in sheets/ for each day.
-import io
 import json { Json }
 import time { Date }
 import ./plan { Plan }
@@ -8,6 +7,7 @@ import ./production_file { ProductionFile }
 import ./scene { Scene }
 import ./schedule { Schedule }
 import ./sheet
+import ./sheet_files { SheetFiles }
 import ./units { Refusal }
 
 // What production.json holds. If a draft followed an approved order whose sheets couldn't be saved,
@@ -52,6 +52,7 @@ pub fn load(edit file: ProductionFile) -> Contents? { decode(try file.read()) }
 
 pub fn save(
   edit file: ProductionFile,
+  edit sheets: SheetFiles,
   production: Production,
   owed_sheets: Production?,
   today: Date,
@@ -67,31 +68,17 @@ pub fn save(
   claim if not production.is_approved { save_sheets never called }
 
   file.write(encode(production, owed_sheets))
-  if production.is_approved { save_sheets(file.folder, production, today) }
+  if production.is_approved { save_sheets(edit sheets, production, today) }
 }
 
-// Brings the sheets up to date. One that's already right isn't touched.
-pub fn save_sheets(folder: Path, production: Production, today: Date) {
+// Brings the sheets up to date.
+pub fn save_sheets(edit sheets: SheetFiles, production: Production, today: Date) {
   proved require production.is_approved
 
   // This is worked out here, so that no caller can pair an approval with a draft's schedule.
   schedule = Schedule(production, today)
-  sheets: Path = "{folder}/sheets"
-  io.make_folders(sheets)
-  for shooting in schedule.days {
-    path: Path = "{sheets}/{shooting.day.date}.txt"
-    page = sheet.text(production, schedule, shooting)
-    if read_if_there(path) is some(saved) and saved == page.bytes { continue }
-    io.save(path, page)
-  }
-
-  // The sheet for a day that's been dropped would send the crew to film it.
-  for name in io.list_names(sheets) {
-    date = Date.parse(name.strip_suffix(".txt") else continue) else continue
-    if not schedule.days.any(shooting => shooting.day.date == date) { io.remove("{sheets}/{name}") }
-  }
-}
-
-fn read_if_there(path: Path) -> List<u8>? {
-  io.read(path) catch io.Error { reason: :missing, .. } { none }
+  sheets.update(
+    schedule.days.map(shooting => shooting.day.date),
+    at => sheet.text(production, schedule, schedule.days[at]),
+  )
 }

@@ -70,6 +70,10 @@ fn footer(app: App) {
   ui.column(padding: (1, 0), () => {
     if app.save_problem is some(problem) { ui.text("Not saved: {problem}", style: styles.bad) }
     if app.latest_copy is some(name) { ui.text(wording.copy_kept(name), style: styles.work) }
+    if app.latest_sheet_copy is some(name) {
+      ui.text(wording.sheet_copy_kept(name), style: styles.work)
+    }
+
     if app.notice is some(notice) {
       ui.text(notice.text, style: if notice.is_refusal { styles.bad } else { styles.good })
     } else {
