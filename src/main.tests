@@ -961,3 +961,32 @@ test "with no record of the sheets, only those that have to change get a spare c
     expect sheet_copies().size == 1 and read_file(sheet_path(0, 1)) == earlier[0]
   })
 }
+
+test "a production.json that was deleted is put back, however the program ends" with scenarios {
+  scenarios.run(main, autostart: false, () => {
+    first = start_approved()
+    before = saved_text()
+    scenarios.remove_file(saved_path)
+    match each("quit", "interrupt", "term", "hangup") {
+      "quit" => quit(first)
+      "interrupt" => first.type_text("\x03")
+      "term" => first.signal(:term)
+      else => first.signal(:hup)
+    }
+
+    expect first.wait_for_exit(10s) is not none and read_file(saved_path) == before
+    expect first.stderr().contains("put back")
+    expect screen(start_on("drama")).contains("✓ Approved") and saved_scenes().size == 15
+  })
+}
+
+test "if the folder has been moved away, quitting prints the production" with scenarios {
+  scenarios.run(main, autostart: false, () => {
+    program = start_approved()
+    before = saved_text()
+    main_host().run_function(() => io.rename("drama", "elsewhere"))
+    program.type_text("q")
+    expect program.wait_for_exit(10s) == 1 and program.stdout().contains(before)
+    expect program.stderr().contains("can't save") and not program.stderr().contains("put back")
+  })
+}
