@@ -990,3 +990,44 @@ test "if the folder has been moved away, quitting prints the production" with sc
     expect program.stderr().contains("can't save") and not program.stderr().contains("put back")
   })
 }
+
+type Mishap = nothing | deleted | emptied | rolled_back | made_a_folder | folder_moved
+
+test "once it has ended, the production is in its folder, or the user is told that it isn't"
+    with scenarios {
+  set_time_limit(120s)
+  scenarios.run(main, autostart: false, () => {
+    program = start_on("drama --sample")
+    backup = saved_text()
+    press_and_settle(program, approve_on_first_day + "kkkkfy")
+    var production = storage.decode(saved_text()).production
+    match each(Mishap.all) {
+      :nothing => {}
+      :deleted => scenarios.remove_file(saved_path)
+      :emptied => write_file(saved_path, "")
+      :rolled_back => write_file(saved_path, backup)
+      :made_a_folder => {
+        scenarios.remove_file(saved_path)
+        write_file("{saved_path}/notes.txt", "mine")
+      }
+      :folder_moved => main_host().run_function(() => io.rename("drama", "elsewhere"))
+    }
+
+    // A change that meets a full disk is still unsaved at the end.
+    if each(false, true) {
+      scenarios.set_disk_fault(:full, optional: true)
+      press(program, "x", "Not saved")
+      production.revise(Plan { ..production.plan, scenes: copy production.plan.scenes[1..] })
+    }
+
+    scenarios.set_disk_fault(each(:ok, :full), optional: true)
+    if each(true, false) { program.type_text(each("q", "\x03")) } else { program.signal(:term) }
+    expect program.wait_for_exit(10s) is not none
+
+    left = storage.decode(read_file(saved_path) else "").production catch _ { none }
+    expect left == production or program.stderr().contains("production.json")
+    if left is none {
+      expect storage.decode(program.stdout()).production == production
+    }
+  })
+}
