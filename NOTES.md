@@ -20,6 +20,7 @@
 13. Postponing never drops or doubles a scene, and never changes the shooting order.
 14. However many days slide, postponing is one change, and one `u` takes all of it back.
 15. Nothing that I saved in `sheets/` before the program began its own save is lost.
+16. Once I've quit, my production is in its folder, or I've been told that it isn't.
 
 ## Other rules
 - An unscheduled scene holds up approval only if the order would destroy a state that it needs.
@@ -43,7 +44,8 @@
 - "Today" is the date in Seoul, whatever the computer's time zone.
 - A production.json that says it's approved, but whose order is impossible, opens as a draft. Any other mistake in it stops the program, and the file is left alone.
 - Before the program saves over a production.json that isn't what it last read or wrote, it copies that version, valid or not. The copy takes the first number that's free. If it can't be made, the file is left alone, with the usual warning. The program's own saves never cause a copy, and a missing file is saved afresh.
-- An edited production.json stays where it is until there's a change to save. Trying the sheets again, or approving an order that's already approved, isn't one.
+- An edited production.json stays where it is until there's a change to save. Trying the sheets again, or approving an order that's already approved, isn't one. Nor is quitting, which says that the edit is left there, and doesn't change the exit code.
+- However the program ends, by `q`, Ctrl-C or a signal that it handles, it saves a missing production.json afresh. It doesn't make a missing folder again: that's a failed last save, which prints the production and the reason.
 - The names of the latest copy of production.json, and of the latest copy of a sheet, stay on the screen until the program ends, which then prints the name of each copy that it made.
 - An edited sheet stays where it is until the sheets are next saved, which is at an approval, a filming, or the start with an approved order. A file that already has the right text counts as the program's own.
 - If an edited sheet can't be copied, it stays, with the usual warning. If it's copied but can't be replaced, as when it's read-only, it gets no second copy while the first still has its text.

@@ -42,6 +42,7 @@ claim never uses files except [
   io.make_folders,
   io.lock,
   ProductionFile.read,
+  ProductionFile.condition,
   ProductionFile.write,
   SheetFiles.open,
   storage.save_sheets,
@@ -66,6 +67,8 @@ type State {
 fn State.earlier_order(self) -> Production? {
   if @app.production.is_approved { none } else { @owed_sheets?.value }
 }
+
+fn State.encoded(self) -> Text { storage.encode(@app.production, @earlier_order()) }
 
 // Korea is nine hours ahead of UTC all year.
 fn today_in_seoul() -> Date { time.date(Clock.now() + 9h) }
@@ -182,13 +185,31 @@ fn run_on_screen(edit state: State) -> ui.Ending {
   ending
 }
 
+// Something may have become of production.json since the last change, so this looks at it.
+fn save_for_the_last_time(edit state: State) {
+  if state.file.condition() is :missing {
+    state.file.write(state.encoded())
+    io.print_error("production.json was missing, and has been put back.")
+  }
+
+  save_changes(edit state)
+
+  // An edit stays if there was no change to save over it.
+  :edited(contents) = state.file.condition() else return
+  io.print_error("production.json was edited while the program was open, and is left as it is.")
+  _ = storage.decode(contents) catch _ {
+    Console.print(state.encoded())
+    io.print_error("It won't open like that, so your production is printed above.")
+  }
+}
+
 fn work(edit state: State) -> ui.Ending {
   // Saving at once finishes any sheets that a crash left stale, and shows a folder that can't be
   // written before any work is put into it.
   save_or_warn(edit state)
   ending = run_on_screen(edit state)
-  save_changes(edit state) catch e {
-    Console.print(storage.encode(state.app.production, state.earlier_order()))
+  save_for_the_last_time(edit state) catch e {
+    Console.print(state.encoded())
     fail Failure { message: "can't save, so production.json is printed above: {e}" }
   }
 

@@ -388,7 +388,8 @@ test "each outside edit stays in place until there's a change to save, and then 
     }
 
     program.type_text("q")
-    expect program.wait_for_exit(10s) is not none and read_file_bytes(saved_path) == expected
+    expect program.wait_for_exit(10s) is not none
+    expect read_file_bytes(saved_path) == (expected else own)
     expect copies().all(((name, _)) => program.stderr().contains(name))
   })
 }
@@ -1026,8 +1027,6 @@ test "once it has ended, the production is in its folder, or the user is told th
 
     left = storage.decode(read_file(saved_path) else "").production catch _ { none }
     expect left == production or program.stderr().contains("production.json")
-    if left is none {
-      expect storage.decode(program.stdout()).production == production
-    }
+    if left is none { expect program.stdout().contains(storage.encode(production)) }
   })
 }

@@ -27,6 +27,14 @@ pub fn ProductionFile.read(edit self) -> List<u8>? {
   contents
 }
 
+// An `edited` file isn't what was last read or written.
+pub type Condition = own | missing | edited(List<u8>)
+
+pub fn ProductionFile.condition(self) -> Condition {
+  contents = file_changes.snapshot(@path()).bytes else return :missing
+  if @known?.value == contents { :own } else { :edited(contents) }
+}
+
 pub fn ProductionFile.write(edit self, contents: [u8]) {
   // It's written, unless it's just what was last read or written.
   claim if succeeds and (old @known)?.value != contents {
