@@ -1030,3 +1030,27 @@ test "once it has ended, the production is in its folder, or the user is told th
     if left is none { expect program.stdout().contains(storage.encode(production)) }
   })
 }
+
+test "an approved file that's been edited opens as a draft, and the sheets wait for approval"
+    with scenarios {
+  scenarios.run(main, autostart: false, () => {
+    quit(start_approved())
+    approved = sheets()
+    (before, some(after)) = saved_text().cut_text(`"minutes": 90,`) else panic("1-1 takes 90")
+    write_file(saved_path, concat([before, `"minutes": 300,`, after]))
+    second = start_command("drama", has_terminal: true)
+    press(second, "", "765/600 min")
+    expect screen(second).contains("Draft") and screen(second).contains("was edited")
+    quit(second)
+    expect sheets() == approved and approved[0].contains("555 of 600 min")
+
+    third = start_on("drama")
+    press(third, "f", "Approve the order before filming")
+    expect sheets() == approved
+    press(third, "a", "✓ Approved")
+    expect sheets()[0].contains("765 of 600 min, 165 OVER")
+    quit(third)
+    expect screen(start_on("drama")).contains("✓ Approved")
+    expect copies().is_empty() and sheet_copies().is_empty()
+  })
+}
