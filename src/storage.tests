@@ -47,3 +47,27 @@ test "a file that's been edited into nonsense is refused" {
   )
   expect decode(encode(underway()).replace(old_text, new_text)) fails Refusal { .. }
 }
+
+// Each of these differs from the text by one digit, letter or Bool, or by a missing line.
+fn small_edits(text: Str) -> List<Text> {
+  var edits: List<Text> = [text.replace("false", "true")]
+  for at, byte in text.bytes {
+    if byte.is_digit() or byte.is_letter() {
+      edits.push(text[..at] + (if byte == '1' { "2" } else { "1" }) + text[at + 1..])
+    }
+  }
+
+  lines = text.lines()
+  edits + List.filled_by(lines.size, at => (lines[..at] + lines[at + 1..]).join("\n"))
+}
+
+test "however the file is edited, an order that it gives as approved is the one that was" {
+  approved = underway()
+  draft = Production(plan_of([scene_on(11, "1-1")]))
+  saved = each(encode(approved), encode(draft), encode(draft, approved))
+  for edited in small_edits(saved) {
+    contents = decode(edited) catch _ { continue }
+    expect not contents.production.is_approved or contents.production == approved
+    expect contents.owed_sheets is none or contents.owed_sheets == approved
+  }
+}
