@@ -42,7 +42,8 @@
 - Undo goes back 100 changes, but not past a filming or the start of the session.
 - A scene that ends after midnight counts for the date that it ends on: editing begins a day later, and it isn't overdue until that date is over. One that ends at midnight exactly keeps its own date.
 - "Today" is the date in Seoul, whatever the computer's time zone.
-- A production.json that says it's approved, but whose order is impossible, opens as a draft. Any other mistake in it stops the program, and the file is left alone.
+- A production.json that says it's approved opens as a draft if its order is impossible, if its plan or filmed scenes were edited since it was saved, or if it was saved as a draft. After an edit, the footer says why until the next key. Any other mistake in the file stops the program, and the file is left alone.
+- If an approved order is edited in the file before its sheets could be saved, they're no longer tried, and the ones in `sheets/` stay until the next approval.
 - Before the program saves over a production.json that isn't what it last read or wrote, it copies that version, valid or not. The copy takes the first number that's free. If it can't be made, the file is left alone, with the usual warning. The program's own saves never cause a copy, and a missing file is saved afresh.
 - An edited production.json stays where it is until there's a change to save. Trying the sheets again, or approving an order that's already approved, isn't one. Nor is quitting, which says that the edit is left there, and doesn't change the exit code.
 - However the program ends, by `q`, Ctrl-C or a signal that it handles, it saves a missing production.json afresh. It doesn't make a missing folder again: that's a failed last save, which prints the production and the reason.

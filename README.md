@@ -19,6 +19,8 @@ The sample films a flashback with long hair on the day after the haircut.
 
 Esc by itself cancels a dialog. Alt, or Option on a Mac, edits or moves by words in a text field, as in Alt-Backspace, and does nothing elsewhere. A terminal sends Alt as an Esc before the key, so **Esc and a key that arrive together, within 50 ms, are taken as Alt.** That can also happen if you type both while the program is busy.
 
+If you edit an approved production.json while the program is closed, it opens as a draft with your edit, and the sheets stay as they were until you press `a`. A change of spacing alone keeps the approval. The program tells by the checksum on the file's `approval` line, so a file that has none, such as an older version's, is taken at its word.
+
 If you edit production.json while the program is open, it doesn't read or merge that. Its next save first keeps your version beside it, as `production.edited-1.json` or the next free number, and tells you the name. When the program ends, it puts back a production.json that's missing, and says so. If it leaves an edit there, it tells you that too, and prints your production if the edited file wouldn't open.
 
 Notes on a sheet are kept in the same way. Before the program replaces or removes a file in `sheets/` that's named for a date, and isn't what it last wrote there, it keeps it as `2027-01-09.edited-1.txt` or the next free number. It knows its own sheets by the checksums in `drama/.sheets.json`. After a crash, or with an older version's sheets, it may not be able to tell, and makes a spare copy.
@@ -77,7 +79,7 @@ Unless a rule says otherwise, it's proved of what the program works out. That a 
 
 ### Saving
 - **A save that fails leaves a warning.** Every change counts as unsaved until a save succeeds, and that writes production.json unless there's nothing new to write. That a save is tried after each change, that failed sheets are tried again, that a missing file is put back at the end, and what ends up in the files, are only tested.
-- **Sheets are only ever saved from an approved order.**
+- **Sheets are only ever saved from an approved order.** That an order which was edited in the file doesn't count as approved is only tested.
 - **An edit to production.json isn't saved over without a copy,** unless the program has read it, as it does at the start, or it lands in the last instant of the program's own save. That the copy is named to you, and that retries make no extra copies, are only tested.
 - **A file in `sheets/` isn't replaced or removed without a copy,** unless it has a checksum that's recorded for that sheet, or the edit lands in the last instant of the program's own save. That only the program's own sheets are recorded, that they get no copy, and that copies are named to you and left alone, are only tested.
 

@@ -87,8 +87,16 @@ fn open(folder: Path, wants_sample: Bool) -> State {
     fail Failure { message: "can't read production.json: {reason}" }
   }
 
+  var app = App(contents.production, today)
+  if contents.has_lost_approval {
+    app.notice = Notice {
+      text: "production.json was edited, so the order is a draft until you approve it.",
+      is_refusal: true,
+    }
+  }
+
   State {
-    app: App(contents.production, today),
+    app,
     file,
     sheets: SheetFiles.open(folder),
     owed_sheets: contents.owed_sheets.map(owed => Frozen.of(owed)),

@@ -30,8 +30,32 @@ test "an order whose sheets are owed reads back beside the draft, unless it's im
   expect decode(edited) fails Refusal { .. }
 }
 
-test "an approval in the file doesn't count if the order is impossible" {
-  edited = encode(underway()).replace(`"closes": "curled"`, `"closes": "cut"`)
+// Takes out what older versions didn't save.
+fn as_older(text: Str) -> Text {
+  text.lines().filter(line => not line.contains(`"approval"`)).join("\n")
+}
+
+test "a change of spacing keeps the approval, and a file from before the checksum has it" {
+  saved = encode(underway())
+  respaced = each(
+    saved.replace("  ", "\t"),
+    saved.replace("\n", "\r\n"),
+    saved.replace("\n", "").replace(": ", ":"),
+    saved.replace("한강", `\ud55c\uac15`),
+    as_older(saved),
+  )
+  expect decode(respaced) == Contents { production: underway() }
+}
+
+test "an edit to the draft leaves the owed sheets, and an edit to their order drops them" {
+  saved = encode(Production(plan_of([scene_on(11, "1-9")])), underway())
+  expect decode(saved.replace("Scene 1-9", "Dawn")).owed_sheets == underway()
+  expect decode(saved.replace("Scene 1-3", "Dawn"))
+    is Contents { owed_sheets: none, has_lost_approval: true, .. }
+}
+
+test "an approval in an older file doesn't count if the order is impossible" {
+  edited = as_older(encode(underway())).replace(`"closes": "curled"`, `"closes": "cut"`)
   expect decode(edited).production.is_approved
   expect not decode(edited.replace(`"opens": "dyed"`, `"opens": "long"`)).production.is_approved
 }
