@@ -1,3 +1,4 @@
+import extra/term_ui as ui
 import ./driver {
   Driver, down, end, escape, home, on_approved_ninth, on_approved_sample, on_nothing, on_sample, up,
 }
@@ -115,6 +116,46 @@ test "if the rain comes halfway through a day, what's filmed stays and the rest 
   expect user.days()[..3]
     == ["Sat 9 Jan: 1-1 1-3", "Sun 10 Jan: 2-1 1-4 3-2", "Mon 11 Jan: 1-2 2-2 2-3 1-5"]
   expect user.selected() == "2-1"
+}
+
+// Lists the days whose lanes say "postponed", by their dates in January.
+fn Driver.postponed(self) -> List<Int> {
+  var wide = Driver { app: @app, session: ui.Session.new((30 * @app.lane_count(), 24)) }
+  lanes = wide.press("").lines()[5].split_text("│").list()
+  var dates = List<Int>()
+  for at, day in @app.production.plan.days {
+    if lanes[at + 1].trim() == "postponed" { dates.push(day.date.day) }
+  }
+
+  dates
+}
+
+test "rain on two days leaves both empty, whichever is postponed first" {
+  var user = on_approved_ninth()
+  is_monday_first = each(true, false)
+  screen = user.press(if is_monday_first { "llPhhP" } else { "lPP" })
+  expect screen.contains("9 scenes moved, as far as Fri 15 Jan.")
+  expect user.days()[3..] == [
+    "Tue 12 Jan: 1-2 2-2 2-3 1-5",
+    "Wed 13 Jan: 2-4 2-5 3-1",
+    "Thu 14 Jan: 3-3",
+    "Fri 15 Jan: 3-4",
+  ]
+  expect user.lengths() == [555, 0, 0, 550, 440, 145, 190] and user.postponed() == [10, 11]
+  if is_monday_first {
+    _ = user.press("u")
+    expect user.lengths() == [555, 550, 0, 440, 145, 190] and user.postponed() == [11]
+  }
+}
+
+test "a postponed day that has had a scene put on it is a spare day" {
+  var user = on_approved_ninth()
+  _ = user.press("llPhhjjj")
+  expect user.selected() == "1-5" and user.postponed() == [11]
+  _ = user.press("LH")
+  expect user.postponed().is_empty()
+  expect user.press("P").contains("4 scenes moved, as far as Mon 11 Jan.")
+  expect user.lengths() == [555, 0, 550, 440, 145, 190]
 }
 
 // A day of a plain model of the board. Its date is a day of January.

@@ -1054,3 +1054,18 @@ test "an approved file that's been edited opens as a draft, and the sheets wait 
     expect copies().is_empty() and sheet_copies().is_empty()
   })
 }
+
+test "a day that was postponed is passed over, even after a restart" with scenarios {
+  scenarios.run(main, autostart: false, () => {
+    first = start_approved()
+    press(first, "llP", "5 scenes moved")
+    quit(first)
+    second = start_on("drama")
+    last_day = today_in_seoul().plus_days(6) else panic("that's a date")
+    press(second, "lP", "9 scenes moved, as far as {wording.short_date(last_day)}.")
+    press(second, "h", "postponed")
+    expect screen(second).count("postponed") == 2
+    press(second, "u", "Undone.")
+    expect screen(second).count("postponed") == 1
+  })
+}
