@@ -159,15 +159,25 @@ test "a postponed day that has had a scene put on it is a spare day" {
 }
 
 // A day of a plain model of the board. Its date is a day of January.
-data Lane { date: Int, call: CallTime, limit: Minutes, filmed: List<Text>, waiting: List<Text> }
+data Lane {
+  date: Int,
+  call: CallTime,
+  limit: Minutes,
+  filmed: List<Text>,
+  waiting: List<Text>,
+  is_postponed: Bool = false,
+}
 
-// Carries each day's scenes on to the next, and returns how many moved and the last lane's index.
+// Carries each day's scenes on to the next that isn't postponed, and returns how many moved and the
+// last lane's index.
 fn slide(edit lanes: List<Lane>, from: Size) -> (Int, Size) {
   var carried = copy lanes[from], at = from, count = 0
   lanes[from].waiting = []
+  lanes[from].is_postponed = carried.filmed.is_empty()
   while not carried.waiting.is_empty() {
     count += carried.waiting.size
     at += 1
+    while lanes.get(at)?.is_postponed == true { at += 1 }
     if at == lanes.size {
       lanes.push(Lane { date: lanes[at - 1].date + 1, call: 0, limit: 0, filmed: [], waiting: [] })
     }
@@ -181,13 +191,19 @@ fn slide(edit lanes: List<Lane>, from: Size) -> (Int, Size) {
 
 // It also has a scene that's unscheduled.
 fn production_of(lanes: [Lane]) -> Production {
-  days = lanes.map(lane => Day { date: january(lane.date), call: lane.call, limit: lane.limit })
+  days = lanes.map(lane => Day {
+    date: january(lane.date),
+    call: lane.call,
+    limit: lane.limit,
+    is_postponed: lane.is_postponed,
+  })
+
   filmed = lanes.flat_map(lane => lane.filmed.map(name => scene_on(lane.date, name)))
   waiting = lanes.flat_map(lane => lane.waiting.map(name => scene_on(lane.date, name)))
   Production(plan_over(days, waiting + [scene_on(0, "1-1")]), filmed)
 }
 
-data DrawnDay { days_off: u8, call: CallTime, limit: Minutes, scenes: u8 }
+data DrawnDay { days_off: u8, call: CallTime, limit: Minutes, scenes: u8, was_rained_off: Bool }
 
 // Each day's scenes are out of story order, and the first `filmed` of all the scenes are filmed.
 fn lanes_of(drawn: [DrawnDay], filmed: Int) -> List<Lane> {
@@ -201,6 +217,7 @@ fn lanes_of(drawn: [DrawnDay], filmed: Int) -> List<Lane> {
       if count <= filmed { lane.filmed.push(name) } else { lane.waiting.push(name) }
     }
 
+    lane.is_postponed = day.was_rained_off and lane.filmed.is_empty() and lane.waiting.is_empty()
     lanes.push(lane)
   }
 

@@ -7,8 +7,9 @@ import ./scene { Number, Scene, has_state_renamed, has_subject_renamed }
 import ./subject { Subject, is_renamed, state_names }
 import ./units { CallTime, Minutes, Name, Refusal, is_same_name }
 
-// `limit` is the longest that the crew may work.
-pub data Day { date: Date, call: CallTime, limit: Minutes }
+// `limit` is the longest that the crew may work. A day that `is_postponed` was left empty by a
+// postponement, so it isn't a spare day.
+pub data Day { date: Date, call: CallTime, limit: Minutes, is_postponed: Bool = false }
 
 // `editing_days` is how long before its broadcast an episode's last scene has to be shot.
 pub data Episode { number: Number, airs: Date, editing_days: Size }
@@ -187,6 +188,13 @@ pub fn Plan.postpone(edit self, at: Size) -> Slide {
 
   claim if succeeds and is_calendar_sound(old self) { is_only_delayed(old @scenes, @scenes) }
 
+  // A day that was postponed earlier stays empty, and just as it was.
+  claim if is_calendar_sound(old self) {
+    every index, day in old @days {
+      if day.is_postponed { @days.get(index) == day and not has_scenes(self, day) }
+    }
+  }
+
   stop = @next_empty_day(at)
   if stop == @days.size {
     last = @days[stop - 1]
@@ -254,7 +262,7 @@ pub spec fn is_same_order(before: [Scene], after: [Scene]) -> Bool {
 
 spec fn has_scenes(plan: Plan, day: Day) -> Bool { plan.scenes.any(scene => scene.day == day.date) }
 
-// The dates rise, and every scene's day is one of them, as a Production checks.
+// The dates rise, and every scene's day is one of them and isn't postponed, as a Production checks.
 spec fn is_calendar_sound(plan: Plan) -> Bool {
   every later in 0..plan.days.size {
     every earlier in 0..later {
@@ -264,6 +272,7 @@ spec fn is_calendar_sound(plan: Plan) -> Bool {
     and every scene in plan.scenes {
       scene.day is none or plan.days.any(day => scene.day == day.date)
     }
+    and every day in plan.days { not (day.is_postponed and has_scenes(plan, day)) }
 }
 
 // The dates stay, and a new one follows the last. Each day that receives scenes takes their hours.
