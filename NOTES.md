@@ -17,7 +17,7 @@
 10. A breakdown is applied whole, exactly as previewed, or not at all.
 11. Bringing one in never changes a filmed scene, or the days and order of the scenes that stay.
 12. Writing a breakdown and bringing it straight back changes nothing, whatever the names in it are.
-13. Postponing never drops or doubles a scene, and never changes the shooting order.
+13. Postponing never puts a scene on a postponed day, drops or doubles one, or changes the shooting order.
 14. However many days slide, postponing is one change, and one `u` takes all of it back.
 15. Nothing that I saved in `sheets/` before the program began its own save is lost.
 16. Once I've quit, my production is in its folder, or I've been told that it isn't.
@@ -60,6 +60,7 @@
 ### Postponing
 - `P` is refused, with the reason and no change, on Unscheduled, on an empty day, on a day whose scenes are all filmed, and if it would need a day after the year 9999.
 - The postponed day keeps its own hours. A spare day that's used loses its own, and the days after it are left alone.
+- A postponed day stays so if only its hours are edited. It's an ordinary day once a scene is put on it, even in passing with `H` or `L`, or by hand in production.json. A date that's changed by hand leaves `is_postponed` as it is. Empty days in older files are spare days.
 - The cursor goes to the first scene that moved. The footer counts the scenes that moved on all the days, and names the last day that received some.
 
 ### Breakdowns

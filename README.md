@@ -28,9 +28,11 @@ Notes on a sheet are kept in the same way. Before the program replaces or remove
 A scene can't be marked as filmed before its day. You can catch up afterwards, but **the program can't know when a scene was really shot.** It asks whether that was on the scene's day, and takes your word for good. If it was shot on another day, move it there and approve the order before you mark it, or its episode may say "Ready" when it was shot too late.
 
 ## A rained-off day
-On the board, `P` postpones the day under the cursor, without a question. Its scenes go to the next filming day, that day's go to the one after, and so on as far as the first that's empty. If there's none, a day is added on the date after the last. The dates stay as they are, so days off stay free, but each day that receives scenes takes their call time and limit.
+On the board, `P` postpones the day under the cursor, without a question. Its scenes go to the next filming day, that day's go to the one after, and so on as far as the first spare day, which is one that's empty and wasn't postponed. If there's none, a day is added on the date after the last. The dates stay as they are, so days off stay free, but each day that receives scenes takes their call time and limit.
 
 The postponed day stays on the board, empty but for any scenes that were already filmed. It's one change, which withdraws approval and which one `u` takes back. Press `a` for the new sheets.
+
+A day that `P` leaves empty says "postponed" in its lane. Later slides pass over it, so it stays empty, with its own hours. It becomes an ordinary day when you put a scene on it or change its date.
 
 ## Breakdowns
 On the board, `o` writes every scene to a new file, such as `drama/breakdown-1.csv`, which a spreadsheet can open. `i` asks for the path of one to bring in. Save it as "CSV UTF-8", with these five headings and then any of your subjects, and add its episodes, subjects and states first.
@@ -70,7 +72,8 @@ Unless a rule says otherwise, it's proved of what the program works out. That a 
 - **Renaming a subject or a state keeps its tags,** so it hides no clash among the scenes that are left to film.
 - **Removing a state** never lets you get back past an irreversible change between the states that remain.
 - **Postponing never drops or doubles a scene, or changes the shooting order.** However many days slide, `P` is one change, which withdraws approval, and the next undo goes back to the plan from before it. When `P` or `u` is refused is only tested.
-- **The slide stops at the first later day that's empty,** or at one that's added after the last. Each sliding day's unfilmed scenes go to the next filming day, with their call time and limit. No other scene, hours or date changes, so no scene is brought forward, and no day gets two days' work. This relies on the days being in order and each scene's day existing, which is checked as the program runs.
+- **The slide stops at the first later day that's spare,** or at one that's added after the last. Each sliding day's unfilmed scenes go to the next filming day that isn't postponed, with their call time and limit. No other scene, hours or date changes, so no scene is brought forward, and no day gets two days' work. This rule and the next rely on the days being in order, and on each scene's day existing and not being postponed, which is checked as the program runs.
+- **Postponing never puts a scene on a postponed day,** or changes its hours. It marks the day that it leaves empty as postponed, and no other. Telling that a day is partly filmed, saving the mark, and taking it off again are only tested.
 
 ### Bringing in and writing a breakdown
 - **The scenes that stay keep their days and their order,** and take their rows' details. The new ones follow them, unscheduled and in the rows' order. A scene is cut exactly when you're cutting, it isn't filmed, and its episode has rows but it has none. Nothing else in the plan changes, and nor does a filmed scene. Reading the rows from the file is only tested, as is getting back unchanged what `o` wrote.
@@ -84,7 +87,7 @@ Unless a rule says otherwise, it's proved of what the program works out. That a 
 - **A file in `sheets/` isn't replaced or removed without a copy,** unless it has a checksum that's recorded for that sheet, or the edit lands in the last instant of the program's own save. That only the program's own sheets are recorded, that they get no copy, and that copies are named to you and left alone, are only tested.
 
 ## What's checked or tested
-Every edit and every file is checked as the program runs: ids and names are unique, a move has one time, what a scene names exists, the order follows the days, and the filmed scenes don't clash among themselves. That check is what refuses a name that's taken, or a new name for something that a filmed scene is tagged with.
+Every edit and every file is checked as the program runs: ids and names are unique, a move has one time, what a scene names exists, a postponed day is empty, the order follows the days, and the filmed scenes don't clash among themselves. That check is what refuses a name that's taken, or a new name for something that a filmed scene is tagged with.
 
 The screens, the forms, what undo brings back after most changes, and loading are only tested. The tests include random keys, days and sheets compared with ones worked out by hand, a failing disk, power cuts, two copies at once, and a drama of 3,600 scenes, where approving or filming takes about a second, and postponing every day, or writing, previewing or applying a breakdown, about a tenth of one. Random postponements and breakdowns are compared with plain models, and breakdowns are written and read back with awkward names.
 

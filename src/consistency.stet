@@ -102,8 +102,12 @@ fn check_scene(plan: Plan, scene: Scene, who: Str) {
     fail Refusal { reason: "{who} needs there to be an episode {scene.id.episode}." }
   }
 
-  if scene.day is some(date) and not plan.days.any(day => day.date == date) {
-    fail Refusal { reason: "{who} needs {date} to be a filming day." }
+  if scene.day is some(date) {
+    day = plan.days.first_where(each => each.date == date)
+      else fail Refusal { reason: "{who} needs {date} to be a filming day." }
+    if day.is_postponed {
+      fail Refusal { reason: "{who} is on {date}, which is postponed." }
+    }
   }
 
   for name, tag in scene.tags {

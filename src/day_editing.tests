@@ -115,7 +115,7 @@ test "if the rain comes halfway through a day, what's filmed stays and the rest 
   expect user.press("kkkkfyfykkP").contains("12 scenes moved, as far as Thu 14 Jan.")
   expect user.days()[..3]
     == ["Sat 9 Jan: 1-1 1-3", "Sun 10 Jan: 2-1 1-4 3-2", "Mon 11 Jan: 1-2 2-2 2-3 1-5"]
-  expect user.selected() == "2-1"
+  expect user.selected() == "2-1" and user.postponed().is_empty()
 }
 
 // Lists the days whose lanes say "postponed", by their dates in January.
@@ -156,6 +156,22 @@ test "a postponed day that has had a scene put on it is a spare day" {
   expect user.postponed().is_empty()
   expect user.press("P").contains("4 scenes moved, as far as Mon 11 Jan.")
   expect user.lengths() == [555, 0, 550, 440, 145, 190]
+}
+
+test "any scene or a new date makes a postponed day ordinary, new hours don't, and u restores it" {
+  var user = on_approved_ninth()
+  _ = user.press("llPh")
+  (keys, is_still_postponed) = each(
+    ("nDawn\t\tRooftop\r", false),
+    ("lH", false),
+    (home + "m" + down.repeat(3) + "\r", false),
+    ("E\x152027-01-20\r", false),
+    ("E\t\x1518:00\r", true),
+  )
+  expect user.press(keys).contains("Draft") and user.app.history.size == 5
+  expect user.app.production.plan.days.any(day => day.is_postponed) == is_still_postponed
+  _ = user.press("u")
+  expect user.postponed() == [11]
 }
 
 // A day of a plain model of the board. Its date is a day of January.

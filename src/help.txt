@@ -11,7 +11,7 @@ Board
   n e x      add, edit or remove a scene
   t          tag the scene with the states of its actors and sets
   N E X      add, edit or remove a filming day
-  P          postpone the day, and slide later days along to an empty one
+  P          postpone the day, and slide later days along to a spare one
   a          approve the order, and save the daily sheets
   f          mark the next scene as filmed
   s          read the day's sheet

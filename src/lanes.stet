@@ -51,7 +51,8 @@ fn draw_lane(edit frame: Frame, app: App, lane: Size) {
   }
 
   if lines.is_empty() {
-    lines.push(Run { text: "  no scenes  ", style: Style { dim: true, reverse: is_current } })
+    reason = if shooting?.day.is_postponed == true { "postponed" } else { "no scenes" }
+    lines.push(Run { text: "  {reason}  ", style: Style { dim: true, reverse: is_current } })
   }
 
   draw_scrolled(edit frame, lines, selection_end)

@@ -1063,7 +1063,7 @@ test "a day that was postponed is passed over, even after a restart" with scenar
     second = start_on("drama")
     last_day = today_in_seoul().plus_days(6) else panic("that's a date")
     press(second, "lP", "9 scenes moved, as far as {wording.short_date(last_day)}.")
-    press(second, "h", "postponed")
+    press_and_settle(second, "h")
     expect screen(second).count("postponed") == 2
     press(second, "u", "Undone.")
     expect screen(second).count("postponed") == 1

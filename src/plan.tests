@@ -17,6 +17,8 @@ test "a scene that's moved goes to the end of its new day" {
   expect after_moving(0, none) == "1-2 1-3 1-4 1-1"
 }
 
+fn postponed(day: Day) -> Day { Day { ..day, is_postponed: true } }
+
 test "postponing slides scenes and hours as far as the first empty day" {
   days = [day_on(9, 6), day_on(11, 18), day_on(12, 7), day_on(13, 9), day_on(14, 10)]
   var plan = plan_over(days, [
@@ -27,7 +29,7 @@ test "postponing slides scenes and hours as far as the first empty day" {
   ])
   expect plan.postpone(0) == Slide { scene_count: 3, stopped_at: january(12) }
   expect plan == plan_over(
-    [day_on(9, 6), day_on(11, 6), day_on(12, 18), day_on(13, 9), day_on(14, 10)],
+    [postponed(day_on(9, 6)), day_on(11, 6), day_on(12, 18), day_on(13, 9), day_on(14, 10)],
     [scene_on(11, "1-2"), scene_on(11, "1-1"), scene_on(12, "1-3"), scene_on(13, "1-4")],
   )
 }
@@ -39,8 +41,26 @@ test "with no empty day after it, postponing adds one on the date after the last
   )
   expect plan.postpone(1) == Slide { scene_count: 2, stopped_at: january(16) }
   expect plan == plan_over(
-    [day_on(9), day_on(11), day_on(15), day_on(16, 18)],
+    [day_on(9), postponed(day_on(11)), day_on(15), day_on(16, 18)],
     [scene_on(15, "1-1"), scene_on(16, "1-2"), scene_on(0, "1-3")],
+  )
+}
+
+test "a postponed day that's passed over keeps its hours, even if it's the last" {
+  var plan = plan_over(
+    [day_on(9, 6), postponed(day_on(10, 18)), day_on(11, 7), postponed(day_on(12, 20))],
+    [scene_on(9, "1-1"), scene_on(11, "1-2")],
+  )
+  expect plan.postpone(0) == Slide { scene_count: 2, stopped_at: january(13) }
+  expect plan == plan_over(
+    [
+      postponed(day_on(9, 6)),
+      postponed(day_on(10, 18)),
+      day_on(11, 6),
+      postponed(day_on(12, 20)),
+      day_on(13, 7),
+    ],
+    [scene_on(11, "1-1"), scene_on(13, "1-2")],
   )
 }
 

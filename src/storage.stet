@@ -63,12 +63,21 @@ pub fn encode(production: Production, owed_sheets: Production? = none) -> Text {
   json.pretty(json.encode(saved)) + "\n"
 }
 
+// A scene may have been put on a postponed day by hand.
+fn read_order(take plan: Plan, filmed: List<Scene>) -> Production {
+  for day in filmed.map(scene => scene.day) + plan.scenes.map(scene => scene.day) {
+    plan.reopen(day)
+  }
+
+  Production(plan, filmed)
+}
+
 pub fn decode(text: [u8]) -> Contents {
   claim if succeeds and result.owed_sheets is some(owed) { owed.is_approved }
 
   saved = json.decode_saved<Saved>(text) catch e { fail Refusal { reason: "{e}" } }
   has_lost_approval = saved.is_approved and is_edited(saved.approval, saved.filmed, saved.plan)
-  var production = Production(saved.plan, saved.filmed)
+  var production = read_order(saved.plan, saved.filmed)
 
   // An older file has no checksum, but still opens as a draft if it was made impossible by hand.
   if saved.is_approved and not has_lost_approval {
@@ -76,7 +85,7 @@ pub fn decode(text: [u8]) -> Contents {
   }
 
   order = saved.owed_sheets else return Contents { production, has_lost_approval }
-  var owed = Production(order.plan, order.filmed)
+  var owed = read_order(order.plan, order.filmed)
   owed.approve()
   if is_edited(order.approval, order.filmed, order.plan) {
     return Contents { production, has_lost_approval: true }

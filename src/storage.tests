@@ -32,7 +32,8 @@ test "an order whose sheets are owed reads back beside the draft, unless it's im
 
 // Takes out what older versions didn't save.
 fn as_older(text: Str) -> Text {
-  text.lines().filter(line => not line.contains(`"approval"`)).join("\n")
+  lines = text.lines().filter(line => not line.contains(`"approval"`))
+  lines.join("\n").replace(",\n        \"is_postponed\": false", "")
 }
 
 test "a change of spacing keeps the approval, and a file from before the checksum has it" {
@@ -44,6 +45,7 @@ test "a change of spacing keeps the approval, and a file from before the checksu
     saved.replace("한강", `\ud55c\uac15`),
     as_older(saved),
   )
+  expect not as_older(saved).contains("is_postponed")
   expect decode(respaced) == Contents { production: underway() }
 }
 
@@ -94,4 +96,13 @@ test "however the file is edited, an order that it gives as approved is the one 
     expect not contents.production.is_approved or contents.production == approved
     expect contents.owed_sheets is none or contents.owed_sheets == approved
   }
+}
+
+test "a postponed day reads back, and is an ordinary one if the file has a scene on it" {
+  var plan = plan_of([scene_on(11, "1-1")])
+  _ = plan.postpone(0)
+  saved = encode(Production(plan))
+  expect plan.days[0].is_postponed and decode(saved).production.plan == plan
+  edited = saved.replace(`"day": "2027-01-12"`, `"day": "2027-01-11"`)
+  expect decode(edited).production.plan == plan_of([scene_on(11, "1-1")])
 }
