@@ -171,6 +171,8 @@ pub fn App.set_today(edit self, today: Date) {
 }
 
 fn App.set_plan(edit self, take plan: Plan) {
+  claim identical(@production.filmed, old @production.filmed)
+
   var revised: Production = @production
   revised.revise(plan)
   @adopt(revised)
@@ -178,6 +180,8 @@ fn App.set_plan(edit self, take plan: Plan) {
 
 // Edits the plan, in a way that can be undone. If the edit is refused, nothing changes.
 pub fn App.revise(edit self, change: fn(edit Plan) fails Refusal) {
+  claim identical(@production.filmed, old @production.filmed)
+
   before = Frozen.of(@production.plan)
   var plan = copy @production.plan
   change(edit plan)
