@@ -798,7 +798,7 @@ test "the program's own sheets get no copy after a restart, but a dropped day's 
 type NearDay = Int where -1 <= it <= 5
 
 // How many file calls to let through before one fails. It's more than saving five sheets makes.
-const most_sheet_calls = 400
+const most_sheet_calls = 250
 type SheetCallCount = Int where 0 <= it <= most_sheet_calls
 
 type Change = none_at_all | swap_scenes | film | postpone | remove_last_day

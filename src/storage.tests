@@ -106,3 +106,9 @@ test "a postponed day reads back, and is an ordinary one if the file has a scene
   edited = saved.replace(`"day": "2027-01-12"`, `"day": "2027-01-11"`)
   expect decode(edited).production.plan == plan_of([scene_on(11, "1-1")])
 }
+
+// A change to how a plan is written changes its checksum. Files that were approved would then open
+// as drafts, unless their checksums are still worked out as they were.
+test "the checksum of an approved order is the one that's in saved files" {
+  expect approval_of(underway()) == "864b865de6aa2b27"
+}

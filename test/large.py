@@ -70,11 +70,17 @@ for name, keys, expected in [
 edited = (folder / "production.json").read_bytes().replace("장면".encode(), b"Scene")
 (folder / "production.json").write_bytes(edited)
 timed("move over an edit", "1J", "production.edited-1.json")
+noted = folder / "sheets" / f"{date(190)}.txt"
+notes = noted.read_bytes() + b"Scarf on the left\n"
+noted.write_bytes(notes)
+timed("approve over notes", "Ka", f"{date(190)}.edited-1.txt")
+(folder / "production.json").unlink()
 program.quit()
 
+assert [path.read_bytes() for path in folder.glob("sheets/*.edited-*")] == [notes]
 assert [path.read_bytes() for path in folder.glob("production.edited-*")] == [edited]
 assert len(json.loads((folder / "production.json").read_bytes())["filmed"]) == FILMED + 1
-assert len(list((folder / "sheets").iterdir())) == SCENES // PER_DAY
+assert len(list((folder / "sheets").iterdir())) == SCENES // PER_DAY + 1
 last_sheet = (folder / "sheets" / f"{date(199)}.txt").read_text(encoding="utf-8").split()
 assert "61-1" in last_sheet and "101-1" in last_sheet
 assert "60-30" not in last_sheet and "101-2" not in last_sheet
@@ -124,6 +130,10 @@ saved = {"is_approved": False, "filmed": [], "plan": {**plan, "scenes": scenes}}
 program = Program("daily")
 timed("postpone every day", "P", f"{SCENES:,} scenes moved")
 timed("postpone again and undo", "Pu", "Undone")
+program.press("\x1b[F", "quit")
+timed("postpone past a postponed day", "PhhP", f"{2 * PER_DAY} scenes moved")
+program.press("h", "quit")
+timed("undo both", "uu", "Undone")
 program.quit()
 assert [(each["id"], each["day"]) for each in saved_scenes()[1]] == [
     (each["id"], date(at // PER_DAY + 1)) for at, each in enumerate(scenes)

@@ -8,7 +8,11 @@ from keyboard import Program
 program = Program("drama", "--sample")
 program.press("a", "Can't approve")
 program.press("HHa", "Approved")
-program.press("hkkkkfy", "✓ 1-1")
+
+# Alt-Backspace and Alt-Esc leave a form open, and Esc by itself closes it.
+program.press("hkkkke\x1b\x7f\x1b\x1bbox", "Opening box")
+program.press("\x1b", "1-3")
+program.press("fy", "✓ 1-1")
 program.quit()
 
 with open("drama/production.json", encoding="utf-8") as file:
