@@ -1,8 +1,7 @@
 # Notes
 
 ## Open questions
-- What should `P` do on a day that's partly filmed? The ticket leaves a postponed day empty, but filmed scenes stay fixed (rule 3). For now they stay on their day, and only the rest move.
-- Should `P` pass over filming days that are already over? It doesn't for now, since the ticket says the next filming day. Scenes that land on one are overdue, and another `P` moves them on.
+- Should quitting save over a production.json that was edited into something that won't open? For now the edit stays, as it does whenever there's no change to save. To keep rule 16, the program says so and prints the production, and `q` still exits with 0.
 
 ## Rules that must always hold
 1. No order that I've approved needs an earlier state after an irreversible change.
@@ -59,6 +58,8 @@
 
 ### Postponing
 - `P` is refused, with the reason and no change, on Unscheduled, on an empty day, on a day whose scenes are all filmed, and if it would need a day after the year 9999.
+- On a day that's partly filmed, `P` moves only the rest. That day isn't left empty, so it isn't marked as postponed.
+- `P` doesn't pass over a day just because it's over. Scenes that land on one are overdue, and another `P` moves them on.
 - The postponed day keeps its own hours. A spare day that's used loses its own, and the days after it are left alone.
 - A postponed day stays so if only its hours are edited. It's an ordinary day once a scene is put on it, even in passing with `H` or `L`, or by hand in production.json. A date that's changed by hand leaves `is_postponed` as it is. Empty days in older files are spare days.
 - The cursor goes to the first scene that moved. The footer counts the scenes that moved on all the days, and names the last day that received some.

@@ -27,6 +27,10 @@ Notes on a sheet are kept in the same way. Before the program replaces or remove
 
 A scene can't be marked as filmed before its day. You can catch up afterwards, but **the program can't know when a scene was really shot.** It asks whether that was on the scene's day, and takes your word for good. If it was shot on another day, move it there and approve the order before you mark it, or its episode may say "Ready" when it was shot too late.
 
+**A scene that's removed by `x`, or cut by a breakdown, is gone once you quit or mark a scene as filmed,** since `u` goes back past neither. To keep a record, press `o` beforehand.
+
+No move is counted between one day's wrap and the next call, even if the next day starts somewhere else.
+
 ## A rained-off day
 On the board, `P` postpones the day under the cursor, without a question. Its scenes go to the next filming day, that day's go to the one after, and so on as far as the first spare day, which is one that's empty and wasn't postponed. If there's none, a day is added on the date after the last. The dates stay as they are, so days off stay free, but each day that receives scenes takes their call time and limit.
 
@@ -89,7 +93,7 @@ Unless a rule says otherwise, it's proved of what the program works out. That a 
 ## What's checked or tested
 Every edit and every file is checked as the program runs: ids and names are unique, a move has one time, what a scene names exists, a postponed day is empty, the order follows the days, and the filmed scenes don't clash among themselves. That check is what refuses a name that's taken, or a new name for something that a filmed scene is tagged with.
 
-The screens, the forms, what undo brings back after most changes, and loading are only tested. The tests include random keys, days and sheets compared with ones worked out by hand, a failing disk, power cuts, two copies at once, and a drama of 3,600 scenes, where approving or filming takes about a second, and postponing every day, or writing, previewing or applying a breakdown, about a tenth of one. Random postponements and breakdowns are compared with plain models, and breakdowns are written and read back with awkward names.
+The screens, the forms, what undo brings back after most changes, and loading are only tested. The tests include random keys, Alt with every key on each screen and kind of dialog, days and sheets compared with ones worked out by hand, a failing disk, power cuts, two copies at once, and a drama of 3,600 scenes, where approving or filming takes about a second, and postponing every day, or writing, previewing or applying a breakdown, about a tenth of one. Random postponements and breakdowns are compared with plain models, and breakdowns are written and read back with awkward names.
 
 ## Where things are
 | In src/ | What they have |
