@@ -45,7 +45,7 @@ claim never uses files except [
   ProductionFile.condition,
   ProductionFile.write,
   SheetFiles.open,
-  storage.save_sheets,
+  SheetFiles.update,
   breakdown_file.read,
   breakdown_file.save,
 ]

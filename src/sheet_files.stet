@@ -35,6 +35,15 @@ pub fn SheetFiles.open(folder: Path) -> SheetFiles {
 
 // Leaves a sheet for each of these dates, and for no other. One that's already right isn't touched.
 pub fn SheetFiles.update(edit self, dates: [Date], page: fn(Size) -> Text) {
+  // Only `write` and `remove` change a sheet.
+  claim never uses files except [
+    io.make_folders,
+    io.list_names,
+    SheetFiles.write,
+    SheetFiles.remove,
+    SheetFiles.save_record,
+  ]
+
   {
     io.make_folders(@folder)
     for at, date in dates { @write("{date}", page(at)) }
@@ -49,6 +58,7 @@ pub fn SheetFiles.update(edit self, dates: [Date], page: fn(Size) -> Text) {
 }
 
 fn SheetFiles.write(edit self, day: Str, page: [u8]) {
+  claim never uses files except [file_changes.snapshot, Copies.save, Snapshot.replace_if_unchanged]
   claim before Snapshot.replace_if_unchanged(found, _, _, _) {
     is_safe_to_lose(old self, day, found)
   }
@@ -75,6 +85,7 @@ fn SheetFiles.remove_others(edit self, dates: [Date]) {
 }
 
 fn SheetFiles.remove(edit self, day: Str) {
+  claim never uses files except [file_changes.snapshot, Copies.save, Snapshot.remove_if_unchanged]
   claim before Snapshot.remove_if_unchanged(found, _) { is_safe_to_lose(old self, day, found) }
 
   path: Path = "{@folder}/{day}.txt"
