@@ -1,6 +1,6 @@
 import time
 import ./driver {
-  Driver, down, end, home, left, on_approved_sample, on_sample, on_the_ninth, right, up,
+  Driver, down, end, home, left, on_approved_flashback_day_2, on_sample, on_the_ninth, right, up,
 }
 import ./fixtures { day_on, january, plan_of, plan_over, scene_on }
 import ./plan { Day }
@@ -94,7 +94,7 @@ test "undo goes back a move at a time" {
 
 test "filming needs an approved order, its next scene and a yes" {
   expect on_sample().press("f").contains("Approve the order before filming")
-  var user = on_approved_sample()
+  var user = on_approved_flashback_day_2()
   expect user.press("jf").contains("1-1 is next in the order")
   expect user.press("kf").contains("Mark 1-1 as filmed?")
   expect not user.press("n").contains("✓ 1-1")
@@ -102,13 +102,13 @@ test "filming needs an approved order, its next scene and a yes" {
 }
 
 test "filming stops at the end of today's lane" {
-  var user = on_approved_sample()
+  var user = on_approved_flashback_day_2()
   expect not user.press("f").contains("shot on")
   expect user.press("yfyfyfyf").contains("1-2 is on Tue 12 Jan, which hasn't come.")
 }
 
 test "a refusal names a later scene's day, even if it isn't next or the order is a draft" {
-  expect on_approved_sample().press(each("", "J") + "llf").contains("is on Wed 13 Jan")
+  expect on_approved_flashback_day_2().press(each("", "J") + "llf").contains("is on Wed 13 Jan")
 }
 
 test "a saved scene that was filmed on a day that hasn't come still opens, and stays fixed" {
@@ -163,7 +163,7 @@ test "filming is refused before a scene's day, and asks about its date once it's
 }
 
 test "a filmed scene can't be moved, passed or undone" {
-  var user = on_approved_sample()
+  var user = on_approved_flashback_day_2()
   _ = user.press("fy")
   before = user.app.production
   expect user.press(each("K", "kH", "kJ", "kK", "kL", "kf"))
@@ -172,7 +172,7 @@ test "a filmed scene can't be moved, passed or undone" {
 }
 
 test "a scene skips the days that are over" {
-  var user = on_approved_sample()
+  var user = on_approved_flashback_day_2()
   user.app.set_today(january(12))
   _ = user.press("fy".repeat(5) + "H")
   expect user.lane() == "3-5 2-2"
@@ -181,7 +181,7 @@ test "a scene skips the days that are over" {
 }
 
 test "the selected day's sheet can be read on the screen" {
-  var user = on_approved_sample()
+  var user = on_approved_flashback_day_2()
   expect user.press("fys").contains("Must match: 1-1")
   expect user.press("qhs").contains("Only a filming day has a sheet.")
 }
@@ -194,5 +194,5 @@ test "! goes round the impossible scenes" {
     expect user.selected() == id
   }
 
-  expect on_approved_sample().press("!").contains("No scene is impossible.")
+  expect on_approved_flashback_day_2().press("!").contains("No scene is impossible.")
 }

@@ -1,6 +1,7 @@
 import extra/term_ui as ui
 import ./driver {
-  Driver, down, end, escape, home, on_approved_ninth, on_approved_sample, on_nothing, on_sample, up,
+  Driver, down, end, escape, home, on_approved_flashback_day_1, on_approved_flashback_day_2,
+  on_nothing, on_sample, up,
 }
 import ./fixtures { ids, january, plan_over, scene_on }
 import ./production { Production }
@@ -28,7 +29,7 @@ test "removing a day unschedules its scenes" {
 }
 
 test "a day with a filmed scene keeps its date" {
-  var user = on_approved_sample()
+  var user = on_approved_flashback_day_2()
   expect user.press("fyX").contains("1-1, which is filmed, needs 2027-01-11")
   expect user.fill("E", ["2027-01-10"]).contains("1-1, which is filmed")
 }
@@ -51,7 +52,7 @@ fn Driver.days(self) -> List<Text> {
 }
 
 test "P slides a day and those after it along, and one u takes that back" {
-  var user = on_approved_ninth()
+  var user = on_approved_flashback_day_1()
   before = user.app.production.plan
   screen = user.press("llP")
   expect screen.contains("5 scenes moved, as far as Thu 14 Jan.") and screen.contains("Draft")
@@ -65,7 +66,7 @@ test "P slides a day and those after it along, and one u takes that back" {
 }
 
 test "a night shoot that slides is still one" {
-  var user = on_approved_ninth()
+  var user = on_approved_flashback_day_1()
   _ = user.fill("llE", ["2027-01-11", "18:00", "480"])
   _ = user.press("hP")
   expect user.days()[2..4] == ["Mon 11 Jan: 1-2 2-2 2-3 1-5", "Tue 12 Jan: 2-4 2-5 3-1"]
@@ -74,14 +75,14 @@ test "a night shoot that slides is still one" {
 }
 
 test "the slide stops at a spare day" {
-  var user = on_approved_ninth()
+  var user = on_approved_flashback_day_1()
   expect user.press("lllL" + home + "lP").contains("12 scenes moved, as far as Tue 12 Jan.")
   expect user.lengths() == [0, 555, 550, 440, 385] and user.days()[4] == "Wed 13 Jan: 3-4 3-3"
   expect user.outlook(each(1, 2)) == "On track, 0 days spare"
 }
 
 test "days off stay free" {
-  var user = on_approved_ninth()
+  var user = on_approved_flashback_day_1()
   _ = user.fill(end + "E", ["2027-01-15"])
   expect user.outlook(3) == "At risk: 2 scenes"
   _ = user.press("hP")
@@ -90,7 +91,7 @@ test "days off stay free" {
 }
 
 test "a second P postpones the same scenes again, and is undone by itself" {
-  var user = on_approved_ninth()
+  var user = on_approved_flashback_day_1()
   expect user.press(end + "PP").contains("1 scene moved, as far as Fri 15 Jan.")
   expect user.days()[4..] == ["Wed 13 Jan: ", "Thu 14 Jan: ", "Fri 15 Jan: 3-4"]
   _ = user.press("u")
@@ -98,11 +99,11 @@ test "a second P postpones the same scenes again, and is undone by itself" {
 }
 
 test "P says why it can't postpone Unscheduled, an empty day or one that's all filmed" {
-  var user = on_approved_ninth()
+  var user = on_approved_flashback_day_1()
   (keys, reason) = each(
     (home, "This lane isn't a filming day."),
     ("N\ra", "This day has no scenes to postpone."),
-    ("kkkk" + "fy".repeat(5) + "h", "This day's scenes are all filmed, so they stay fixed."),
+    ("fy".repeat(5) + "h", "This day's scenes are all filmed, so they stay fixed."),
   )
   _ = user.press(keys)
   before = user.app.production
@@ -111,8 +112,8 @@ test "P says why it can't postpone Unscheduled, an empty day or one that's all f
 }
 
 test "if the rain comes halfway through a day, what's filmed stays and the rest moves" {
-  var user = on_approved_ninth()
-  expect user.press("kkkkfyfykkP").contains("12 scenes moved, as far as Thu 14 Jan.")
+  var user = on_approved_flashback_day_1()
+  expect user.press("fyfykkP").contains("12 scenes moved, as far as Thu 14 Jan.")
   expect user.days()[..3]
     == ["Sat 9 Jan: 1-1 1-3", "Sun 10 Jan: 2-1 1-4 3-2", "Mon 11 Jan: 1-2 2-2 2-3 1-5"]
   expect user.selected() == "2-1" and user.postponed().is_empty()
@@ -131,7 +132,7 @@ fn Driver.postponed(self) -> List<Int> {
 }
 
 test "rain on two days leaves both empty, whichever is postponed first" {
-  var user = on_approved_ninth()
+  var user = on_approved_flashback_day_1()
   is_monday_first = each(true, false)
   screen = user.press(if is_monday_first { "llPhhP" } else { "lPP" })
   expect screen.contains("9 scenes moved, as far as Fri 15 Jan.")
@@ -149,7 +150,7 @@ test "rain on two days leaves both empty, whichever is postponed first" {
 }
 
 test "a postponed day that has had a scene put on it is a spare day" {
-  var user = on_approved_ninth()
+  var user = on_approved_flashback_day_1()
   _ = user.press("llPhhjjj")
   expect user.selected() == "1-5" and user.postponed() == [11]
   _ = user.press("LH")
@@ -159,7 +160,7 @@ test "a postponed day that has had a scene put on it is a spare day" {
 }
 
 test "any scene or a new date makes a postponed day ordinary, new hours don't, and u restores it" {
-  var user = on_approved_ninth()
+  var user = on_approved_flashback_day_1()
   _ = user.press("llPh")
   (keys, is_still_postponed) = each(
     ("nDawn\t\tRooftop\r", false),

@@ -45,13 +45,6 @@ pub fn Driver.selected(self) -> Text {
   "{@app.schedule.order[at].id}"
 }
 
-// Moves the flashback to the second day and approves the order. The cursor ends on the first scene.
-pub fn on_approved_sample() -> Driver {
-  var user = on_sample()
-  _ = user.press("lllHHahkkkk")
-  user
-}
-
 // Opens the plan on Saturday 9 January, and approves it.
 pub fn on_the_ninth(plan: Plan) -> Driver {
   var user = Driver(Production(plan))
@@ -60,10 +53,24 @@ pub fn on_the_ninth(plan: Plan) -> Driver {
   user
 }
 
-// The sample after a, H, H, H and a, on Saturday 9 January.
-pub fn on_approved_ninth() -> Driver {
-  var user = on_the_ninth(sample.drama(january(9)))
-  expect user.press("HHHa").contains("✓ Approved") and user.lengths() == [555, 550, 440, 145, 190]
+// The sample can be approved once its flashback, 3-2, comes before the haircut on the third day.
+// These keys move it to the first day or the second, approve the order, and go to the first scene.
+pub const approve_flashback_on_day_1 = "aHHHakkkk"
+pub const approve_flashback_on_day_2 = "lllHHahkkkk"
+
+// Today is the sample's first day, which here is Saturday 9 January.
+pub fn on_approved_flashback_day_1() -> Driver {
+  var user = Driver(Production(sample.drama(january(9))))
+  user.app.set_today(january(9))
+  expect user.press(approve_flashback_on_day_1).contains("✓ Approved")
+  expect user.lengths() == [555, 550, 440, 145, 190]
+  user
+}
+
+// Today is the sample's first day, which here is Monday 11 January.
+pub fn on_approved_flashback_day_2() -> Driver {
+  var user = on_sample()
+  _ = user.press(approve_flashback_on_day_2)
   user
 }
 

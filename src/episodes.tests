@@ -1,4 +1,6 @@
-import ./driver { Driver, down, escape, on_approved_sample, on_nothing, on_sample, on_the_ninth }
+import ./driver {
+  Driver, down, escape, on_approved_flashback_day_2, on_nothing, on_sample, on_the_ninth,
+}
 import ./fixtures { day_on, january, plan_of, plan_over, scene_on }
 import ./production { Production }
 import ./scene { Scene }
@@ -13,7 +15,7 @@ test "each episode has its outlook, and the selected one lists its risks" {
 }
 
 test "an episode is ready when its last scene is filmed" {
-  var user = on_approved_sample()
+  var user = on_approved_flashback_day_2()
   user.app.set_today(january(12))
   expect not user.press("fy".repeat(7)).contains("ready")
   expect user.press("fy" + screen_key).contains("ready: 1")

@@ -1,5 +1,5 @@
 import ./breakdown
-import ./driver { Driver, down, end, escape, home, on_approved_ninth }
+import ./driver { Driver, down, end, escape, home, on_approved_flashback_day_1 }
 import ./fixtures { january }
 import ./production { Production }
 import ./scene { SceneId, Tag }
@@ -24,7 +24,8 @@ const revised_episode = """
   """
 
 test "a revised episode is previewed, applied as one change, and undone by one u" {
-  var user = on_approved_ninth()
+  var user = on_approved_flashback_day_1()
+  _ = user.press("jjjj")
   before = user.app.production
   _ = user.bring_in(revised_episode)
   expect user.dialog_rows() == [
@@ -52,7 +53,7 @@ test "a revised episode is previewed, applied as one change, and undone by one u
 }
 
 test "c switches between cutting the missing scenes and keeping them" {
-  var user = on_approved_ninth()
+  var user = on_approved_flashback_day_1()
   cutting = user.bring_in(revised_episode)
   keeping = user.press("c")
   expect keeping.contains("1 to add, 0 to cut, 1 to change") and not keeping.contains("1-4")
@@ -70,7 +71,7 @@ test "c switches between cutting the missing scenes and keeping them" {
 }
 
 test "n or Esc changes nothing, and the board's keys do nothing in a preview" {
-  var user = on_approved_ninth()
+  var user = on_approved_flashback_day_1()
   before = user.app.production
   _ = user.bring_in(revised_episode)
   expect user.press(each("", "c") + "xuLo2" + each("n", escape)).contains("✓ Approved")
@@ -78,7 +79,7 @@ test "n or Esc changes nothing, and the board's keys do nothing in a preview" {
 }
 
 test "a scene that becomes impossible is applied, and holds up approval" {
-  var user = on_approved_ninth()
+  var user = on_approved_flashback_day_1()
   _ = user.bring_in(
     "Episode,Scene,Title,Location,Minutes,Ji-woo's hair\n3,4,Last train,Han River,150,long"
   )
@@ -95,8 +96,8 @@ test "a scene that becomes impossible is applied, and holds up approval" {
 }
 
 test "a filmed scene stays as it is, and I'm told that its row differs" {
-  var user = on_approved_ninth()
-  expect user.press("kkkkfy").contains("✓ 1-1")
+  var user = on_approved_flashback_day_1()
+  expect user.press("fy").contains("✓ 1-1")
   before = user.app.production
   told: List<Text> = [
     "1-1 Opening up is filmed, and may need a reshoot",
@@ -120,8 +121,8 @@ test "a filmed scene stays as it is, and I'm told that its row differs" {
 }
 
 test "a filmed scene that has no row isn't listed or counted while the missing scenes are kept" {
-  var user = on_approved_ninth()
-  expect user.press("kkkkfy").contains("✓ 1-1")
+  var user = on_approved_flashback_day_1()
+  expect user.press("fy").contains("✓ 1-1")
   cutting = user.bring_in("Episode,Scene,Title,Location,Minutes\n1,2,Late for the bus,Bukchon,85")
   expect cutting.contains("1 filmed scene differs")
   expect cutting.contains("1-1 Opening up is filmed and stays, though the file has no row for it")
@@ -134,7 +135,7 @@ test "a filmed scene that has no row isn't listed or counted while the missing s
 }
 
 test "a file with mistakes is refused, and they're all listed" {
-  var user = on_approved_ninth()
+  var user = on_approved_flashback_day_1()
   before = user.app.production
   rows = List.filled_by(40, at => "1,{at + 6},Dawn,Rooftop,1441\n")
   screen =
@@ -145,7 +146,7 @@ test "a file with mistakes is refused, and they're all listed" {
 }
 
 test "what o writes changes nothing, even with a subject called Title and a > in a state" {
-  var user = on_approved_ninth()
+  var user = on_approved_flashback_day_1()
   if each(false, true) {
     _ = user.fill("3" + down.repeat(9) + "e", ["Title"])
     _ = user.fill(down.repeat(3) + "e", ["boarded, 2 > 1"])
@@ -163,7 +164,7 @@ test "what o writes changes nothing, even with a subject called Title and a > in
 }
 
 test "all of a long preview can be read at 80 by 24, even a scene that fills the screen" {
-  var user = on_approved_ninth()
+  var user = on_approved_flashback_day_1()
   words = List.filled_by(400, at => "장면{at}.")
   rows = List.filled_by(30, at => "1,{at + 6},Extra{at}.,Café,5\n")
   var seen = user.bring_in(
@@ -176,7 +177,7 @@ test "all of a long preview can be read at 80 by 24, even a scene that fills the
 }
 
 test "a preview's outlooks follow the date" {
-  var user = on_approved_ninth()
+  var user = on_approved_flashback_day_1()
   expect user.bring_in(revised_episode).contains("Episode 1: On track")
   user.app.set_today(january(10))
   expect user.dialog_rows().all(row => not row.starts_with("Episode 1"))
@@ -227,8 +228,8 @@ test "y does what the rows say, and the preview said all of that and no more" (
   keeps: Bool,
 ) {
   set_time_limit(120s)
-  var user = on_approved_ninth()
-  _ = user.press("kkkk" + "fy".repeat(filmed % 6))
+  var user = on_approved_flashback_day_1()
+  _ = user.press("fy".repeat(filmed % 6))
   user.session = ui.Session.new((100, 200))
   before = copy user
   production = before.app.production

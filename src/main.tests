@@ -8,13 +8,11 @@ import server/scenarios {
   HostProcess, becomes_true, main_host, read_file, read_file_bytes, run_command, start_command,
   write_file,
 }
+import ./driver { approve_flashback_on_day_1, approve_flashback_on_day_2 }
 import ./fixtures { id }
 import ./scene { Scene }
 import ./schedule { Schedule }
 import ./sheet
-
-// These keys mend the sample's clash, approve it, and go back to its first scene.
-const mend_and_approve = "lllHHahkkkk"
 
 fn screen(program: HostProcess) -> Text {
   var pane = tui.Pane.new(80, 24, 0)
@@ -37,7 +35,7 @@ fn start_on(arguments: Str) -> HostProcess {
 test "what's on the screen is saved, however the program ends" with scenarios {
   scenarios.run(main, autostart: false, () => {
     first = start_on("drama --sample")
-    press(first, mend_and_approve + "fy", "✓ 1-1")
+    press(first, approve_flashback_on_day_2 + "fy", "✓ 1-1")
     match each("quit", "interrupt", "term", "power") {
       "quit" => {
         first.type_text("q")
@@ -63,7 +61,7 @@ test "a second copy can't open the same production" with scenarios {
   scenarios.run(main, autostart: false, () => {
     first = start_on("drama --sample")
     second = start_command("drama", has_terminal: true)
-    press(first, mend_and_approve, "✓ Approved")
+    press(first, approve_flashback_on_day_2, "✓ Approved")
     expect second.wait_for_exit(1s) == 1 and second.stderr().contains("open in another window")
   })
 }
@@ -72,7 +70,7 @@ test "a save that fails is shown until it's been made" with scenarios {
   scenarios.run(main, autostart: false, () => {
     program = start_on("drama --sample")
     scenarios.set_disk_fault(:full)
-    press(program, mend_and_approve, "Not saved")
+    press(program, approve_flashback_on_day_2, "Not saved")
     scenarios.set_disk_fault(:ok)
     expect becomes_true(10s, () => not screen(program).contains("Not saved"))
     expect read_file("drama/production.json") is some(saved)
@@ -84,7 +82,7 @@ test "work that can't be saved is printed at the end" with scenarios {
   scenarios.run(main, autostart: false, () => {
     program = start_on("drama --sample")
     scenarios.set_disk_fault(:full)
-    program.type_text(mend_and_approve + "q")
+    program.type_text(approve_flashback_on_day_2 + "q")
     expect program.wait_for_exit(10s) == 1 and program.stdout().contains(`"is_approved": true`)
   })
 }
@@ -116,7 +114,7 @@ test "scenes that weren't filmed become overdue at midnight" with scenarios {
 test "a key goes by the date at which it's pressed" with scenarios {
   scenarios.run(main, autostart: false, () => {
     program = start_on("drama --sample")
-    press(program, mend_and_approve, "✓ Approved")
+    press(program, approve_flashback_on_day_2, "✓ Approved")
     (change, expected) = each((-24h, "hasn't come"), (24h, "Was 1-1 shot on"))
     scenarios.move_clock(change)
     program.type_text("f")
@@ -146,7 +144,7 @@ test "sheets are saved on approval, follow the filming, and ignore drafts" with 
     program = start_on("drama --sample")
     expect sheets().is_empty()
 
-    press(program, mend_and_approve, "✓ Approved")
+    press(program, approve_flashback_on_day_2, "✓ Approved")
     expect sheets().size == 5 and not sheets().any(page => page.contains("Must match"))
     expect read_file("drama/sheets/2001-01-01.txt") is none
     expect read_file("drama/sheets/notes.txt") == "mine"
@@ -163,7 +161,7 @@ test "an approval gets its sheets even if a draft follows before they can be sav
   scenarios.run(main, autostart: false, () => {
     program = start_on("drama --sample")
     scenarios.set_disk_fault(each(:ok, :full))
-    press(program, mend_and_approve + "L", "Draft")
+    press(program, approve_flashback_on_day_2 + "L", "Draft")
     _ = tasks.sleep(1s)
     scenarios.set_disk_fault(:ok)
     expect becomes_true(10s, () => not screen(program).contains("Not saved"))
@@ -178,7 +176,7 @@ test "sheets that can't be saved keep their warning, and don't hold up a draft" 
   scenarios.run(main, autostart: false, () => {
     write_file("drama/sheets", "a file that's in the way")
     program = start_on("drama --sample")
-    press(program, mend_and_approve, "Not saved")
+    press(program, approve_flashback_on_day_2, "Not saved")
     press(program, "L", "Draft")
     _ = tasks.sleep(2 * tick)
     expect screen(program).contains("Not saved")
@@ -191,7 +189,7 @@ test "sheets that are still owed when it ends on a draft are saved by the next r
   scenarios.run(main, autostart: false, () => {
     write_file("drama/sheets", "a file that's in the way")
     first = start_on("drama --sample")
-    press(first, mend_and_approve, "Not saved")
+    press(first, approve_flashback_on_day_2, "Not saved")
     first.type_text("Lq")
     expect first.wait_for_exit(10s) == 1
 
@@ -221,7 +219,7 @@ test "the sheets are those of the last approved order whenever there's no warnin
   set_time_limit(120s)
   scenarios.run(main, autostart: false, () => {
     var program = start_on("drama --sample")
-    press(program, mend_and_approve, "✓ Approved")
+    press(program, approve_flashback_on_day_2, "✓ Approved")
     var expected = sheets()
     first_sheet = "drama/sheets/{today_in_seoul()}.txt"
 
@@ -268,7 +266,7 @@ test "whatever fails while it saves, the next run opens a whole order, with its 
     with scenarios {
   scenarios.run(main, autostart: false, () => {
     first = start_on("drama --sample")
-    press(first, mend_and_approve, "✓ Approved")
+    press(first, approve_flashback_on_day_2, "✓ Approved")
     simulate(() => {
       first.type_text("fyq")
       _ = first.wait_for_exit(1m)
@@ -347,7 +345,7 @@ test "each outside edit stays in place until there's a change to save, and then 
     // Sheets that can't be saved are tried again at every tick.
     if are_sheets_blocked { write_file("drama/sheets", "a file that's in the way") }
     program = start_on("drama --sample")
-    press_and_settle(program, mend_and_approve)
+    press_and_settle(program, approve_flashback_on_day_2)
     backup = saved_text().into_bytes()
     var own = copy backup, saved_over = List<List<u8>>(), is_on_top = true
     var expected: List<u8>? = backup
@@ -484,21 +482,18 @@ test "a second edit that lands while the first is being copied is kept too" with
 test "approving an approved order has nothing to save over an edit" with scenarios {
   scenarios.run(main, autostart: false, () => {
     program = start_on("drama --sample")
-    press_and_settle(program, mend_and_approve)
+    press_and_settle(program, approve_flashback_on_day_2)
     write_file(saved_path, "oops")
     press_and_settle(program, "a")
     expect saved_text() == "oops" and copies().is_empty()
   })
 }
 
-// These keys leave the sample as the breakdowns' cases start from it.
-const approve_on_first_day = "aHHHa"
-
 test "each breakdown is written to a new file, which is named" with scenarios {
   scenarios.run(main, autostart: false, () => {
     write_file("drama/breakdown-2.csv", "mine")
     program = start_on("drama --sample")
-    press(program, approve_on_first_day + "o", "drama/breakdown-1.csv")
+    press(program, approve_flashback_on_day_1 + "o", "drama/breakdown-1.csv")
     first = breakdown.text(storage.decode(saved_text()).production)
     expect read_file("drama/breakdown-1.csv") == first and screen(program).contains("✓ Approved")
 
@@ -527,7 +522,7 @@ const revised_pages = """
 test "a breakdown that's brought straight back changes nothing" with scenarios {
   scenarios.run(main, autostart: false, () => {
     program = start_on("drama --sample")
-    press(program, approve_on_first_day, "✓ Approved")
+    press(program, approve_flashback_on_day_1, "✓ Approved")
     before = saved_text()
     press(program, "oidrama/breakdown-1.csv\r", "Nothing would change.")
     press(program, "y", "Nothing has changed.")
@@ -540,7 +535,7 @@ test "y saves what was previewed, whatever has become of the file, and leaves th
   scenarios.run(main, autostart: false, () => {
     write_file("pages.csv", revised_pages)
     program = start_on("drama --sample")
-    press(program, approve_on_first_day, "✓ Approved")
+    press(program, approve_flashback_on_day_1, "✓ Approved")
     approved = sheets()
     press(program, "ipages.csv\r", "1 to add, 4 to cut, 1 to change")
     if each(true, false) {
@@ -613,7 +608,7 @@ test "a file that can't be used leaves its path to be mended, and i starts with 
 test "a postponement is saved as a draft, and its sheets wait for approval" with scenarios {
   scenarios.run(main, autostart: false, () => {
     program = start_on("drama --sample")
-    press(program, approve_on_first_day, "✓ Approved")
+    press(program, approve_flashback_on_day_1, "✓ Approved")
     approved = sheets()
     added_sheet = "drama/sheets/{today_in_seoul().plus_days(5) else panic("that's a date")}.txt"
 
@@ -658,7 +653,7 @@ fn alt(key: Str) -> Text { "\x1b{key}" }
 test "Alt with a key leaves a form open, and removes and films nothing" with scenarios {
   scenarios.run(main, autostart: false, () => {
     program = start_on("drama --sample")
-    press_and_settle(program, approve_on_first_day + "kkkk")
+    press_and_settle(program, approve_flashback_on_day_1)
     before = saved_text()
     press(program, "e early" + alt("\x7f") + "box", "Opening up box")
     press_and_settle(program, alt("f") + "y")
@@ -690,7 +685,7 @@ test "Alt with any key does nothing on any screen or dialog, but for words in a 
     write_file("pages.csv", revised_pages)
     write_file("wrong.csv", revised_pages.replace("150", "long"))
     program = start_on("drama --sample")
-    press_and_settle(program, approve_on_first_day + "kkkk")
+    press_and_settle(program, approve_flashback_on_day_1)
     (keys, title, has_text_field) = each(
       ("a", "The order is approved", false),
       ("2", "Outlook", false),
@@ -751,7 +746,7 @@ fn quit(program: HostProcess) {
 
 fn start_approved() -> HostProcess {
   program = start_on("drama --sample")
-  press(program, approve_on_first_day + "kkkk", "✓ Approved")
+  press(program, approve_flashback_on_day_1, "✓ Approved")
   program
 }
 
@@ -1000,7 +995,7 @@ test "once it has ended, the production is in its folder, or the user is told th
   scenarios.run(main, autostart: false, () => {
     program = start_on("drama --sample")
     backup = saved_text()
-    press_and_settle(program, approve_on_first_day + "kkkkfy")
+    press_and_settle(program, approve_flashback_on_day_1 + "fy")
     var production = storage.decode(saved_text()).production
     match each(Mishap.all) {
       :nothing => {}

@@ -1,4 +1,4 @@
-import ./driver { on_approved_sample, on_nothing, on_sample }
+import ./driver { on_approved_flashback_day_2, on_nothing, on_sample }
 
 test "a new scene gets the episode's next number, and joins the selected lane" {
   var user = on_sample()
@@ -33,5 +33,5 @@ test "a scene can be removed, and brought back" {
 }
 
 test "a filmed scene can't be edited or removed" {
-  expect on_approved_sample().press("fyk" + each("e", "x", "m")).contains("1-1 is filmed")
+  expect on_approved_flashback_day_2().press("fyk" + each("e", "x", "m")).contains("1-1 is filmed")
 }

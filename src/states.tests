@@ -1,4 +1,4 @@
-import ./driver { Driver, down, left, on_approved_sample, on_nothing, on_sample, right }
+import ./driver { Driver, down, left, on_approved_flashback_day_2, on_nothing, on_sample, right }
 import ./fixtures { plan_of, scene_on }
 import ./production { Production }
 
@@ -40,7 +40,9 @@ test "what scenes are tagged with can't be removed, or renamed once they're film
   expect on_sample().press(screen_key + "x").contains("1-1 is tagged with Ji-woo's hair.")
   expect on_sample().press(screen_key + down + down + "x").contains("2-4 is tagged with")
   expect on_sample().fill(screen_key + "e", ["Her hair"]).contains("Her hair  hair")
-  expect on_approved_sample().fill("fy{screen_key}e", ["Her hair"]).contains("1-1, which is filmed")
+  expect on_approved_flashback_day_2()
+    .fill("fy{screen_key}e", ["Her hair"])
+    .contains("1-1, which is filmed")
 }
 
 // The sample has three subjects. Each has a heading and three states, and the second a shortcut.

@@ -1,4 +1,4 @@
-import ./driver { down, escape, left, on_approved_sample, on_sample, right }
+import ./driver { down, escape, left, on_approved_flashback_day_2, on_sample, right }
 
 test "tagging a scene with the cut fringe strands every later one that has long hair" {
   var user = on_sample()
@@ -14,11 +14,11 @@ test "a subject can be added, taken out, or changed on camera" {
 }
 
 test "Esc drops the changes, and saving the same tags keeps the approval" {
-  expect on_approved_sample()
+  expect on_approved_flashback_day_2()
     .press("t" + each(right + escape, right + left + "\r"))
     .contains("✓ Approved")
 }
 
 test "a filmed scene's tags are fixed" {
-  expect on_approved_sample().press("fykt").contains("1-1 is filmed, so it stays fixed.")
+  expect on_approved_flashback_day_2().press("fykt").contains("1-1 is filmed, so it stays fixed.")
 }

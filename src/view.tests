@@ -1,4 +1,6 @@
-import ./driver { Driver, down, escape, on_approved_sample, on_nothing, on_sample, right, up }
+import ./driver {
+  Driver, down, escape, on_approved_flashback_day_2, on_nothing, on_sample, right, up,
+}
 import ./fixtures { january, plan_of, scene_on }
 import ./production { Production }
 import ./scene { Scene, Tag }
@@ -127,7 +129,7 @@ test "no keys break a rule, or make a production that won't open again" (
   var user = match start % 4 {
     0 => on_nothing()
     1 => on_sample()
-    else => on_approved_sample()
+    else => on_approved_flashback_day_2()
   }
 
   user.app.set_today(january(today))
@@ -171,7 +173,7 @@ test "no way of rearranging the board loses, doubles or alters a scene" (
   today: SampleDay,
 ) {
   set_time_limit(120s)
-  var user = on_approved_sample()
+  var user = on_approved_flashback_day_2()
   user.app.set_today(january(today))
   script = user.script()
   for choice in choices.first_items(40) {
