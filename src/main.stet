@@ -35,7 +35,7 @@ Options is cli.Cli { folder as "FOLDER" }
 const time_to_stop = 5s
 
 // How often it looks at the date if no key is pressed, and tries a failed save again.
-const tick = 5s
+pub const tick = 5s
 
 // Nothing can save over production.json or a sheet without looking at it first.
 claim never uses files except [
@@ -71,7 +71,7 @@ fn State.earlier_order(self) -> Production? {
 fn State.encoded(self) -> Text { storage.encode(@app.production, @earlier_order()) }
 
 // Korea is nine hours ahead of UTC all year.
-fn today_in_seoul() -> Date { time.date(Clock.now() + 9h) }
+pub fn today_in_seoul() -> Date { time.date(Clock.now() + 9h) }
 
 fn open(folder: Path, wants_sample: Bool) -> State {
   today = today_in_seoul()
@@ -252,7 +252,7 @@ fn run(folder: Path, wants_sample: Bool) -> ui.Ending {
   ending
 }
 
-fn main() -> u8 {
+pub fn main() -> u8 {
   options = cli.read<Options>("shooting") catch e { return cli.report(e) }
   ending = run(options.folder.path(), options.sample) catch failure {
     return io.report(1, "shooting: {failure.message}")

@@ -3,44 +3,25 @@ import codec
 import file_details
 import sim
 import tasks
-import extra/tui
 import server/scenarios {
-  HostProcess, becomes_true, main_host, read_file, read_file_bytes, run_command, start_command,
-  write_file,
+  becomes_true, main_host, read_file, read_file_bytes, run_command, start_command, write_file,
 }
 import ./driver { approve_flashback_on_day_1, approve_flashback_on_day_2 }
 import ./fixtures { id }
+import ./machine {
+  add_line, approved_sheets, block_sheets, copies, date_of, expect_warning_to_go, on_machine, press,
+  press_and_settle, press_with_each_call_failing, quit, saved_path, saved_production, saved_scenes,
+  saved_text, screen, settle, sheet_name, sheet_path, sheets, start_approved, start_on,
+  with_failing_call,
+}
 import ./scene { Scene }
-import ./schedule { Schedule }
-import ./sheet
-
-fn screen(program: HostProcess) -> Text {
-  var pane = tui.Pane.new(80, 24, 0)
-  _ = pane.push(program.terminal_output().bytes)
-  pane.frame(0).text()
-}
-
-// Types the keys, and waits for the screen to show the text.
-fn press(program: HostProcess, keys: Str, expected: Str) {
-  program.type_text(keys)
-  expect becomes_true(10s, () => screen(program).contains(expected))
-}
-
-fn start_on(arguments: Str) -> HostProcess {
-  program = start_command(arguments, has_terminal: true)
-  expect becomes_true(10s, () => screen(program).contains("q quit"))
-  program
-}
 
 test "what's on the screen is saved, however the program ends" with scenarios {
-  scenarios.run(main, autostart: false, () => {
+  on_machine(() => {
     first = start_on("drama --sample")
     press(first, approve_flashback_on_day_2 + "fy", "✓ 1-1")
     match each("quit", "interrupt", "term", "power") {
-      "quit" => {
-        first.type_text("q")
-        expect first.wait_for_exit(1s) == 0
-      }
+      "quit" => quit(first)
       "interrupt" => {
         first.type_text("\x03")
         expect first.wait_for_exit(1s) == 130
@@ -58,7 +39,7 @@ test "what's on the screen is saved, however the program ends" with scenarios {
 }
 
 test "a second copy can't open the same production" with scenarios {
-  scenarios.run(main, autostart: false, () => {
+  on_machine(() => {
     first = start_on("drama --sample")
     second = start_command("drama", has_terminal: true)
     press(first, approve_flashback_on_day_2, "✓ Approved")
@@ -67,19 +48,18 @@ test "a second copy can't open the same production" with scenarios {
 }
 
 test "a save that fails is shown until it's been made" with scenarios {
-  scenarios.run(main, autostart: false, () => {
+  on_machine(() => {
     program = start_on("drama --sample")
     scenarios.set_disk_fault(:full)
     press(program, approve_flashback_on_day_2, "Not saved")
     scenarios.set_disk_fault(:ok)
-    expect becomes_true(10s, () => not screen(program).contains("Not saved"))
-    expect read_file("drama/production.json") is some(saved)
-      and storage.decode(saved).production.is_approved
+    expect_warning_to_go(program)
+    expect saved_production().is_approved
   })
 }
 
 test "work that can't be saved is printed at the end" with scenarios {
-  scenarios.run(main, autostart: false, () => {
+  on_machine(() => {
     program = start_on("drama --sample")
     scenarios.set_disk_fault(:full)
     program.type_text(approve_flashback_on_day_2 + "q")
@@ -88,23 +68,23 @@ test "work that can't be saved is printed at the end" with scenarios {
 }
 
 test "a file that isn't a production is left alone" with scenarios {
-  scenarios.run(main, autostart: false, () => {
-    write_file("drama/production.json", "shopping list")
+  on_machine(() => {
+    write_file(saved_path, "shopping list")
     ended = run_command("drama --sample", has_terminal: true)
     expect ended.exit_code == 1 and ended.stderr.contains("can't read production.json")
-    expect read_file("drama/production.json") == "shopping list"
+    expect read_file(saved_path) == "shopping list"
   })
 }
 
 test "it says so if there's no terminal" with scenarios {
-  scenarios.run(main, autostart: false, () => {
+  on_machine(() => {
     ended = run_command("drama")
     expect ended.exit_code == 1 and ended.stderr.contains("can't use the terminal")
   })
 }
 
 test "scenes that weren't filmed become overdue at midnight" with scenarios {
-  scenarios.run(main, autostart: false, () => {
+  on_machine(() => {
     program = start_on("drama --sample")
     scenarios.move_clock(24h)
     press(program, "", "at risk: 1, 2, 3")
@@ -112,9 +92,8 @@ test "scenes that weren't filmed become overdue at midnight" with scenarios {
 }
 
 test "a key goes by the date at which it's pressed" with scenarios {
-  scenarios.run(main, autostart: false, () => {
-    program = start_on("drama --sample")
-    press(program, approve_flashback_on_day_2, "✓ Approved")
+  on_machine(() => {
+    program = start_approved(approve_flashback_on_day_2)
     (change, expected) = each((-24h, "hasn't come"), (24h, "Was 1-1 shot on"))
     scenarios.move_clock(change)
     program.type_text("f")
@@ -131,14 +110,8 @@ test "the date changes at midnight in Seoul" {
   expect time.days_between(before, today_in_seoul()) == 1
 }
 
-// Returns the texts of the sample's sheets, in order of date.
-fn sheets() -> List<Text> {
-  today = today_in_seoul()
-  [0, 1, 2, 3, 4].filter_map(days => read_file("drama/sheets/{try today.plus_days(days)}.txt"))
-}
-
 test "sheets are saved on approval, follow the filming, and ignore drafts" with scenarios {
-  scenarios.run(main, autostart: false, () => {
+  on_machine(() => {
     write_file("drama/sheets/2001-01-01.txt", "a day that was dropped")
     write_file("drama/sheets/notes.txt", "mine")
     program = start_on("drama --sample")
@@ -158,36 +131,34 @@ test "sheets are saved on approval, follow the filming, and ignore drafts" with 
 }
 
 test "an approval gets its sheets even if a draft follows before they can be saved" with scenarios {
-  scenarios.run(main, autostart: false, () => {
+  on_machine(() => {
     program = start_on("drama --sample")
     scenarios.set_disk_fault(each(:ok, :full))
     press(program, approve_flashback_on_day_2 + "L", "Draft")
     _ = tasks.sleep(1s)
     scenarios.set_disk_fault(:ok)
-    expect becomes_true(10s, () => not screen(program).contains("Not saved"))
-    expect read_file("drama/production.json") is some(saved)
-      and not storage.decode(saved).production.is_approved
+    expect_warning_to_go(program)
+    expect not saved_production().is_approved
     expect sheets().size == 5 and sheets()[0].contains("SCENE 1-1")
     expect sheets().all(page => page.contains("(approved order)"))
   })
 }
 
 test "sheets that can't be saved keep their warning, and don't hold up a draft" with scenarios {
-  scenarios.run(main, autostart: false, () => {
-    write_file("drama/sheets", "a file that's in the way")
+  on_machine(() => {
+    block_sheets()
     program = start_on("drama --sample")
     press(program, approve_flashback_on_day_2, "Not saved")
     press(program, "L", "Draft")
     _ = tasks.sleep(2 * tick)
     expect screen(program).contains("Not saved")
-    expect read_file("drama/production.json") is some(saved)
-      and not storage.decode(saved).production.is_approved
+    expect not saved_production().is_approved
   })
 }
 
 test "sheets that are still owed when it ends on a draft are saved by the next run" with scenarios {
-  scenarios.run(main, autostart: false, () => {
-    write_file("drama/sheets", "a file that's in the way")
+  on_machine(() => {
+    block_sheets()
     first = start_on("drama --sample")
     press(first, approve_flashback_on_day_2, "Not saved")
     first.type_text("Lq")
@@ -196,7 +167,7 @@ test "sheets that are still owed when it ends on a draft are saved by the next r
     second = start_on("drama")
     expect screen(second).contains("Draft") and screen(second).contains("Not saved")
     scenarios.remove_file("drama/sheets")
-    expect becomes_true(10s, () => not screen(second).contains("Not saved"))
+    expect_warning_to_go(second)
     expect sheets().size == 5 and sheets()[0].contains("SCENE 1-1")
   })
 }
@@ -204,24 +175,14 @@ test "sheets that are still owed when it ends on a draft are saved by the next r
 type Action = move_down | move_up | move_on | approve | film | block_a_sheet | unblock
 type Sequel = carry_on | quit | power_loss
 
-// Returns the sheets of the production that's in the folder, if it's approved.
-fn approved_sheets() -> List<Text>? {
-  production = storage.decode(try read_file("drama/production.json")).production
-  if not production.is_approved { return none }
-  worked_out = Schedule(production, today_in_seoul())
-  worked_out.days.map(day => sheet.text(production, worked_out, day))
-}
-
 test "the sheets are those of the last approved order whenever there's no warning" (
   steps: List<(Action, Sequel)>,
   first_sequel: Sequel,
 ) with scenarios {
   set_time_limit(120s)
-  scenarios.run(main, autostart: false, () => {
-    var program = start_on("drama --sample")
-    press(program, approve_flashback_on_day_2, "✓ Approved")
+  on_machine(() => {
+    var program = start_approved(approve_flashback_on_day_2)
     var expected = sheets()
-    first_sheet = "drama/sheets/{today_in_seoul()}.txt"
 
     // It begins with a draft and sheets that are owed, which random steps would seldom get to.
     opening: List<(Action, Sequel)> = [
@@ -237,11 +198,11 @@ test "the sheets are those of the last approved order whenever there's no warnin
         :move_on => program.type_text("L")
         :approve => program.type_text("a")
         :film => program.type_text("fy")
-        :block_a_sheet => main_host().edit_disk(disk => { disk.denied = [first_sheet] })
+        :block_a_sheet => main_host().edit_disk(disk => { disk.denied = [sheet_path(0)] })
         :unblock => main_host().edit_disk(disk => { disk.denied = [] })
       }
 
-      _ = tasks.sleep(tick + 1s)
+      settle()
       match sequel {
         :carry_on => {}
         :quit => {
@@ -264,9 +225,8 @@ test "the sheets are those of the last approved order whenever there's no warnin
 
 test "whatever fails while it saves, the next run opens a whole order, with its sheets"
     with scenarios {
-  scenarios.run(main, autostart: false, () => {
-    first = start_on("drama --sample")
-    press(first, approve_flashback_on_day_2, "✓ Approved")
+  on_machine(() => {
+    first = start_approved(approve_flashback_on_day_2)
     simulate(() => {
       first.type_text("fyq")
       _ = first.wait_for_exit(1m)
@@ -282,31 +242,8 @@ test "whatever fails while it saves, the next run opens a whole order, with its 
   })
 }
 
-const saved_path = "drama/production.json"
-
-fn saved_text() -> Text { read_file(saved_path) else panic("production.json is there") }
-
-fn saved_scenes() -> List<Scene> { storage.decode(saved_text()).production.order() }
-
-// Returns the name and the bytes of each file that the program has added beside production.json.
-fn copies() -> List<(Text, List<u8>)> {
-  main_host()
-    .edit_disk(disk => disk.files.filter_map((path, contents) => {
-      name = try path.strip_prefix("drama/")
-      is_other = name == "production.json" or name.starts_with("sheets") or name.starts_with(".")
-      if is_other { none } else { ("{name}", copy contents) }
-    }))
-    .sorted()
-}
-
-// Types the keys, and waits until their save has been tried again, if it had to be.
-fn press_and_settle(program: HostProcess, keys: Str) {
-  program.type_text(keys)
-  _ = tasks.sleep(tick + 1s)
-}
-
 test "an edit to production.json is kept in a copy, valid or not" with scenarios {
-  scenarios.run(main, autostart: false, () => {
+  on_machine(() => {
     program = start_on("drama --sample")
     edited = saved_text().replace("Opening up", "Closing up")
     write_file(saved_path, edited)
@@ -325,8 +262,8 @@ test "an edit to production.json is kept in a copy, valid or not" with scenarios
       and kept == "oops".bytes
       and screen(program).contains(name)
 
-    program.type_text("q")
-    expect program.wait_for_exit(1s) == 0 and screen(start_on("drama")).contains("1-1 Opening up")
+    quit(program)
+    expect screen(start_on("drama")).contains("1-1 Opening up")
   })
 }
 
@@ -341,11 +278,11 @@ test "each outside edit stays in place until there's a change to save, and then 
   are_sheets_blocked: Bool,
 ) with scenarios {
   set_time_limit(120s)
-  scenarios.run(main, autostart: false, () => {
+  on_machine(() => {
     // Sheets that can't be saved are tried again at every tick.
-    if are_sheets_blocked { write_file("drama/sheets", "a file that's in the way") }
-    program = start_on("drama --sample")
-    press_and_settle(program, approve_flashback_on_day_2)
+    if are_sheets_blocked { block_sheets() }
+    program = start_approved(approve_flashback_on_day_2)
+    settle()
     backup = saved_text().into_bytes()
     var own = copy backup, saved_over = List<List<u8>>(), is_on_top = true
     var expected: List<u8>? = backup
@@ -357,12 +294,8 @@ test "each outside edit stays in place until there's a change to save, and then 
         :remove => expected = if are_sheets_blocked { own } else { none }
         :move_scene(failing_call) => {
           if expected is some(edited) and edited != own { saved_over.push(edited) }
-          if failing_call is some(count) {
-            main_host().edit_disk(disk => { disk.failing_calls = [count] })
-          }
-
-          press_and_settle(program, if is_on_top { "J" } else { "K" })
-          main_host().edit_disk(disk => { disk.failing_calls = [] })
+          key = if is_on_top { "J" } else { "K" }
+          _ = with_failing_call(failing_call, () => press_and_settle(program, key))
           is_on_top = not is_on_top
           expect "{saved_scenes()[if is_on_top { 0 } else { 1 }].id}" == "1-1"
           own = saved_text().into_bytes()
@@ -379,7 +312,7 @@ test "each outside edit stays in place until there's a change to save, and then 
         scenarios.remove_file(saved_path)
       }
 
-      _ = tasks.sleep(tick + 1s)
+      settle()
       expect read_file_bytes(saved_path) == expected
       expect copies().map(((_, kept)) => copy kept) == saved_over
       if copies().last() is some((name, _)) { expect screen(program).contains(name) }
@@ -395,16 +328,11 @@ test "each outside edit stays in place until there's a change to save, and then 
 test "whichever call fails, an edit gets one copy and the program's own saves get none"
     with scenarios {
   set_time_limit(120s)
-  scenarios.run(main, autostart: false, () => {
+  on_machine(() => {
     program = start_on("drama --sample")
     is_edited = each(true, false)
     if is_edited { write_file(saved_path, "oops") }
-    count = each(0..=most_calls)
-    main_host().edit_disk(disk => { disk.failing_calls = [count] })
-    program.type_text("J")
-    _ = tasks.sleep(1s)
-    is_left = main_host().edit_disk(disk => not replace(edit disk.failing_calls, []).is_empty())
-    if count == most_calls { expect is_left }  // So no call was left out.
+    press_with_each_call_failing(program, "J", most_calls)
 
     // The second try has something else to write.
     press_and_settle(program, "J")
@@ -415,7 +343,7 @@ test "whichever call fails, an edit gets one copy and the program's own saves ge
 }
 
 test "an edit outlasts any fault or power cut in the save that replaces it" with scenarios {
-  scenarios.run(main, autostart: false, () => {
+  on_machine(() => {
     program = start_on("drama --sample")
     write_file(saved_path, "oops")
     simulate(() => {
@@ -431,7 +359,7 @@ test "an edit outlasts any fault or power cut in the save that replaces it" with
 
 test "a copy waits for room, takes a free name, and is named even if it's made on quitting"
     with scenarios {
-  scenarios.run(main, autostart: false, () => {
+  on_machine(() => {
     for session in 1..=2 {
       program = start_on("drama --sample")
       own = saved_text()
@@ -456,7 +384,7 @@ test "a copy waits for room, takes a free name, and is named even if it's made o
 
 test "a second edit that lands while the first is being copied is kept too" with scenarios {
   set_time_limit(120s)
-  scenarios.run(main, autostart: false, () => {
+  on_machine(() => {
     program = start_on("drama --sample")
     write_file(saved_path, "first")
     operation = each(1..=most_calls)
@@ -471,7 +399,7 @@ test "a second edit that lands while the first is being copied is kept too" with
     )
 
     if operation == most_calls { expect was_in_time is none }  // So no operation was left out.
-    _ = tasks.sleep(tick + 1s)
+    settle()
     if was_in_time == true {
       expect copies().any(((_, kept)) => kept == "second".bytes)
         and "{saved_scenes()[1].id}" == "1-1"
@@ -480,9 +408,9 @@ test "a second edit that lands while the first is being copied is kept too" with
 }
 
 test "approving an approved order has nothing to save over an edit" with scenarios {
-  scenarios.run(main, autostart: false, () => {
-    program = start_on("drama --sample")
-    press_and_settle(program, approve_flashback_on_day_2)
+  on_machine(() => {
+    program = start_approved(approve_flashback_on_day_2)
+    settle()
     write_file(saved_path, "oops")
     press_and_settle(program, "a")
     expect saved_text() == "oops" and copies().is_empty()
@@ -490,11 +418,11 @@ test "approving an approved order has nothing to save over an edit" with scenari
 }
 
 test "each breakdown is written to a new file, which is named" with scenarios {
-  scenarios.run(main, autostart: false, () => {
+  on_machine(() => {
     write_file("drama/breakdown-2.csv", "mine")
     program = start_on("drama --sample")
     press(program, approve_flashback_on_day_1 + "o", "drama/breakdown-1.csv")
-    first = breakdown.text(storage.decode(saved_text()).production)
+    first = breakdown.text(saved_production())
     expect read_file("drama/breakdown-1.csv") == first and screen(program).contains("✓ Approved")
 
     press(program, "xo", "drama/breakdown-3.csv")
@@ -505,7 +433,7 @@ test "each breakdown is written to a new file, which is named" with scenarios {
 }
 
 test "a breakdown that can't be written says so, and leaves no file" with scenarios {
-  scenarios.run(main, autostart: false, () => {
+  on_machine(() => {
     program = start_on("drama --sample")
     scenarios.set_disk_fault(:full)
     press(program, "o", "Can't write the breakdown")
@@ -520,9 +448,8 @@ const revised_pages = """
   """
 
 test "a breakdown that's brought straight back changes nothing" with scenarios {
-  scenarios.run(main, autostart: false, () => {
-    program = start_on("drama --sample")
-    press(program, approve_flashback_on_day_1, "✓ Approved")
+  on_machine(() => {
+    program = start_approved()
     before = saved_text()
     press(program, "oidrama/breakdown-1.csv\r", "Nothing would change.")
     press(program, "y", "Nothing has changed.")
@@ -532,10 +459,9 @@ test "a breakdown that's brought straight back changes nothing" with scenarios {
 
 test "y saves what was previewed, whatever has become of the file, and leaves the sheets"
     with scenarios {
-  scenarios.run(main, autostart: false, () => {
+  on_machine(() => {
     write_file("pages.csv", revised_pages)
-    program = start_on("drama --sample")
-    press(program, approve_flashback_on_day_1, "✓ Approved")
+    program = start_approved()
     approved = sheets()
     press(program, "ipages.csv\r", "1 to add, 4 to cut, 1 to change")
     if each(true, false) {
@@ -546,13 +472,13 @@ test "y saves what was previewed, whatever has become of the file, and leaves th
 
     press(program, "c", "555 → 585 min")
     press(program, "y", "585/600 min")
-    expect not storage.decode(saved_text()).production.is_approved and sheets() == approved
+    expect not saved_production().is_approved and sheets() == approved
     expect saved_scenes().size == 16 and saved_scenes()[1].minutes == 150
   })
 }
 
 test "whatever fails while it's saved, a breakdown is there whole or not at all" with scenarios {
-  scenarios.run(main, autostart: false, () => {
+  on_machine(() => {
     write_file("pages.csv", revised_pages)
     program = start_on("drama --sample")
     before = saved_scenes()
@@ -571,7 +497,7 @@ test "whatever fails while it's saved, a breakdown is there whole or not at all"
 }
 
 test "a Korean breakdown comes in from UTF-8, and is refused from CP949" with scenarios {
-  scenarios.run(main, autostart: false, () => {
+  on_machine(() => {
     headings = "episode,scene,title,location,minutes,,\r\n"
     write_file("utf8.csv", "\u{feff}{headings}{`2,6,"그가 ""안녕""이라고 했다", 옥상 ,45,,`}\r\n")
     row = codec.from_hex(
@@ -588,7 +514,7 @@ test "a Korean breakdown comes in from UTF-8, and is refused from CP949" with sc
 
 test "a file that can't be used leaves its path to be mended, and i starts with the last one"
     with scenarios {
-  scenarios.run(main, autostart: false, () => {
+  on_machine(() => {
     write_file("scripts/pages.csv", revised_pages)
     write_file("scripts/empty.csv", "")
     program = start_on("drama --sample")
@@ -606,20 +532,18 @@ test "a file that can't be used leaves its path to be mended, and i starts with 
 }
 
 test "a postponement is saved as a draft, and its sheets wait for approval" with scenarios {
-  scenarios.run(main, autostart: false, () => {
-    program = start_on("drama --sample")
-    press(program, approve_flashback_on_day_1, "✓ Approved")
+  on_machine(() => {
+    program = start_approved()
     approved = sheets()
-    added_sheet = "drama/sheets/{today_in_seoul().plus_days(5) else panic("that's a date")}.txt"
 
     // The third day becomes a night shoot, and the second is postponed.
     press(program, "llE\t\x1518:00\t\x15480\rhP", "9 scenes moved")
-    saved = storage.decode(saved_text()).production
+    saved = saved_production()
     expect not saved.is_approved and saved.plan.days.size == 6
-    expect sheets() == approved and read_file(added_sheet) is none
+    expect sheets() == approved and read_file(sheet_path(5)) is none
 
     press(program, "a", "✓ Approved")
-    expect read_file(added_sheet) is some(page)
+    expect read_file(sheet_path(5)) is some(page)
       and page.contains("SCENE 3-4")
       and approved_sheets() == sheets() + [page]
     expect not sheets()[1].contains("SCENE") and sheets()[2].contains("SCENE 1-2")
@@ -628,7 +552,7 @@ test "a postponement is saved as a draft, and its sheets wait for approval" with
 }
 
 test "whatever fails while it's saved, every day has slid or none has" with scenarios {
-  scenarios.run(main, autostart: false, () => {
+  on_machine(() => {
     program = start_on("drama --sample")
     before = saved_scenes()
     slid = before.map(scene => Scene { ..scene, day: scene.day?.plus_days(1) })
@@ -651,9 +575,9 @@ test "whatever fails while it's saved, every day has slid or none has" with scen
 fn alt(key: Str) -> Text { "\x1b{key}" }
 
 test "Alt with a key leaves a form open, and removes and films nothing" with scenarios {
-  scenarios.run(main, autostart: false, () => {
-    program = start_on("drama --sample")
-    press_and_settle(program, approve_flashback_on_day_1)
+  on_machine(() => {
+    program = start_approved()
+    settle()
     before = saved_text()
     press(program, "e early" + alt("\x7f") + "box", "Opening up box")
     press_and_settle(program, alt("f") + "y")
@@ -681,11 +605,11 @@ const word_keys: List<Text> = ["b", "d", "f", "\x7f", "\x1b[C", "\x1b[D"]
 test "Alt with any key does nothing on any screen or dialog, but for words in a text field"
     with scenarios {
   set_time_limit(120s)
-  scenarios.run(main, autostart: false, () => {
+  on_machine(() => {
     write_file("pages.csv", revised_pages)
     write_file("wrong.csv", revised_pages.replace("150", "long"))
-    program = start_on("drama --sample")
-    press_and_settle(program, approve_flashback_on_day_1)
+    program = start_approved()
+    settle()
     (keys, title, has_text_field) = each(
       ("a", "The order is approved", false),
       ("2", "Outlook", false),
@@ -717,41 +641,8 @@ test "Alt with any key does nothing on any screen or dialog, but for words in a 
   })
 }
 
-// `day` counts from today, which is the sample's first day.
-fn sheet_path(day: Int, copy_number: Int? = none) -> Text {
-  date = today_in_seoul().plus_days(day) else panic("that's a date")
-  edited = if copy_number is some(number) { ".edited-{number}" } else { "" }
-  "drama/sheets/{date}{edited}.txt"
-}
-
-// Returns the path and the bytes of each copy in sheets/.
-fn sheet_copies() -> Map<Text, List<u8>> {
-  Map.of_pairs(main_host().edit_disk(disk => disk.files.filter_map((path, contents) => {
-    is_copy = path.starts_with("drama/sheets/2") and path.contains(".edited-")
-    if is_copy { (copy path, copy contents) } else { none }
-  })))
-}
-
-// Adds a line to a file, and returns all that it then has.
-fn add_line(path: Str, line: Str) -> Text {
-  edited = "{read_file(path) else panic("{path} is there")}{line}\n"
-  write_file(path, edited)
-  edited
-}
-
-fn quit(program: HostProcess) {
-  program.type_text("q")
-  expect program.wait_for_exit(10s) == 0
-}
-
-fn start_approved() -> HostProcess {
-  program = start_on("drama --sample")
-  press(program, approve_flashback_on_day_1, "✓ Approved")
-  program
-}
-
 test "notes on a sheet, and a file that's named like one, are kept in copies" with scenarios {
-  scenarios.run(main, autostart: false, () => {
+  on_machine(() => {
     quit(start_approved())
     own = sheets()
     noted = add_line(sheet_path(0), "Scarf on the left")
@@ -759,12 +650,12 @@ test "notes on a sheet, and a file that's named like one, are kept in copies" wi
     second = start_on("drama")
     expect read_file(sheet_path(0, 1)) == noted and read_file(sheet_path(-10, 1)) == "mine"
     expect sheets() == own and read_file(sheet_path(-10)) is none
-    expect screen(second).contains(sheet_path(-10, 1).trim_prefix("drama/"))
+    expect screen(second).contains(sheet_name(-10, 1))
     quit(second)
-    expect [0, -10].all(day => second.stderr().contains(sheet_path(day, 1).trim_prefix("drama/")))
+    expect [0, -10].all(day => second.stderr().contains(sheet_name(day, 1)))
 
     third = start_on("drama")
-    expect sheet_copies().size == 2
+    expect copies().size == 2
     noted_again = add_line(sheet_path(0), "Umbrella in the right hand")
     press(third, "fy", "✓ 1-1")
     expect read_file(sheet_path(0, 2)) == noted_again and read_file(sheet_path(0, 1)) == noted
@@ -773,7 +664,7 @@ test "notes on a sheet, and a file that's named like one, are kept in copies" wi
 
 test "the program's own sheets get no copy after a restart, but a dropped day's notes do"
     with scenarios {
-  scenarios.run(main, autostart: false, () => {
+  on_machine(() => {
     first = start_approved()
     press(first, "fye\t\t\t\x15150\r", "Draft")
     quit(first)
@@ -781,7 +672,7 @@ test "the program's own sheets get no copy after a restart, but a dropped day's 
     press(second, "a", "✓ Approved")
     expect sheets()[0].contains("585 of 600 min")
     press_and_settle(second, "llllXa")
-    expect read_file(sheet_path(4)) is none and sheet_copies().is_empty()
+    expect read_file(sheet_path(4)) is none and copies().is_empty()
 
     noted = add_line(sheet_path(3), "Bring the fan")
     press_and_settle(second, "llllXa")
@@ -817,7 +708,7 @@ test "whatever the user saves in sheets/ stays in place or gets one copy, and no
   events: List<SheetEvent>,
 ) with scenarios {
   set_time_limit(120s)
-  scenarios.run(main, autostart: false, () => {
+  on_machine(() => {
     var program = start_approved()
     first_versions = sheets()
     var own = Map.of_pairs(List.filled_by(5, day => (Int(day), copy first_versions[day].bytes)))
@@ -827,11 +718,8 @@ test "whatever the user saves in sheets/ stays in place or gets one copy, and no
         :write(day, contents) => edits[day] = contents
         :restore_first_version(day) => edits[day] = copy first_versions[day.floor_mod(5)].bytes
         :approve(change, failing_call) => {
-          failing_calls = [failing_call].filter_map(count => count.map(it => Int(it)))
-          main_host().edit_disk(disk => { disk.failing_calls = copy failing_calls })
-          press_and_settle(program, keys_for(change))
-          main_host().edit_disk(disk => { disk.failing_calls = [] })
-          _ = tasks.sleep(tick + 1s)
+          _ = with_failing_call(failing_call, () => press_and_settle(program, keys_for(change)))
+          settle()
         }
         :restart => {
           quit(program)
@@ -844,12 +732,12 @@ test "whatever the user saves in sheets/ stays in place or gets one copy, and no
           write_file(sheet_path(day), contents)
         } else if read_file_bytes(sheet_path(day)) != contents and own.get(day) != contents {
           var number = 1
-          while expected.has(sheet_path(day, number)) { number += 1 }
-          expected[sheet_path(day, number)] = contents
+          while expected.has(sheet_name(day, number)) { number += 1 }
+          expected[sheet_name(day, number)] = contents
         }
       }
 
-      expect sheet_copies() == expected
+      expect Map.of_pairs(copies()) == expected
       if event is :write(..) | :restore_first_version(_) { continue }
       if approved_sheets() is none { continue }
       expect not screen(program).contains("Not saved")
@@ -863,13 +751,13 @@ test "whatever the user saves in sheets/ stays in place or gets one copy, and no
 }
 
 fn set_sheet_mode(day: Int, mode: Int) {
-  name = sheet_path(day).trim_prefix("drama/sheets/")
+  name = "{date_of(day)}.txt"
   main_host().run_function(() => file_details.chmod("drama/sheets/{name}", mode))
 }
 
 test "notes stay in place while they can't be copied or replaced, and end up in one copy"
     with scenarios {
-  scenarios.run(main, autostart: false, () => {
+  on_machine(() => {
     first = start_approved()
     noted = add_line(sheet_path(2), "Bring the fan")
     is_read_only = each(true, false)
@@ -880,19 +768,18 @@ test "notes stay in place while they can't be copied or replaced, and end up in 
     }
 
     press_and_settle(first, "Ja")
-    first.type_text("q")
-    expect first.wait_for_exit(10s) == 1
+    quit(first, exit_code: 1)
     second = start_on("drama")
     _ = tasks.sleep(2 * tick)
     expect screen(second).contains("Not saved") and read_file(sheet_path(2)) == noted
-    expect sheet_copies().size == if is_read_only { 1 } else { 0 }
+    expect copies().size == if is_read_only { 1 } else { 0 }
 
     // The copy looks spare while the notes are still on the sheet.
     if is_read_only { scenarios.remove_file(sheet_path(2, 1)) }
     set_sheet_mode(2, 0o644)
     main_host().edit_disk(disk => { disk.denied = [] })
-    expect becomes_true(10s, () => not screen(second).contains("Not saved"))
-    expect sheet_copies().size == 1 and read_file(sheet_path(2, 1)) == noted
+    expect_warning_to_go(second)
+    expect copies().size == 1 and read_file(sheet_path(2, 1)) == noted
     expect approved_sheets() == sheets()
   })
 }
@@ -900,28 +787,23 @@ test "notes stay in place while they can't be copied or replaced, and end up in 
 test "whichever call fails, notes get one copy and the program's own sheets get none"
     with scenarios {
   set_time_limit(120s)
-  scenarios.run(main, autostart: false, () => {
+  on_machine(() => {
     program = start_approved()
     press_and_settle(program, "J")
     noted = add_line(sheet_path(0), "Scarf on the left")
     write_file(sheet_path(-1), "mine")
-    count = each(0..=most_sheet_calls)
-    main_host().edit_disk(disk => { disk.failing_calls = [count] })
-    program.type_text("a")
-    _ = tasks.sleep(1s)
-    is_left = main_host().edit_disk(disk => not replace(edit disk.failing_calls, []).is_empty())
-    if count == most_sheet_calls { expect is_left }  // So no call was left out.
+    press_with_each_call_failing(program, "a", most_sheet_calls)
 
     // The second try has something else to write.
     press_and_settle(program, "Ka")
-    expect approved_sheets() == sheets() and sheet_copies().size == 2
+    expect approved_sheets() == sheets() and copies().size == 2
     expect read_file(sheet_path(0, 1)) == noted and read_file(sheet_path(-1, 1)) == "mine"
   })
 }
 
 test "notes outlast any fault or power cut in the save that replaces or removes them"
     with scenarios {
-  scenarios.run(main, autostart: false, () => {
+  on_machine(() => {
     program = start_approved()
     days = [0, -1]
     for day in days { write_file(sheet_path(day), "mine") }
@@ -939,7 +821,7 @@ test "notes outlast any fault or power cut in the save that replaces or removes 
 
 test "with no record of the sheets, only those that have to change get a spare copy"
     with scenarios {
-  scenarios.run(main, autostart: false, () => {
+  on_machine(() => {
     first = start_approved()
     earlier = sheets()
     press_and_settle(first, "J")
@@ -954,12 +836,12 @@ test "with no record of the sheets, only those that have to change get a spare c
     press_and_settle(second, "a")
     press_and_settle(second, "kkkkfy")
     expect screen(second).contains("✓ 1-3")
-    expect sheet_copies().size == 1 and read_file(sheet_path(0, 1)) == earlier[0]
+    expect copies().size == 1 and read_file(sheet_path(0, 1)) == earlier[0]
   })
 }
 
 test "a production.json that was deleted is put back, however the program ends" with scenarios {
-  scenarios.run(main, autostart: false, () => {
+  on_machine(() => {
     first = start_approved()
     before = saved_text()
     scenarios.remove_file(saved_path)
@@ -977,12 +859,12 @@ test "a production.json that was deleted is put back, however the program ends" 
 }
 
 test "if the folder has been moved away, quitting prints the production" with scenarios {
-  scenarios.run(main, autostart: false, () => {
+  on_machine(() => {
     program = start_approved()
     before = saved_text()
     main_host().run_function(() => io.rename("drama", "elsewhere"))
-    program.type_text("q")
-    expect program.wait_for_exit(10s) == 1 and program.stdout().contains(before)
+    quit(program, exit_code: 1)
+    expect program.stdout().contains(before)
     expect program.stderr().contains("can't save") and not program.stderr().contains("put back")
   })
 }
@@ -992,11 +874,11 @@ type Mishap = nothing | deleted | emptied | rolled_back | made_a_folder | folder
 test "once it has ended, the production is in its folder, or the user is told that it isn't"
     with scenarios {
   set_time_limit(120s)
-  scenarios.run(main, autostart: false, () => {
+  on_machine(() => {
     program = start_on("drama --sample")
     backup = saved_text()
     press_and_settle(program, approve_flashback_on_day_1 + "fy")
-    var production = storage.decode(saved_text()).production
+    var production = saved_production()
     match each(Mishap.all) {
       :nothing => {}
       :deleted => scenarios.remove_file(saved_path)
@@ -1028,7 +910,7 @@ test "once it has ended, the production is in its folder, or the user is told th
 
 test "an approved file that's been edited opens as a draft, and the sheets wait for approval"
     with scenarios {
-  scenarios.run(main, autostart: false, () => {
+  on_machine(() => {
     quit(start_approved())
     approved = sheets()
     (before, some(after)) = saved_text().cut_text(`"minutes": 90,`) else panic("1-1 takes 90")
@@ -1046,18 +928,17 @@ test "an approved file that's been edited opens as a draft, and the sheets wait 
     expect sheets()[0].contains("765 of 600 min, 165 OVER")
     quit(third)
     expect screen(start_on("drama")).contains("✓ Approved")
-    expect copies().is_empty() and sheet_copies().is_empty()
+    expect copies().is_empty()
   })
 }
 
 test "a day that was postponed is passed over, even after a restart" with scenarios {
-  scenarios.run(main, autostart: false, () => {
+  on_machine(() => {
     first = start_approved()
     press(first, "llP", "5 scenes moved")
     quit(first)
     second = start_on("drama")
-    last_day = today_in_seoul().plus_days(6) else panic("that's a date")
-    press(second, "lP", "9 scenes moved, as far as {wording.short_date(last_day)}.")
+    press(second, "lP", "9 scenes moved, as far as {wording.short_date(date_of(6))}.")
     press_and_settle(second, "h")
     expect screen(second).count("postponed") == 2
     press(second, "u", "Undone.")
