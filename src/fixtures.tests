@@ -80,6 +80,13 @@ pub fn plan_over(days: [Day], scenes: [Scene], airs: Int = 18) -> Plan {
 
 pub fn ids(scenes: [Scene]) -> Text { scenes.map(each => "{each.id}").join(" ") }
 
+// A breakdown for the sample, which changes 1-3 and adds 1-3A.
+pub const revised_pages = """
+  Episode,Scene,Title,Location,Minutes
+  1,3,The wrong order,Café,150
+  1,3a,"Wait, come back",café,40
+  """
+
 // What means something in CSV, to a spreadsheet or in a subject's cell.
 const awkward_pieces: List<Text> = [
   "a",

@@ -1,5 +1,4 @@
 // These tests run the real main on a simulated machine, where waiting takes no time.
-import codec
 import file_details
 import sim
 import tasks
@@ -7,7 +6,6 @@ import server/scenarios {
   becomes_true, main_host, read_file, read_file_bytes, run_command, start_command, write_file,
 }
 import ./driver { approve_flashback_on_day_1, approve_flashback_on_day_2 }
-import ./fixtures { id }
 import ./machine {
   add_line, approved_sheets, block_sheets, copies, date_of, expect_warning_to_go, on_machine, press,
   press_and_settle, press_with_each_call_failing, quit, saved_path, saved_production, saved_scenes,
@@ -417,120 +415,6 @@ test "approving an approved order has nothing to save over an edit" with scenari
   })
 }
 
-test "each breakdown is written to a new file, which is named" with scenarios {
-  on_machine(() => {
-    write_file("drama/breakdown-2.csv", "mine")
-    program = start_on("drama --sample")
-    press(program, approve_flashback_on_day_1 + "o", "drama/breakdown-1.csv")
-    first = breakdown.text(saved_production())
-    expect read_file("drama/breakdown-1.csv") == first and screen(program).contains("✓ Approved")
-
-    press(program, "xo", "drama/breakdown-3.csv")
-    expect read_file("drama/breakdown-3.csv") is some(second) and second.lines().size == 15
-    expect read_file("drama/breakdown-1.csv") == first
-    expect read_file("drama/breakdown-2.csv") == "mine"
-  })
-}
-
-test "a breakdown that can't be written says so, and leaves no file" with scenarios {
-  on_machine(() => {
-    program = start_on("drama --sample")
-    scenarios.set_disk_fault(:full)
-    press(program, "o", "Can't write the breakdown")
-    expect copies().is_empty()
-  })
-}
-
-const revised_pages = """
-  Episode,Scene,Title,Location,Minutes
-  1,3,The wrong order,Café,150
-  1,3a,"Wait, come back",café,40
-  """
-
-test "a breakdown that's brought straight back changes nothing" with scenarios {
-  on_machine(() => {
-    program = start_approved()
-    before = saved_text()
-    press(program, "oidrama/breakdown-1.csv\r", "Nothing would change.")
-    press(program, "y", "Nothing has changed.")
-    expect saved_text() == before and screen(program).contains("✓ Approved")
-  })
-}
-
-test "y saves what was previewed, whatever has become of the file, and leaves the sheets"
-    with scenarios {
-  on_machine(() => {
-    write_file("pages.csv", revised_pages)
-    program = start_approved()
-    approved = sheets()
-    press(program, "ipages.csv\r", "1 to add, 4 to cut, 1 to change")
-    if each(true, false) {
-      scenarios.remove_file("pages.csv")
-    } else {
-      write_file("pages.csv", revised_pages.replace("150", "5"))
-    }
-
-    press(program, "c", "555 → 585 min")
-    press(program, "y", "585/600 min")
-    expect not saved_production().is_approved and sheets() == approved
-    expect saved_scenes().size == 16 and saved_scenes()[1].minutes == 150
-  })
-}
-
-test "whatever fails while it's saved, a breakdown is there whole or not at all" with scenarios {
-  on_machine(() => {
-    write_file("pages.csv", revised_pages)
-    program = start_on("drama --sample")
-    before = saved_scenes()
-    press(program, "ipages.csv\r", "1 to add")
-    simulate(() => {
-      program.type_text("yq")
-      _ = program.wait_for_exit(1m)
-    })
-
-    was_saved = program.exit_code() == 0
-    scenarios.power_loss()
-    after = saved_scenes()
-    is_whole = after.size == 12 and after[0].minutes == 150 and "{after[11].id}" == "1-3A"
-    expect is_whole or (after == before and not was_saved)
-  })
-}
-
-test "a Korean breakdown comes in from UTF-8, and is refused from CP949" with scenarios {
-  on_machine(() => {
-    headings = "episode,scene,title,location,minutes,,\r\n"
-    write_file("utf8.csv", "\u{feff}{headings}{`2,6,"그가 ""안녕""이라고 했다", 옥상 ,45,,`}\r\n")
-    row = codec.from_hex(
-      "322c362c22b1d7b0a1202222bec8b3e72222c0ccb6f3b0ed20c7dfb4d9222c20bfc1bbf3202c34352c2c0d0a"
-    ) else panic("that's hex")
-    write_file("cp949.csv", concat([headings, row]))
-    program = start_on("drama --sample")
-    press(program, "icp949.csv\r", `Save it as "CSV UTF-8".`)
-    press(program, "\x15utf8.csv\rcy", "Brought in the breakdown.")
-    added = Scene { id: id("2-6"), title: `그가 "안녕"이라고 했다`, location: "옥상", minutes: 45 }
-    expect saved_scenes().size == 16 and saved_scenes()[15] == added
-  })
-}
-
-test "a file that can't be used leaves its path to be mended, and i starts with the last one"
-    with scenarios {
-  on_machine(() => {
-    write_file("scripts/pages.csv", revised_pages)
-    write_file("scripts/empty.csv", "")
-    program = start_on("drama --sample")
-    before = saved_text()
-    press(program, "i\r", "Type the path of a CSV file.")
-    press(program, "scripts\r", "Can't read \"scripts\"")
-    press(program, "/empty.csv\r", "That file is empty.")
-    press(program, "\x15scripts/pages\r", "no such file")
-    press(program, ".csv \r", "1 to add")
-    press(program, "n", "q quit")
-    press(program, "i", "scripts/pages.csv")
-    press(program, "\r", "1 to add")
-    expect saved_text() == before
-  })
-}
-
 test "a postponement is saved as a draft, and its sheets wait for approval" with scenarios {
   on_machine(() => {
     program = start_approved()
@@ -568,76 +452,6 @@ test "whatever fails while it's saved, every day has slid or none has" with scen
     was_saved = program.exit_code() == 0 and not is_dropped
     scenarios.power_loss()
     expect saved_scenes() == slid or (saved_scenes() == before and not was_saved)
-  })
-}
-
-// A terminal sends Alt and a key as Esc and then that key.
-fn alt(key: Str) -> Text { "\x1b{key}" }
-
-test "Alt with a key leaves a form open, and removes and films nothing" with scenarios {
-  on_machine(() => {
-    program = start_approved()
-    settle()
-    before = saved_text()
-    press(program, "e early" + alt("\x7f") + "box", "Opening up box")
-    press_and_settle(program, alt("f") + "y")
-    expect screen(program).contains("Edit 1-1")
-    press_and_settle(program, "\x1b")
-    expect not screen(program).contains("Edit 1-1")
-
-    press_and_settle(program, alt("x") + "t" + alt("x"))
-    expect screen(program).contains("States in 1-1") and screen(program).contains("✓ Approved")
-    expect saved_text() == before and copies().is_empty()
-  })
-}
-
-// Every key that a terminal sends as one character, and some that it sends as a sequence.
-fn every_key() -> List<Text> {
-  sequences = ["[A", "[B", "[C", "[D", "[H", "[F", "[Z", "[3~", "[5~", "[6~", "[1;2C", "OP"]
-  List.filled_by(128, code => "{Char(u8(code))}")
-    + ["é", "한"]
-    + sequences.map(rest => "\x1b{rest}")
-}
-
-// In a text field, Alt with these edits or moves by words.
-const word_keys: List<Text> = ["b", "d", "f", "\x7f", "\x1b[C", "\x1b[D"]
-
-test "Alt with any key does nothing on any screen or dialog, but for words in a text field"
-    with scenarios {
-  set_time_limit(120s)
-  on_machine(() => {
-    write_file("pages.csv", revised_pages)
-    write_file("wrong.csv", revised_pages.replace("150", "long"))
-    program = start_approved()
-    settle()
-    (keys, title, has_text_field) = each(
-      ("a", "The order is approved", false),
-      ("2", "Outlook", false),
-      ("3", "Ji-woo's hair", false),
-      ("4", "usual", false),
-      ("5", "for good", false),
-      ("f", "Mark 1-1 as filmed?", false),
-      ("?", "Keys", false),
-      ("s", "Daily sheet", false),
-      ("m", "Move the scene to", false),
-      ("t", "States in 1-1", false),
-      ("ipages.csv\r", "1 to add", false),
-      ("iwrong.csv\r", "The breakdown is refused", false),
-      ("3N\t", "◂", false),
-      ("e", "Edit 1-1", true),
-      ("i", "Bring in a breakdown", true),
-    )
-    press_and_settle(program, keys)
-    saved = saved_text()
-    for key in every_key() {
-      drawn = program.terminal_output()
-      program.type_text(alt(key))
-      _ = tasks.sleep(2s)
-      expect (has_text_field and word_keys.has(key)) or program.terminal_output() == drawn
-    }
-
-    expect screen(program).contains(title) and program.exit_code() is none
-    expect saved_text() == saved and copies().is_empty()
   })
 }
 
