@@ -6,6 +6,7 @@ import select
 import struct
 import subprocess
 import termios
+import time
 
 
 class Program:
@@ -35,6 +36,12 @@ class Program:
             piece = self.read()
             assert piece, f"it ended without drawing {expected!r}"
             drawn += piece
+
+    def timed(self, name, keys, expected):
+        """Presses the keys, and prints how long they took."""
+        start = time.monotonic()
+        self.press(keys, expected)
+        print(f"{name}: {time.monotonic() - start:.2f} s")
 
     def quit(self):
         os.write(self.keyboard, b"q")
