@@ -1,6 +1,7 @@
 import time
 import ./driver {
-  Driver, down, end, home, left, on_approved_flashback_day_2, on_sample, on_the_ninth, right, up,
+  Driver, down, end, home, left, on_approved_flashback_day_1, on_approved_flashback_day_2,
+  on_sample, on_the_ninth, right, up,
 }
 import ./fixtures { day_on, january, plan_of, plan_over, scene_on }
 import ./plan { Day }
@@ -90,6 +91,15 @@ test "undo goes back a move at a time" {
   expect user.lane() == "1-2 2-2 2-3 1-5 1-1"
   expect user.press("uu").contains("nothing to undo")
   expect user.app.production == on_sample().app.production
+}
+
+test "undo goes back 100 changes" {
+  set_time_limit(120s)
+  var user = on_approved_flashback_day_1()
+  _ = user.press("JK".repeat(50) + "J")
+  for _ in 0..100 { expect user.press("u").contains("Undone.") }
+  expect user.press("u").contains("There's nothing to undo.")
+  expect user.lane() == "1-3 1-1 2-1 1-4 3-2"
 }
 
 test "filming needs an approved order, its next scene and a yes" {

@@ -5,8 +5,8 @@ import ./breakdown
 import ./driver { approve_flashback_on_day_1 }
 import ./fixtures { id, revised_pages }
 import ./machine {
-  copies, on_machine, press, saved_production, saved_scenes, saved_text, screen, sheets,
-  start_approved, start_on,
+  copies, on_machine, press, press_and_settle, saved_production, saved_scenes, saved_text, screen,
+  sheets, start_approved, start_on,
 }
 import ./scene { Scene }
 
@@ -115,5 +115,16 @@ test "a file that can't be used leaves its path to be mended, and i starts with 
     press(program, "i", "scripts/pages.csv")
     press(program, "\r", "1 to add")
     expect saved_text() == before
+  })
+}
+
+test "q in a breakdown's mistakes or its preview doesn't quit" with scenarios {
+  on_machine(() => {
+    (minutes, title) = each(("long", "It has 1 mistake"), ("95", "1 to change"))
+    write_file("pages.csv", revised_pages.replace("150", minutes))
+    program = start_approved()
+    press(program, "ipages.csv\r", title)
+    press_and_settle(program, "q")
+    expect program.exit_code() is none
   })
 }

@@ -175,6 +175,14 @@ test "any scene or a new date makes a postponed day ordinary, new hours don't, a
   expect user.postponed() == [11]
 }
 
+test "a day that's added after a postponed one is a spare day" {
+  var user = on_approved_flashback_day_1()
+  screen = user.press(end + "PXN\r")
+  expect user.postponed() == [13] and screen.contains("no scenes")
+  expect user.press("hhP").contains("1 scene moved, as far as Thu 14 Jan.")
+  expect user.lengths() == [555, 550, 440, 0, 0, 145]
+}
+
 // A day of a plain model of the board. Its date is a day of January.
 data Lane {
   date: Int,

@@ -145,6 +145,20 @@ test "a file with mistakes is refused, and they're all listed" {
   expect user.press("y" + escape).contains("✓ Approved") and user.app.production == before
 }
 
+test "the path's form has keys of its own, and q closes the mistakes but not a preview" {
+  var user = on_approved_flashback_day_1()
+  expect user.press("i").contains("│ Ctrl-U clear  Enter preview  Esc cancel")
+  _ = user.press(escape)
+
+  file = "Episode,Scene,Title,Location,Minutes\n1,1,Opening up,Café,long"
+  expect user.bring_in(file).contains("It has 1 mistake,")
+  _ = user.press("q")
+  expect user.app.dialog is none
+
+  shown = user.bring_in(file.replace("long", "95"))
+  expect user.press("q") == shown and user.press("n").contains("✓ Approved")
+}
+
 test "what o writes changes nothing, even with a subject called Title and a > in a state" {
   var user = on_approved_flashback_day_1()
   if each(false, true) {

@@ -4,9 +4,9 @@ import tasks
 import server/scenarios { main_host, read_file, start_command, write_file }
 import ./driver { approve_flashback_on_day_1, approve_flashback_on_day_2 }
 import ./machine {
-  approved_sheets, block_sheets, copies, expect_warning_to_go, on_machine, press, press_and_settle,
-  quit, saved_path, saved_production, saved_scenes, saved_text, screen, settle, sheet_path, sheets,
-  start_approved, start_on,
+  add_line, approved_sheets, block_sheets, copies, expect_warning_to_go, on_machine, press,
+  press_and_settle, quit, saved_path, saved_production, saved_scenes, saved_text, screen, settle,
+  sheet_name, sheet_path, sheets, start_approved, start_on,
 }
 import ./main { tick }
 import ./plan { Plan }
@@ -275,5 +275,41 @@ test "once it has ended, the production is in its folder, or the user is told th
     left = storage.decode(read_file(saved_path) else "").production catch _ { none }
     expect left == production or program.stderr().contains("production.json")
     if left is none { expect program.stdout().contains(storage.encode(production)) }
+  })
+}
+
+test "each kind of copy has a line for its latest, and all are named at the end" with scenarios {
+  on_machine(() => {
+    program = start_approved()
+    write_file("drama/production.edited-2.json", "mine")
+    write_file(saved_path, "one")
+    _ = add_line(sheet_path(0), "Scarf on the left")
+    first = "Your edit to production.json is kept in production.edited-1.json."
+    second = "Your edit to production.json is kept in production.edited-3.json."
+    of_sheet = "Your version of a sheet is kept in {sheet_name(0, 1)}."
+    press(program, "fy", of_sheet)
+    expect screen(program).lines()[21..23].map(line => line.trim()) == [first, of_sheet]
+
+    write_file(saved_path, "two")
+    press(program, "J", second)
+    expect screen(program).lines()[21..23].map(line => line.trim()) == [second, of_sheet]
+    expect not screen(program).contains(first)
+
+    quit(program)
+    expect program.stderr().ends_with("{first}\n{second}\n{of_sheet}\n")
+    expect [1, 2, 3].filter_map(number => read_file("drama/production.edited-{number}.json"))
+      == ["one", "mine", "two"]
+  })
+}
+
+test "quitting leaves an edit that won't open, and prints the production" with scenarios {
+  on_machine(() => {
+    program = start_approved()
+    before = saved_text()
+    write_file(saved_path, "")
+    quit(program)
+    expect program.stdout().contains(before)
+    expect program.stderr().contains("is left as it is") and program.stderr().contains("won't open")
+    expect saved_text() == "" and copies().is_empty()
   })
 }

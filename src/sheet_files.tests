@@ -4,8 +4,8 @@ import tasks
 import server/scenarios { main_host, read_file, read_file_bytes, write_file }
 import ./machine {
   add_line, approved_sheets, copies, date_of, expect_warning_to_go, on_machine, press,
-  press_and_settle, press_with_each_call_failing, quit, screen, settle, sheet_name, sheet_path,
-  sheets, start_approved, start_on, with_failing_call,
+  press_and_settle, press_with_each_call_failing, quit, saved_production, screen, settle,
+  sheet_name, sheet_path, sheets, start_approved, start_on, with_failing_call,
 }
 import ./main { tick }
 
@@ -124,6 +124,25 @@ test "notes stay in place while they can't be copied or replaced, and end up in 
     expect_warning_to_go(second)
     expect copies().size == 1 and read_file(sheet_path(2, 1)) == noted
     expect approved_sheets() == sheets()
+  })
+}
+
+test "a folder that's named like a sheet stays, with a warning, and holds up no other file"
+    with scenarios {
+  on_machine(() => {
+    quit(start_approved())
+    name = "{date_of(-10)}.txt"
+    write_file("drama/sheets/{name}/notes.txt", "mine")
+    program = start_on("drama")
+    press_and_settle(program, "fy")
+    expect screen(program).contains("Not saved")
+    expect read_file("drama/sheets/{name}/notes.txt") == "mine"
+    expect saved_production().filmed.size == 1 and sheets()[1].contains("Must match: 1-1")
+
+    main_host().run_function(() => io.rename("drama/sheets/{name}", "elsewhere"))
+    expect_warning_to_go(program)
+    quit(program)
+    expect copies().is_empty()
   })
 }
 

@@ -35,6 +35,11 @@ test "? lists the keys" {
   expect not user.press(escape).contains("move the scene to any day")
 }
 
+test "a form lists the usual keys, even if it has only one field" {
+  var user = on_sample()
+  expect user.press(each("e", "4e")).contains("↑↓ field  Ctrl-U clear  Enter save  Esc cancel")
+}
+
 test "the help and an empty board name the keys for breakdowns" {
   var user = on_nothing()
   expect user.press("")
