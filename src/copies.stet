@@ -1,6 +1,7 @@
 // The numbered copies in which the user's edits are kept, before the program saves over them.
 import file_changes
 import io
+import ./free_names
 
 pub type Copies {
   // The names of those that this run has made, with the latest last.
@@ -19,16 +20,10 @@ pub fn Copies.save(edit self, folder: Path, stem: Str, extension: Str, edited: [
     io.remove("{folder}/{name}")
   }
 
-  var number = 1
-  while io.exists("{folder}/{copy_name(stem, number, extension)}") { number += 1 }
-  name = copy_name(stem, number, extension)
+  name = free_names.first(folder, "{stem}.edited", extension)
   @attempted = name
   io.save_new("{folder}/{name}", edited)
   @attempted = none
   @names.push(name)
   name
-}
-
-fn copy_name(stem: Str, number: Int, extension: Str) -> Text {
-  "{stem}.edited-{number}.{extension}"
 }
