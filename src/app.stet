@@ -2,6 +2,7 @@
 // caller says what day it is.
 import time { Date }
 import ./breakdown_reader { Mistakes }
+import ./copies { KeptCopy }
 import ./form { Form }
 import ./plan { Plan }
 import ./preview { Preview }
@@ -46,9 +47,8 @@ pub type App {
   // Counts the changes to the production, so that main knows when to save it.
   pub readonly revision: Int = 0,
   pub save_problem: Text? = none,
-  // The names of the last copies that were made of an edit to production.json, and to a sheet.
-  pub latest_copy: Text? = none,
-  pub latest_sheet_copy: Text? = none,
+  // The latest of each kind that's been made of the user's edits.
+  pub latest_copies: List<KeptCopy> = [],
   pub screen: Screen = :board,
   // The cursor on a screen that's a list.
   pub item: Size = 0,

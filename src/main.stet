@@ -11,6 +11,7 @@ import extra/term_ui as ui
 import ./app { App, Notice, carries_on }
 import ./breakdown
 import ./breakdown_file
+import ./copies { KeptCopy }
 import ./importing
 import ./keyboard { WithoutAltEscape }
 import ./plan { Plan }
@@ -21,7 +22,6 @@ import ./sheet_files { SheetFiles }
 import ./storage
 import ./units { Refusal }
 import ./view
-import ./wording
 
 // Schedules a drama's scenes among its filming days, and keeps the production in FOLDER.
 data Options {
@@ -69,6 +69,9 @@ fn State.earlier_order(self) -> Production? {
 }
 
 fn State.encoded(self) -> Text { storage.encode(@app.production, @earlier_order()) }
+
+// Returns the copies that this run has made, in a list for each kind.
+fn State.copies(self) -> [[KeptCopy]; 2] { [@file.copies.made, @sheets.copies.made] }
 
 // Korea is nine hours ahead of UTC all year.
 pub fn today_in_seoul() -> Date { time.date(Clock.now() + 9h) }
@@ -136,8 +139,7 @@ fn save_or_warn(edit state: State) {
   claim state.saved_revision == state.app.revision or state.app.save_problem is not none
 
   save_changes(edit state) catch e { state.app.save_problem = "{e}" }
-  state.app.latest_copy = state.file.copies.names.last()
-  state.app.latest_sheet_copy = state.sheets.copies.names.last()
+  state.app.latest_copies = state.copies().filter_map(made => made.last())
 }
 
 fn read_breakdown(edit app: App) {
@@ -226,8 +228,9 @@ fn work(edit state: State) -> ui.Ending {
 
 // The screen names only the latest copies, and is gone before the last save.
 fn list_copies(state: State) {
-  for name in state.file.copies.names { io.print_error(wording.copy_kept(name)) }
-  for name in state.sheets.copies.names { io.print_error(wording.sheet_copy_kept(name)) }
+  for made in state.copies() {
+    for kept in made { io.print_error(kept.message()) }
+  }
 }
 
 fn run(folder: Path, wants_sample: Bool) -> ui.Ending {

@@ -13,7 +13,7 @@ pub type ProductionFile {
   known: Version? = none,
   // What the last save tried to write, if it failed. It may have gone through all the same.
   attempted: Version? = none,
-  pub readonly copies: Copies = Copies(),
+  pub readonly copies: Copies = Copies(:production),
 }
 
 pub fn ProductionFile.new(folder: Path) -> ProductionFile { ProductionFile { folder } }
@@ -60,7 +60,7 @@ pub fn ProductionFile.write(edit self, contents: [u8]) {
     if @known?.value != current and @attempted?.value != current {
       // If there's nothing new to save, the edit stays where it is.
       if @known?.value == contents and @attempted is none { return }
-      _ = @copies.save(@folder, "production", "json", current)
+      _ = @copies.save(@folder, "production", current)
     }
 
     @known = Frozen.of(copy current)

@@ -21,7 +21,7 @@ pub type SheetFiles {
   folder: Path,
   record_path: Path,
   record: Record,
-  pub readonly copies: Copies = Copies(),
+  pub readonly copies: Copies = Copies(:sheet),
 }
 
 // `folder` is the production's.
@@ -110,7 +110,7 @@ fn SheetFiles.keep_if_edited(edit self, day: Str, found: Snapshot) {
     if entry.kept_in is some(name) and @read_copy(name) == contents { return }
   }
 
-  name = @copies.save(@folder, day, "txt", contents)
+  name = @copies.save(@folder, day, contents)
   @record.sheets.get_or_insert(day, Entry {}).kept_in = name
 }
 

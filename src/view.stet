@@ -9,7 +9,6 @@ import ./episodes
 import ./moves
 import ./states
 import ./styles
-import ./wording
 
 // This runs again after every key or timer, so the state changes only inside a handler.
 pub fn show(edit app: App) {
@@ -69,11 +68,7 @@ fn hints(screen: Screen) -> [(Str, Str)] {
 fn footer(app: App) {
   ui.column(padding: (1, 0), () => {
     if app.save_problem is some(problem) { ui.text("Not saved: {problem}", style: styles.bad) }
-    if app.latest_copy is some(name) { ui.text(wording.copy_kept(name), style: styles.work) }
-    if app.latest_sheet_copy is some(name) {
-      ui.text(wording.sheet_copy_kept(name), style: styles.work)
-    }
-
+    for kept in app.latest_copies { ui.text(kept.message(), style: styles.work) }
     if app.notice is some(notice) {
       ui.text(notice.text, style: if notice.is_refusal { styles.bad } else { styles.good })
     } else {

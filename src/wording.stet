@@ -37,9 +37,5 @@ pub fn runs_into(later: Day) -> Text {
   "Runs into the call of {short_date(later.date)}, {clock(later.call)}"
 }
 
-pub fn copy_kept(name: Str) -> Text { "Your edit to production.json is kept in {name}." }
-
-pub fn sheet_copy_kept(name: Str) -> Text { "Your version of a sheet is kept in sheets/{name}." }
-
 expect clock(0) == "00:00" and clock(1439) == "23:59" and clock(1515) == "01:15+1"
 expect short_date(Date { year: 2027, month: 1, day: 10 }) == "Sun 10 Jan"
