@@ -8,7 +8,7 @@ import ./copies { Copies }
 type Version = Frozen<List<u8>>
 
 pub type ProductionFile {
-  pub readonly folder: Path,
+  folder: Path,
   // What was last read or written.
   known: Version? = none,
   // What the last save tried to write, if it failed. It may have gone through all the same.

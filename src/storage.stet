@@ -1,14 +1,9 @@
-// Keeps a production in its folder, as production.json and a sheet in sheets/ for each day.
+// How a production is written in production.json, and read back.
 import json { Json }
-import time { Date }
 import xxh
 import ./plan { Plan }
 import ./production { Production }
-import ./production_file { ProductionFile }
 import ./scene { Scene }
-import ./schedule { Schedule }
-import ./sheet
-import ./sheet_files { SheetFiles }
 import ./units { Refusal }
 
 // What production.json holds. If a draft followed an approved order whose sheets couldn't be saved,
@@ -92,40 +87,4 @@ pub fn decode(text: [u8]) -> Contents {
   }
 
   Contents { production, owed_sheets: owed, has_lost_approval }
-}
-
-// Returns none if nothing has been saved there yet.
-pub fn load(edit file: ProductionFile) -> Contents? { decode(try file.read()) }
-
-pub fn save(
-  edit file: ProductionFile,
-  edit sheets: SheetFiles,
-  production: Production,
-  owed_sheets: Production?,
-  today: Date,
-) {
-  claim if succeeds { ProductionFile.write returned _ }
-  claim if succeeds {
-    any ProductionFile.write(_, contents) returned _ { contents == encode(production, owed_sheets) }
-  }
-
-  claim if succeeds and production.is_approved { save_sheets returned _ }
-
-  // The crew never gets a sheet for an order that isn't approved.
-  claim if not production.is_approved { save_sheets never called }
-
-  file.write(encode(production, owed_sheets))
-  if production.is_approved { save_sheets(edit sheets, production, today) }
-}
-
-// Brings the sheets up to date.
-pub fn save_sheets(edit sheets: SheetFiles, production: Production, today: Date) {
-  proved require production.is_approved
-
-  // This is worked out here, so that no caller can pair an approval with a draft's schedule.
-  schedule = Schedule(production, today)
-  sheets.update(
-    schedule.days.map(shooting => shooting.day.date),
-    at => sheet.text(production, schedule, schedule.days[at]),
-  )
 }
