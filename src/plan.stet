@@ -17,6 +17,7 @@ pub data Episode { number: Number, airs: Date, editing_days: Size }
 // The time to move the crew between two locations, in either direction.
 pub data Route { from: Name, to: Name, minutes: Minutes }
 
+// Before you change the fields of this or of any record inside it, read approval.stet.
 pub data Plan {
   subjects: List<Subject> = [],
   episodes: List<Episode> = [],

@@ -107,8 +107,7 @@ test "a postponed day reads back, and is an ordinary one if the file has a scene
   expect decode(edited).production.plan == plan_of([scene_on(11, "1-1")])
 }
 
-// A change to how a plan is written changes its checksum. Files that were approved would then open
-// as drafts, unless their checksums are still worked out as they were.
+// approval.stet says why this must never change.
 test "the checksum of an approved order is the one that's in saved files" {
-  expect approval_of(underway()) == "864b865de6aa2b27"
+  expect Order.of(underway()).approval == "864b865de6aa2b27"
 }
