@@ -1,10 +1,75 @@
 import server/scenarios { becomes_true, read_file }
+import ./fixtures { day_on, january, plan_over, scene_on }
 import ./machine {
   approved_sheets, date_of, on_machine, press, press_and_settle, quit, saved_production,
   saved_scenes, screen, sheet_path, sheets, start_approved, start_on,
 }
-import ./scene { Scene }
 import ./wording
+
+fn postponed(day: Day) -> Day { Day { ..day, is_postponed: true } }
+
+test "postponing slides scenes and hours as far as the first empty day" {
+  days = [day_on(9, 6), day_on(11, 18), day_on(12, 7), day_on(13, 9), day_on(14, 10)]
+  var plan = plan_over(days, [
+    scene_on(9, "1-2"),
+    scene_on(9, "1-1"),
+    scene_on(11, "1-3"),
+    scene_on(13, "1-4"),
+  ])
+  expect plan.postpone(0) == Slide { scene_count: 3, stopped_at: january(12) }
+  expect plan == plan_over(
+    [postponed(day_on(9, 6)), day_on(11, 6), day_on(12, 18), day_on(13, 9), day_on(14, 10)],
+    [scene_on(11, "1-2"), scene_on(11, "1-1"), scene_on(12, "1-3"), scene_on(13, "1-4")],
+  )
+}
+
+test "with no empty day after it, postponing adds one on the date after the last" {
+  var plan = plan_over(
+    [day_on(9), day_on(11), day_on(15, 18)],
+    [scene_on(11, "1-1"), scene_on(15, "1-2"), scene_on(0, "1-3")],
+  )
+  expect plan.postpone(1) == Slide { scene_count: 2, stopped_at: january(16) }
+  expect plan == plan_over(
+    [day_on(9), postponed(day_on(11)), day_on(15), day_on(16, 18)],
+    [scene_on(15, "1-1"), scene_on(16, "1-2"), scene_on(0, "1-3")],
+  )
+}
+
+test "a postponed day that's passed over keeps its hours, even if it's the last" {
+  var plan = plan_over(
+    [day_on(9, 6), postponed(day_on(10, 18)), day_on(11, 7), postponed(day_on(12, 20))],
+    [scene_on(9, "1-1"), scene_on(11, "1-2")],
+  )
+  expect plan.postpone(0) == Slide { scene_count: 2, stopped_at: january(13) }
+  expect plan == plan_over(
+    [
+      postponed(day_on(9, 6)),
+      postponed(day_on(10, 18)),
+      day_on(11, 6),
+      postponed(day_on(12, 20)),
+      day_on(13, 7),
+    ],
+    [scene_on(11, "1-1"), scene_on(13, "1-2")],
+  )
+}
+
+test "the day that's added follows the calendar, and is refused where that ends" {
+  for (last, added) in [
+    ("2027-12-31", "2028-01-01"),
+    ("2028-02-28", "2028-02-29"),
+    ("9999-12-31", ""),
+  ] {
+    date = Date.parse(last) else panic("that's a date")
+    before = plan_over([Day { ..day_on(9), date }], [Scene { ..scene_on(0, "1-1"), day: date }])
+    var plan = copy before
+    if added.is_empty() {
+      expect plan.postpone(0) fails Refusal { reason: "There's no date after 9999-12-31." }
+      expect plan == before
+    } else {
+      expect "{plan.postpone(0).stopped_at}" == added
+    }
+  }
+}
 
 test "a postponement is saved as a draft, and its sheets wait for approval" with scenarios {
   on_machine(() => {
