@@ -222,13 +222,16 @@ pub fn App.move_to_day(edit self, day: Date?) {
   @select_id(id)
 }
 
-// Moves the selected scene one lane to the left or the right, past any days that are over.
+// Moves the selected scene one lane to the left or the right, skipping the days that filming has
+// passed.
 pub fn App.move_sideways(edit self, step: Int) {
   _ = @selected_in_plan()
-  first_open = max(@lane_of(@production.filmed.last()?.day), 1)
+
+  // Nothing can be scheduled before the day that filming has reached.
+  earliest = max(@lane_of(@production.filmed.last()?.day), 1)
   var lane = @lane + step
-  if 0 < lane < first_open {
-    lane = if step > 0 { first_open } else { 0 }
+  if 0 < lane < earliest {
+    lane = if step > 0 { earliest } else { 0 }
   }
 
   if lane >= @lane_count() { fail Refusal { reason: "There's no later filming day." } }

@@ -73,7 +73,7 @@ pub fn postpone(edit app: App) {
     else fail Refusal { reason: "This day's scenes are all filmed, so they stay fixed." }
 
   var postponed = copy app.production.plan
-  slide = postponed.postpone(at, is_partly_filmed: first != places[0])
+  slide = postponed.postpone(at, app.production.filmed)
   app.revise((edit plan) => plan = copy postponed)
   app.select(first)
   scenes = slide.scene_count.with_noun("scene", "scenes")
@@ -84,13 +84,8 @@ pub fn postpone(edit app: App) {
 
 pub fn submit(edit app: App, at: Size?, typed: [Field]) {
   [date, call, limit] = typed else panic("a day's form has three fields")
-  var day = Day { date: date.date(), call: call.call_time(), limit: limit.minutes() }
-
-  // A postponed day stays so with new hours, but not with a new date.
-  if at is some(index) and app.production.plan.days[index].date == day.date {
-    day.is_postponed = app.production.plan.days[index].is_postponed
-  }
-
+  entered = Day { date: date.date(), call: call.call_time(), limit: limit.minutes() }
+  day = if at is some(index) { app.production.plan.days[index].edited_to(entered) } else { entered }
   app.revise((edit plan) => plan.put_day(at, day))
   (app.lane, app.row) = (app.lane_of(day.date), 0)
 }

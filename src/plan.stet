@@ -9,8 +9,7 @@ import ./scene { Number, Scene, has_state_renamed, has_subject_renamed }
 import ./subject { Subject, is_renamed, state_names }
 import ./units { CallTime, Minutes, Name, Refusal, is_same_name }
 
-// `limit` is the longest that the crew may work. A day that `is_postponed` was left empty by a
-// postponement, so it isn't a spare day.
+// `limit` is the longest that the crew may work. postponing.stet says when a day `is_postponed`.
 pub data Day { date: Date, call: CallTime, limit: Minutes, is_postponed: Bool = false }
 
 // `editing_days` is how long before its broadcast an episode's last scene has to be shot.
@@ -87,15 +86,8 @@ pub fn Plan.add_scene(edit self, take added: Scene) {
   claim is_permutation(@scenes, old @scenes + [added])
 
   at = @scenes.find_where(other => day_rank(other.day) > day_rank(added.day)) else @scenes.size
-  @reopen(added.day)
   @scenes.insert(at, added)
-}
-
-// A postponed day becomes an ordinary one when a scene is put on it.
-pub fn Plan.reopen(edit self, date: Date?) {
-  for edit day in @days {
-    if date == day.date { day.is_postponed = false }
-  }
+  @end_postponements()
 }
 
 // Moves a scene to the end of a day, or unschedules it if `day` is none.

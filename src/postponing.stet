@@ -1,13 +1,32 @@
 // Postponing a day, which slides its scenes and those of the later days along.
+//
+// A day that this leaves empty is marked as postponed, so that later slides pass over it. It's an
+// ordinary day again once it gets a scene or a new date, by the first two functions here.
 part of plan
+
+// Makes each postponed day that has a scene an ordinary one.
+pub fn Plan.end_postponements(edit self, filmed: [Scene] = []) {
+  for edit day in @days {
+    if day.is_postponed and (day.has_one_of(@scenes) or day.has_one_of(filmed)) {
+      day.is_postponed = false
+    }
+  }
+}
+
+// Returns the day that replaces this one after an edit. New hours alone leave it postponed.
+pub fn Day.edited_to(self, entered: Day) -> Day {
+  Day { ..entered, is_postponed: @is_postponed and entered.date == @date }
+}
+
+fn Day.has_one_of(self, scenes: [Scene]) -> Bool { scenes.any(scene => scene.day == @date) }
 
 // How many scenes a postponement moved, and the last day that received some.
 pub data Slide { scene_count: Size, stopped_at: Date }
 
 // Slides this day's scenes to the next day, and that day's to the one after, as far as the first
 // that's spare, and passing over those that are postponed. If none is spare, a day is added. The
-// hours go with the scenes, and the dates stay. A day that `is_partly_filmed` isn't left empty.
-pub fn Plan.postpone(edit self, at: Size, is_partly_filmed: Bool = false) -> Slide {
+// hours go with the scenes, and the dates stay. The `filmed` scenes stay on their days.
+pub fn Plan.postpone(edit self, at: Size, filmed: [Scene]) -> Slide {
   require at < @days.size
 
   claim is_same_order(old @scenes, @scenes)
@@ -28,7 +47,8 @@ pub fn Plan.postpone(edit self, at: Size, is_partly_filmed: Bool = false) -> Sli
   // This day is now postponed if it's left empty, and no other becomes so.
   claim if succeeds {
     every index, day in @days {
-      day.is_postponed == (is_postponed(old @days, index) or (index == at and not is_partly_filmed))
+      is_left_empty = index == at and every scene in filmed { scene.day != day.date }
+      day.is_postponed == (is_postponed(old @days, index) or is_left_empty)
     }
   }
 
@@ -48,7 +68,7 @@ pub fn Plan.postpone(edit self, at: Size, is_partly_filmed: Bool = false) -> Sli
 
   @slide_hours(at, stop)
   scene_count = @slide_scenes(at, stop)
-  if not is_partly_filmed { @days[at].is_postponed = true }
+  if not @days[at].has_one_of(filmed) { @days[at].is_postponed = true }
   prove if is_calendar_sound(old self) { is_only_delayed(old @scenes, @scenes) } by {
     slide_only_delays(old self, self, at, stop)
   }
@@ -118,7 +138,7 @@ fn Plan.next_spare_day(self, after: Size) -> Size {
 
   for at in after + 1..@days.size {
     day = @days[at]
-    if not day.is_postponed and @scenes.all(scene => scene.day != day.date) { return at }
+    if not day.is_postponed and not day.has_one_of(@scenes) { return at }
   }
 
   @days.size
@@ -140,13 +160,13 @@ spec fn is_spare(plan: Plan, day: Day) -> Bool {
 spec fn is_postponed(days: [Day], at: Int) -> Bool { 0 <= at < days.size and days[at].is_postponed }
 
 // The index of the first later day that isn't postponed, which may have to be added.
-spec fn next_open(days: [Day], after: Int) -> Int {
+spec fn next_not_postponed(days: [Day], after: Int) -> Int {
   decreases max(days.size - after, 0)
 
   claim after < result and not is_postponed(days, result)
   claim every at in after + 1..result { is_postponed(days, at) }
 
-  if is_postponed(days, after + 1) { next_open(days, after + 1) } else { after + 1 }
+  if is_postponed(days, after + 1) { next_not_postponed(days, after + 1) } else { after + 1 }
 }
 
 // The dates rise, and every scene's day is one of them and isn't postponed, as a Production checks.
@@ -176,7 +196,8 @@ spec fn have_hours_slid(before: [Day], after: [Day], at: Int, stop: Int) -> Bool
       day.date == date
         and if at < index <= stop and not is_postponed(before, index) {
           every from in at..index {
-            if (from == at or not is_postponed(before, from)) and next_open(before, from) == index {
+            if (from == at or not is_postponed(before, from))
+                and next_not_postponed(before, from) == index {
               has_same_hours(day, before[from])
             }
           }
@@ -197,7 +218,7 @@ spec fn have_scenes_slid(before: Plan, after: Plan, at: Int, stop: Int) -> Bool 
     and every index, scene in before.scenes {
       (scene.day is none) == (after.scenes[index].day is none) and every from, day in before.days {
         if scene.day == day.date {
-          to = if at <= from < stop { next_open(before.days, from) } else { from }
+          to = if at <= from < stop { next_not_postponed(before.days, from) } else { from }
           to < after.days.size and after.scenes[index].day == after.days[to].date
         }
       }

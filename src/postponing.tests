@@ -16,7 +16,7 @@ test "postponing slides scenes and hours as far as the first empty day" {
     scene_on(11, "1-3"),
     scene_on(13, "1-4"),
   ])
-  expect plan.postpone(0) == Slide { scene_count: 3, stopped_at: january(12) }
+  expect plan.postpone(0, filmed: []) == Slide { scene_count: 3, stopped_at: january(12) }
   expect plan == plan_over(
     [postponed(day_on(9, 6)), day_on(11, 6), day_on(12, 18), day_on(13, 9), day_on(14, 10)],
     [scene_on(11, "1-2"), scene_on(11, "1-1"), scene_on(12, "1-3"), scene_on(13, "1-4")],
@@ -28,7 +28,7 @@ test "with no empty day after it, postponing adds one on the date after the last
     [day_on(9), day_on(11), day_on(15, 18)],
     [scene_on(11, "1-1"), scene_on(15, "1-2"), scene_on(0, "1-3")],
   )
-  expect plan.postpone(1) == Slide { scene_count: 2, stopped_at: january(16) }
+  expect plan.postpone(1, filmed: []) == Slide { scene_count: 2, stopped_at: january(16) }
   expect plan == plan_over(
     [day_on(9), postponed(day_on(11)), day_on(15), day_on(16, 18)],
     [scene_on(15, "1-1"), scene_on(16, "1-2"), scene_on(0, "1-3")],
@@ -40,7 +40,7 @@ test "a postponed day that's passed over keeps its hours, even if it's the last"
     [day_on(9, 6), postponed(day_on(10, 18)), day_on(11, 7), postponed(day_on(12, 20))],
     [scene_on(9, "1-1"), scene_on(11, "1-2")],
   )
-  expect plan.postpone(0) == Slide { scene_count: 2, stopped_at: january(13) }
+  expect plan.postpone(0, filmed: []) == Slide { scene_count: 2, stopped_at: january(13) }
   expect plan == plan_over(
     [
       postponed(day_on(9, 6)),
@@ -63,10 +63,13 @@ test "the day that's added follows the calendar, and is refused where that ends"
     before = plan_over([Day { ..day_on(9), date }], [Scene { ..scene_on(0, "1-1"), day: date }])
     var plan = copy before
     if added.is_empty() {
-      expect plan.postpone(0) fails Refusal { reason: "There's no date after 9999-12-31." }
+      expect plan.postpone(0, filmed: []) fails Refusal {
+        reason: "There's no date after 9999-12-31.",
+      }
+
       expect plan == before
     } else {
-      expect "{plan.postpone(0).stopped_at}" == added
+      expect "{plan.postpone(0, filmed: []).stopped_at}" == added
     }
   }
 }

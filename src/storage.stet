@@ -50,10 +50,7 @@ fn Order.is_edited(self) -> Bool {
 // Refuses an order that isn't consistent.
 fn Order.into_draft(take self) -> Production {
   // A scene may have been put on a postponed day by hand.
-  for day in @filmed.map(scene => scene.day) + @plan.scenes.map(scene => scene.day) {
-    @plan.reopen(day)
-  }
-
+  @plan.end_postponements(@filmed)
   Production(@plan, @filmed)
 }
 

@@ -100,7 +100,7 @@ test "however the file is edited, an order that it gives as approved is the one 
 
 test "a postponed day reads back, and is an ordinary one if the file has a scene on it" {
   var plan = plan_of([scene_on(11, "1-1")])
-  _ = plan.postpone(0)
+  _ = plan.postpone(0, filmed: [])
   saved = encode(Production(plan))
   expect plan.days[0].is_postponed and decode(saved).production.plan == plan
   edited = saved.replace(`"day": "2027-01-12"`, `"day": "2027-01-11"`)
