@@ -1,8 +1,8 @@
 // Reads a breakdown's rows as scenes, or finds all of its mistakes.
 import unicode
 import ./breakdown { headings }
-import ./form { Field }
 import ./locations { Locations }
+import ./parsing
 import ./plan { Plan }
 import ./production { Production }
 import ./scene { Scene, SceneId, Tag, read_number_and_letter }
@@ -122,15 +122,15 @@ fn Reader.scene(edit self, row: Row, edit mistakes: List<Mistake>) -> Scene? {
   [_, _, title_at, location_at, minutes_at] = @columns.details else panic("there are five headings")
   id = @scene_id(row, edit mistakes)
   had = if id is some(known) { @known.get(known) } else { none }
-  title = read_cell(row, title_at, edit mistakes, cell => read_name("Title", cell, had?.title))
-  location =
-    read_cell(row, location_at, edit mistakes, cell => read_name("Location", cell, had?.location))
-  minutes = read_cell(
+  title =
+    read_cell(row, title_at, edit mistakes, cell => parsing.name("Title", cell, had?.title, :cell))
+  location = read_cell(
     row,
-    minutes_at,
+    location_at,
     edit mistakes,
-    cell => Field { label: "Minutes", value: cell }.minutes(),
+    cell => parsing.name("Location", cell, had?.location, :cell),
   )
+  minutes = read_cell(row, minutes_at, edit mistakes, cell => parsing.minutes("Minutes", cell))
 
   var tags = had?.tags else Map()
   for column in @columns.subjects {
@@ -170,12 +170,7 @@ fn Reader.scene(edit self, row: Row, edit mistakes: List<Mistake>) -> Scene? {
 
 fn Reader.scene_id(edit self, row: Row, edit mistakes: List<Mistake>) -> SceneId? {
   (episode_at, scene_at) = (@columns.details[0], @columns.details[1])
-  episode = read_cell(
-    row,
-    episode_at,
-    edit mistakes,
-    cell => Field { label: "Episode", value: cell }.number(),
-  )
+  episode = read_cell(row, episode_at, edit mistakes, cell => parsing.number("Episode", cell))
   if episode is some(number)
       and episode_at is some(at)
       and not @plan.episodes.any(each => each.number == number) {
@@ -204,12 +199,6 @@ fn Reader.scene_id(edit self, row: Row, edit mistakes: List<Mistake>) -> SceneId
   }
 
   id
-}
-
-// If the cell has the name that the scene `had`, that isn't tidied, since that would be a change.
-fn read_name(label: Str, cell: Str, had: Name?) -> Name {
-  name = Field { label, value: cell }.name(none)
-  if had is some(kept) and unicode.nfc(unicode.trim(kept)) == name { kept } else { name }
 }
 
 // A state's name may have a > in it, so each is tried as the one that stands for a change.

@@ -1,6 +1,7 @@
 // A form's fields, and reading what was typed in them. A field refuses a value by its label.
 import time { Date }
 import unicode
+import ./parsing
 import ./scene { Number, SceneId }
 import ./units { CallTime, Minutes, Name, Refusal, minutes_per_day }
 
@@ -31,30 +32,21 @@ pub fn Field.choose(edit self, step: Int) {
 
 fn Field.typed(self) -> Str { unicode.trim(@value) }
 
-fn Field.refusal(self, expected: Str) -> Refusal {
-  Refusal { reason: "{@label} has to be {expected}." }
+fn Field.refusal(self, expected: Str) -> Refusal { parsing.refusal(@label, expected) }
+
+pub fn Field.number(self) -> Number { parsing.number(@label, @value) }
+
+pub fn Field.count(self) -> Size {
+  Size.of(parsing.integer(@label, @value)) else fail @refusal("a count, from 0")
 }
-
-fn Field.integer(self) -> Int { @typed().to_int() else fail @refusal("a whole number") }
-
-pub fn Field.number(self) -> Number { Number.of(@integer()) else fail @refusal("1 or more") }
-
-pub fn Field.count(self) -> Size { Size.of(@integer()) else fail @refusal("a count, from 0") }
 
 pub fn Field.date(self) -> Date {
   Date.parse(@typed()) else fail @refusal("a date, as in 2027-01-31")
 }
 
-// A Mac may send Hangul as separate letters, which are joined here into syllables. If the field
-// still has the name that it `had`, that isn't tidied, since tidying it would be a renaming.
-pub fn Field.name(self, had: Name?) -> Name {
-  if had is some(kept) and kept == @value { return kept }
-  Name.of(unicode.nfc(@typed())) else fail @refusal("a line of text")
-}
+pub fn Field.name(self, had: Name?) -> Name { parsing.name(@label, @value, had, :field) }
 
-pub fn Field.minutes(self) -> Minutes {
-  Minutes.of(@integer()) else fail @refusal("from 0 to {minutes_per_day}")
-}
+pub fn Field.minutes(self) -> Minutes { parsing.minutes(@label, @value) }
 
 pub const never_word = "never"
 
