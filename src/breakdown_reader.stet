@@ -164,7 +164,7 @@ fn Reader.scene(edit self, row: Row, edit mistakes: List<Mistake>) -> Scene? {
     tags,
   }
 
-  if scene.location != had?.location { scene.location = @locations.spell(scene.location, scene.id) }
+  scene.location = @locations.spell(scene.location, scene.id, had?.location)
   scene
 }
 

@@ -1,8 +1,8 @@
 // Adding, editing and removing the scenes on the board.
 import ./app { App, Notice }
 import ./form { Field, Form }
+import ./locations { Locations }
 import ./scene { Scene, SceneId }
-import ./units { Name, is_same_name }
 
 fn fields(id: SceneId, title: Str, location: Str, minutes: Int) -> List<Field> {
   [
@@ -46,10 +46,11 @@ pub fn remove(edit app: App) {
 pub fn submit(edit app: App, at: Size?, typed: [Field]) {
   [title, id, location, minutes] = typed else panic("a scene's form has four fields")
   original = at.map(index => app.production.plan.scenes[index])
+  var locations = Locations(app.production, passing_over: original?.id)
   entered = Scene {
     title: title.name(original?.title),
     id: id.scene_id(),
-    location: usual_spelling(app, location.name(original?.location), original),
+    location: locations.spell(location.name(original?.location), original?.id, original?.location),
     minutes: minutes.minutes(),
     tags: original?.tags else Map(),
     day: app.lane_date(app.lane),
@@ -62,12 +63,4 @@ pub fn submit(edit app: App, at: Size?, typed: [Field]) {
   })
 
   app.select_id(entered.id)
-}
-
-// Typing "café" for a location that's known as "Café" doesn't give the sheets a second spelling.
-fn usual_spelling(app: App, location: Name, edited: Scene?) -> Name {
-  if location == edited?.location { return location }
-  known = app.schedule.order.filter(each => each.id != edited?.id).map(each => each.location)
-    + app.production.plan.routes.flat_map(route => [route.from, route.to])
-  known.first_where(name => is_same_name(name, location)) else location
 }
