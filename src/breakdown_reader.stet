@@ -5,7 +5,7 @@ import ./locations { Locations }
 import ./parsing
 import ./plan { Plan }
 import ./production { Production }
-import ./scene { Scene, SceneId, Tag, read_number_and_letter }
+import ./scene { Letter, Number, Scene, SceneId, Tag, read_number_and_letter }
 import ./spreadsheet { Mistake, Row }
 import ./subject { Subject }
 import ./units { Name, Refusal, is_same_name }
@@ -16,8 +16,19 @@ pub data Mistakes { all: List<Mistake> }
 // `states` has the subject's states by their names' keys.
 data SubjectColumn { at: Size, subject: Name, states: Map<Text, Name> }
 
-// Where things are in a row. `details` follows `headings`, and has a none where one is wrong.
-data Columns { heading_row: Row, details: List<Size?>, subjects: List<SubjectColumn> }
+// Where things are in a row. A column is none if its heading is wrong.
+data Columns {
+  heading_row: Row,
+  episode: Size?,
+  scene: Size?,
+  title: Size?,
+  location: Size?,
+  minutes: Size?,
+  subjects: List<SubjectColumn>,
+}
+
+// A row that's being read, and the mistakes that have been found in it.
+type Cells { row: read Row, mistakes: List<Mistake> = [] }
 
 type Reader {
   plan: read Plan,
@@ -34,15 +45,19 @@ pub fn read(contents: [u8], production: Production) -> List<Scene> fails Refusal
   var mistakes = List<Mistake>(), scenes = List<Scene>()
   rows = spreadsheet.read(contents, edit mistakes)
   if rows.first() is some(heading_row) {
+    var heading_cells = Cells { row: heading_row }
     var reader = Reader {
       plan: production.plan,
       known: Map.of(production.order(), scene => (scene.id, scene)),
-      columns: read_headings(heading_row, production.plan.subjects, edit mistakes),
+      columns: read_headings(edit heading_cells, production.plan.subjects),
       locations: Locations(production),
     }
 
+    mistakes.append(heading_cells.mistakes)
     for row in rows[1..] {
-      if reader.scene(row, edit mistakes) is some(scene) { scenes.push(scene) }
+      var cells = Cells { row }
+      if reader.scene(edit cells) is some(scene) { scenes.push(scene) }
+      mistakes.append(cells.mistakes)
     }
   }
 
@@ -54,24 +69,25 @@ pub fn read(contents: [u8], production: Production) -> List<Scene> fails Refusal
   scenes
 }
 
-// Returns none if the cell is a mistake, or if its column is unknown because its heading was one.
-fn read_cell<T: Owned>(
-  row: Row,
-  column: Size?,
-  edit mistakes: List<Mistake>,
-  parse: fn(Str) -> T fails Refusal,
-) -> T? {
-  at = try column
-  parse(row.cell(at)) catch refusal {
-    mistakes.push(Mistake { row: row.number, column: at, reason: refusal.reason })
+// Every mistake in a row is noted here. The cells under a wrong heading have none of their own.
+fn Cells.refuse(edit self, column: Size?, take reason: Text) {
+  if column is some(at) {
+    @mistakes.push(Mistake { row: @row.number, column: at, reason })
+  }
+}
+
+// Returns none if the cell is refused, or if its heading was.
+fn Cells.read<T: Owned>(edit self, column: Size?, parse: fn(Str) -> T fails Refusal) -> T? {
+  parse(@row.cell(try column)) catch refusal {
+    @refuse(column, refusal.reason)
     return none
   }
 }
 
 // The first five go by their position, since a subject may have the same name as one of them.
-fn read_headings(row: Row, subjects: [Subject], edit mistakes: List<Mistake>) -> Columns {
+fn read_headings(edit cells: Cells, subjects: [Subject]) -> Columns {
   var headed = List<Size>()
-  for at, cell in row.cells {
+  for at, cell in cells.row.cells {
     if not cell.is_empty() { headed.push(at) }
   }
 
@@ -80,34 +96,45 @@ fn read_headings(row: Row, subjects: [Subject], edit mistakes: List<Mistake>) ->
     headed.push((headed.last() else panic("no row is empty")) + 1)
   }
 
-  var columns = Columns { heading_row: row, details: [], subjects: [] }
+  var details = List<Size?>()
   for index, heading in headings {
     at = headed[index]
-    columns.details.push(read_cell(row, at, edit mistakes, cell => {
-      if cell.is_empty() { fail Refusal { reason: "The heading {heading} is missing." } }
-      if not is_same_name(cell, heading) {
-        fail Refusal { reason: "The heading here has to be {heading}, and not \"{cell}\"." }
-      }
+    details.push(cells.read(at, cell => detail_column(cell, at, heading)))
+  }
 
-      at
-    }))
+  [episode, scene, title, location, minutes] = details else panic("there are five headings")
+  var columns = Columns {
+    heading_row: cells.row,
+    episode,
+    scene,
+    title,
+    location,
+    minutes,
+    subjects: [],
   }
 
   for at in headed[headings.size..] {
-    column =
-      read_cell(row, at, edit mistakes, cell => subject_column(cell, at, subjects)) else continue
+    column = cells.read(at, cell => subject_column(cell, at, subjects)) else continue
     if columns.subjects.any(earlier => earlier.subject == column.subject) {
-      mistakes.push(Mistake {
-        row: row.number,
-        column: at,
-        reason: "{column.subject} has a column already.",
-      })
+      cells.refuse(at, "{column.subject} has a column already.")
     }
 
     columns.subjects.push(column)
   }
 
   columns
+}
+
+fn detail_column(heading: Str, at: Size, expected: Str) -> Size {
+  if heading.is_empty() {
+    fail Refusal { reason: "The heading {expected} is missing." }
+  }
+
+  if not is_same_name(heading, expected) {
+    fail Refusal { reason: "The heading here has to be {expected}, and not \"{heading}\"." }
+  }
+
+  at
 }
 
 fn subject_column(heading: Str, at: Size, subjects: [Subject]) -> SubjectColumn {
@@ -118,87 +145,65 @@ fn subject_column(heading: Str, at: Size, subjects: [Subject]) -> SubjectColumn 
 }
 
 // Every cell is checked, even once the row is known to have a mistake.
-fn Reader.scene(edit self, row: Row, edit mistakes: List<Mistake>) -> Scene? {
-  [_, _, title_at, location_at, minutes_at] = @columns.details else panic("there are five headings")
-  id = @scene_id(row, edit mistakes)
+fn Reader.scene(edit self, edit cells: Cells) -> Scene? {
+  id = @scene_id(edit cells)
   had = if id is some(known) { @known.get(known) } else { none }
-  title =
-    read_cell(row, title_at, edit mistakes, cell => parsing.name("Title", cell, had?.title, :cell))
-  location = read_cell(
-    row,
-    location_at,
-    edit mistakes,
-    cell => parsing.name("Location", cell, had?.location, :cell),
-  )
-  minutes = read_cell(row, minutes_at, edit mistakes, cell => parsing.minutes("Minutes", cell))
-
-  var tags = had?.tags else Map()
-  for column in @columns.subjects {
-    if row.cell(column.at).is_empty() {
-      if tags.has(column.subject) { tags.retain((name, _) => name != column.subject) }
-    } else if read_cell(
-      row,
-      column.at,
-      edit mistakes,
-      cell => column.tag(cell, tags.get(column.subject)),
-    ) is some(tag) {
-      tags[column.subject] = tag
-    }
-  }
-
-  for at, cell in row.cells {
-    if not cell.is_empty() and @columns.heading_row.cell(at).is_empty() {
-      mistakes.push(Mistake {
-        row: row.number,
-        column: at,
-        reason: "\"{cell}\" is under no heading.",
-      })
-    }
-  }
-
-  var scene = Scene {
+  title = cells.read(@columns.title, cell => parsing.name("Title", cell, had?.title, :cell))
+  location =
+    cells.read(@columns.location, cell => parsing.name("Location", cell, had?.location, :cell))
+  minutes = cells.read(@columns.minutes, cell => parsing.minutes("Minutes", cell))
+  tags = @columns.tags(edit cells, had?.tags else Map())
+  @columns.refuse_strays(edit cells)
+  Scene {
     id: try id,
     title: try title,
-    location: try location,
     minutes: try minutes,
+    location: @locations.spell(try location, id, had?.location),
     tags,
   }
-
-  scene.location = @locations.spell(scene.location, scene.id, had?.location)
-  scene
 }
 
-fn Reader.scene_id(edit self, row: Row, edit mistakes: List<Mistake>) -> SceneId? {
-  (episode_at, scene_at) = (@columns.details[0], @columns.details[1])
-  episode = read_cell(row, episode_at, edit mistakes, cell => parsing.number("Episode", cell))
-  if episode is some(number)
-      and episode_at is some(at)
-      and not @plan.episodes.any(each => each.number == number) {
-    mistakes.push(Mistake {
-      row: row.number,
-      column: at,
-      reason: "Episode {number} doesn't exist.",
-    })
+// Returns the id even if its episode doesn't exist or it has a row already.
+fn Reader.scene_id(edit self, edit cells: Cells) -> SceneId? {
+  episode = cells.read(@columns.episode, cell => parsing.number("Episode", cell))
+  if episode is some(number) and not @plan.episodes.any(each => each.number == number) {
+    cells.refuse(@columns.episode, "Episode {number} doesn't exist.")
   }
 
-  (number, letter) = try read_cell(
-    row,
-    scene_at,
-    edit mistakes,
-    cell => read_number_and_letter(cell)
-      else fail Refusal { reason: "Scene has to be a number, as in 12 or 12A." },
-  )
+  (number, letter) = try cells.read(@columns.scene, cell => scene_number(cell))
   id = SceneId { episode: try episode, number, letter }
-  first = @rows.get_or_insert(id, row.number)
-  if first != row.number {
-    mistakes.push(Mistake {
-      row: row.number,
-      column: try scene_at,
-      reason: "Scene {id} is in row {first} already.",
-    })
+  first = @rows.get_or_insert(id, cells.row.number)
+  if first != cells.row.number {
+    cells.refuse(@columns.scene, "Scene {id} is in row {first} already.")
   }
 
   id
+}
+
+fn scene_number(cell: Str) -> (Number, Letter) {
+  read_number_and_letter(cell) else fail parsing.refusal("Scene", "a number, as in 12 or 12A")
+}
+
+// Returns the scene's tags as the row changes them. An empty cell takes one away.
+fn Columns.tags(self, edit cells: Cells, take tags: Map<Text, Tag>) -> Map<Text, Tag> {
+  for column in @subjects {
+    subject = column.subject
+    if cells.row.cell(column.at).is_empty() {
+      if tags.has(subject) { tags.retain((name, _) => name != subject) }
+    } else if cells.read(column.at, cell => column.tag(cell, tags.get(subject))) is some(tag) {
+      tags[subject] = tag
+    }
+  }
+
+  tags
+}
+
+fn Columns.refuse_strays(self, edit cells: Cells) {
+  for at, cell in cells.row.cells {
+    if not cell.is_empty() and @heading_row.cell(at).is_empty() {
+      cells.refuse(at, "\"{cell}\" is under no heading.")
+    }
+  }
 }
 
 // A state's name may have a > in it, so each is tried as the one that stands for a change.
