@@ -1,4 +1,5 @@
 import time
+import extra/tui
 import ./driver {
   Driver, down, end, home, left, on_approved_flashback_day_1, on_approved_flashback_day_2,
   on_sample, on_the_ninth, right, up,

@@ -3,8 +3,9 @@
 import extra/term_ui as ui
 import extra/tui { Frame, Run, Style }
 import ./app { App, carries_on }
-import ./board
 import ./continuity { positions }
+import ./controls { is_pressed }
+import ./details
 import ./styles
 import ./subject { Subject }
 import ./tagging
@@ -19,14 +20,14 @@ const state_colors: [tui.Color; 5] = [:green, :yellow, :magenta, :cyan, :blue]
 pub fn show(edit app: App) {
   claim carries_on(old app, app)
 
-  if board.is_pressed(:left, 'h') { app.step_through_order(-1) }
-  if board.is_pressed(:right, 'l') { app.step_through_order(1) }
+  if is_pressed(:left, 'h') { app.step_through_order(-1) }
+  if is_pressed(:right, 'l') { app.step_through_order(1) }
 
   // The cursor stops at the ends. An undo may also have taken its subject away.
   last = max(app.production.plan.subjects.size - 1, 0)
   app.item = min(app.item, last)
-  if board.is_pressed(:up, 'k') { app.item = max(app.item - 1, 0) }
-  if board.is_pressed(:down, 'j') { app.item = min(app.item + 1, last) }
+  if is_pressed(:up, 'k') { app.item = max(app.item - 1, 0) }
+  if is_pressed(:down, 'j') { app.item = min(app.item + 1, last) }
   if ui.is_pressed(:char('t')) {
     app.attempt((edit it) => tagging.open(edit it, row: it.item))
   }
@@ -39,7 +40,7 @@ pub fn show(edit app: App) {
   })
 
   ui.separator()
-  board.details(app)
+  details.show(app)
 }
 
 fn state_style(position: Size) -> Style {

@@ -1,7 +1,7 @@
 // Adding, editing, postponing and removing the board's filming days, and picking one for a scene.
 import extra/term_ui as ui
 import ./app { App, Notice, carries_on }
-import ./dialogs
+import ./controls
 import ./form { Field, Form }
 import ./plan { Day, is_same_order }
 import ./units { Refusal }
@@ -106,7 +106,7 @@ pub fn show_picker(edit app: App, lane: Size) {
       at => ui.label(describe(app, at)),
     )
     app.dialog = :pick_day(picked)
-    dialogs.key_hints([("↑↓", "day"), ("Enter", "move"), ("Esc", "cancel")])
+    controls.key_hints([("↑↓", "day"), ("Enter", "move"), ("Esc", "cancel")])
     if ui.is_pressed(:escape) { app.dialog = none }
     if ui.is_pressed(:enter) {
       app.dialog = none

@@ -1,7 +1,8 @@
 // The boxes that open over a screen, and take every key until they're closed.
 import extra/term_ui as ui
-import extra/tui { Run }
+import extra/tui
 import ./app { App, carries_on }
+import ./controls
 import ./day_editing
 import ./episodes
 import ./form { Field, Form }
@@ -31,17 +32,6 @@ pub fn show(edit app: App) {
   }
 }
 
-// Lists keys, each with what it does.
-pub fn key_hints(hints: [(Str, Str)]) {
-  ui.styled_text(
-    hints.flat_map(((key, action)) => [
-      Run { text: key, style: styles.accent },
-      Run { text: " {action}  " },
-    ]),
-    wraps: false,
-  )
-}
-
 fn confirm_filming(edit app: App) {
   schedule = copy app.schedule
   next = schedule.entries.get(app.production.filmed.size)
@@ -55,9 +45,9 @@ fn confirm_filming(edit app: App) {
     if is_over {
       ui.text("Was {next.scene.id} shot on {wording.short_date(date)}?", style: styles.work)
       ui.text("If not, move it first to the day it was shot.")
-      key_hints([("y", "shot that day"), ("n", "no")])
+      controls.key_hints([("y", "shot that day"), ("n", "no")])
     } else {
-      key_hints([("y", "filmed"), ("n", "not yet")])
+      controls.key_hints([("y", "filmed"), ("n", "not yet")])
     }
 
     if ui.is_pressed(:char('n')) or ui.is_pressed(:escape) { app.dialog = none }
@@ -76,7 +66,7 @@ fn read_page(edit app: App, title: Str, page: Str) {
       lines.size,
       at => ui.text(if lines[at].is_empty() { " " } else { lines[at] }),
     )
-    key_hints([("↑↓", "scroll"), ("Esc", "close")])
+    controls.key_hints([("↑↓", "scroll"), ("Esc", "close")])
     if ui.is_pressed(:escape) or ui.is_pressed(:char('q')) { app.dialog = none }
   })
 }
@@ -96,9 +86,14 @@ fn fill_in(edit app: App, take form: Form) {
     )
     if form.problem is some(problem) { ui.text(problem, style: styles.bad) }
     if form.target is :breakdown {
-      key_hints([("Ctrl-U", "clear"), ("Enter", "preview"), ("Esc", "cancel")])
+      controls.key_hints([("Ctrl-U", "clear"), ("Enter", "preview"), ("Esc", "cancel")])
     } else {
-      key_hints([("↑↓", "field"), ("Ctrl-U", "clear"), ("Enter", "save"), ("Esc", "cancel")])
+      controls.key_hints([
+        ("↑↓", "field"),
+        ("Ctrl-U", "clear"),
+        ("Enter", "save"),
+        ("Esc", "cancel"),
+      ])
     }
 
     if ui.is_pressed(:escape) { is_canceled = true }

@@ -2,12 +2,12 @@
 import extra/term_ui as ui
 import extra/tui { Frame }
 import ./app { App }
-import ./episodes
 import ./fixtures { january }
 import ./importing
 import ./plan { Plan }
 import ./production { Production }
 import ./sample
+import ./verdict { verdict }
 import ./view
 
 pub const up = "\x1b[A"
@@ -88,8 +88,8 @@ pub fn Driver.lane(self) -> Text {
 pub fn Driver.lengths(self) -> List<Int> { @app.schedule.days.map(day => day.timetable.length) }
 
 pub fn Driver.outlook(self, episode: Int) -> Text {
-  verdict = episodes.verdict(@app.schedule.outlooks[episode - 1])
-  verdict.text
+  words = verdict(@app.schedule.outlooks[episode - 1])
+  words.text
 }
 
 pub fn on_nothing() -> Driver { Driver(Production(Plan {})) }

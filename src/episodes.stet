@@ -7,6 +7,7 @@ import ./broadcast { Outlook, Risk }
 import ./form { Field, Form }
 import ./plan { Episode }
 import ./styles
+import ./verdict { verdict }
 import ./wording
 
 pub const hints = [("n", "new"), ("e", "edit"), ("x", "remove")]
@@ -63,27 +64,6 @@ fn cell(episode: Episode, outlook: Outlook, column: Size) -> Run {
     4 => Run { text: outlook.last_day.map(day => wording.short_date(day)) else "" }
     else => verdict(outlook)
   }
-}
-
-pub fn verdict(outlook: Outlook) -> Run {
-  if outlook.is_ready() {
-    if outlook.is_at_risk() {
-      return Run { text: "Ready, but shot late", style: styles.bad }
-    }
-
-    return Run { text: "Ready", style: styles.good }
-  }
-
-  if outlook.scene_count == 0 { return Run { text: "At risk: no scenes", style: styles.bad } }
-  if outlook.is_at_risk() {
-    return Run {
-      text: "At risk: {outlook.risks.size.with_noun("scene", "scenes")}",
-      style: styles.bad,
-    }
-  }
-
-  spare = outlook.spare_days else panic("an episode that's on track has its scenes on days")
-  Run { text: "On track, {spare.with_noun("day", "days")} spare" }
 }
 
 fn fields(episode: Episode) -> List<Field> {

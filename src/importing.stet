@@ -3,7 +3,7 @@ import unicode
 import extra/term_ui as ui
 import ./app { App, Notice, carries_on }
 import ./breakdown_reader { Mistakes }
-import ./dialogs
+import ./controls
 import ./form { Field, Form }
 import ./preview { Item, Preview }
 import ./revision { Missing }
@@ -54,7 +54,7 @@ pub fn show_mistakes(edit app: App, take mistakes: Frozen<Mistakes>) {
     ui.text("It has {count}, so nothing has changed.", style: styles.bad)
     ui.separator()
     ui.scroll_list("mistakes", mistakes.all.size, at => ui.text("{mistakes.all[at]}"))
-    dialogs.key_hints([("↑↓", "scroll"), ("Esc", "close")])
+    controls.key_hints([("↑↓", "scroll"), ("Esc", "close")])
     if ui.is_pressed(:escape) or ui.is_pressed(:char('q')) { app.dialog = none }
   })
 }
@@ -79,7 +79,7 @@ pub fn show_preview(edit app: App, take shown: Frozen<Preview>) {
     ui.text(rule, style: styles.muted)
     ui.separator()
     ui.scroll_list("{shown.missing}", shown.items.size, at => show_item(shown.items[at]))
-    dialogs.key_hints([("y", "apply"), ("n", "cancel"), ("c", switch), ("↑↓", "scroll")])
+    controls.key_hints([("y", "apply"), ("n", "cancel"), ("c", switch), ("↑↓", "scroll")])
 
     if ui.is_pressed(:char('c')) {
       app.attempt((edit it) => open_preview(edit it, shown.rows, other))

@@ -3,7 +3,6 @@
 import time { Date }
 import extra/tui { Style }
 import ./breakdown { tag_cell }
-import ./episodes { verdict }
 import ./plan { Plan }
 import ./production { Production }
 import ./revision { Differences, Missing, differences, filmed_differences, revised_plan }
@@ -11,6 +10,7 @@ import ./scene { Scene, Tag }
 import ./schedule { Schedule }
 import ./styles
 import ./subject { Subject }
+import ./verdict { verdict }
 import ./wording
 
 // One thing that would happen. Its details go below its heading.

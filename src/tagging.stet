@@ -2,7 +2,7 @@
 import unicode
 import extra/term_ui as ui
 import ./app { App }
-import ./dialogs
+import ./controls
 import ./scene { Tag }
 import ./styles
 import ./subject { Subject }
@@ -77,7 +77,7 @@ pub fn show(edit app: App, take draft: Draft) {
       if ui.is_pressed(:right) or ui.is_pressed(:char('l')) { draft.step_state(subject, 1) }
       if ui.is_pressed(:char('<')) { draft.step_closing(subject, -1) }
       if ui.is_pressed(:char('>')) { draft.step_closing(subject, 1) }
-      dialogs.key_hints([
+      controls.key_hints([
         ("←→", "state"),
         ("<>", "changes on camera to"),
         ("Enter", "save"),

@@ -4,6 +4,7 @@ import extra/tui { Run }
 import ./app { App, Screen, carries_on }
 import ./board
 import ./chart
+import ./controls
 import ./dialogs
 import ./episodes
 import ./moves
@@ -72,7 +73,7 @@ fn footer(app: App) {
     if app.notice is some(notice) {
       ui.text(notice.text, style: if notice.is_refusal { styles.bad } else { styles.good })
     } else {
-      dialogs.key_hints(hints(app.screen) + [("?", "keys"), ("q", "quit")])
+      controls.key_hints(hints(app.screen) + [("?", "keys"), ("q", "quit")])
     }
   })
 }
