@@ -85,17 +85,7 @@ fn fill_in(edit app: App, take form: Form) {
       }
     )
     if form.problem is some(problem) { ui.text(problem, style: styles.bad) }
-    if form.target is :breakdown {
-      controls.key_hints([("Ctrl-U", "clear"), ("Enter", "preview"), ("Esc", "cancel")])
-    } else {
-      controls.key_hints([
-        ("↑↓", "field"),
-        ("Ctrl-U", "clear"),
-        ("Enter", "save"),
-        ("Esc", "cancel"),
-      ])
-    }
-
+    controls.key_hints(form.hints.map(((key, action)) => (key[..], action[..])))
     if ui.is_pressed(:escape) { is_canceled = true }
   })
 

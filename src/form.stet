@@ -22,7 +22,21 @@ pub type Target =
 // `hint` is shown while the field is empty. If there are `choices`, the value is one of them.
 pub data Field { label: Text, value: Text = "", hint: Text = "", choices: List<Text> = [] }
 
-pub data Form { title: Text, target: Target, fields: List<Field>, problem: Text? = none }
+const usual_hints: List<(Text, Text)> = [
+  ("↑↓", "field"),
+  ("Ctrl-U", "clear"),
+  ("Enter", "save"),
+  ("Esc", "cancel"),
+]
+
+pub data Form {
+  title: Text,
+  target: Target,
+  fields: List<Field>,
+  // The keys that are listed below the fields.
+  hints: List<(Text, Text)> = usual_hints,
+  problem: Text? = none,
+}
 
 // Moves to the next choice or the one before, going round at the ends.
 pub fn Field.choose(edit self, step: Int) {

@@ -13,8 +13,13 @@ import ./units { Refusal }
 
 pub fn ask_for_path(edit app: App, take problem: Text? = none) {
   path = Field { label: "Path", value: app.breakdown_path, hint: "of a CSV file" }
-  app.dialog =
-    :form(Form { title: "Bring in a breakdown", target: :breakdown, fields: [path], problem })
+  app.dialog = :form(Form {
+    title: "Bring in a breakdown",
+    target: :breakdown,
+    fields: [path],
+    hints: [("Ctrl-U", "clear"), ("Enter", "preview"), ("Esc", "cancel")],
+    problem,
+  })
 }
 
 pub fn submit(edit app: App, typed: [Field]) {
