@@ -39,6 +39,9 @@ pub type Dialog =
 // What a key has asked of the disk. Main does it before the next key is read.
 pub type Request = read_breakdown | write_breakdown
 
+// What the board's cursor does when the plan changes. If its scene is gone, it stays in place.
+pub type Cursor = stays_in_place | follows_scene
+
 pub type App {
   // These are frozen because the event loop copies the App at each key.
   pub readonly production: Frozen<Production>,
@@ -170,23 +173,34 @@ pub fn App.set_today(edit self, today: Date) {
   @schedule = Frozen.of(Schedule(@production, today))
 }
 
-fn App.set_plan(edit self, take plan: Plan) {
+fn App.set_plan(edit self, take plan: Plan, cursor: Cursor) {
   claim identical(@production.filmed, old @production.filmed)
+
+  followed = if cursor is :follows_scene {
+    @selected().map(at => @schedule.order[at].id)
+  } else {
+    none
+  }
 
   var revised: Production = @production
   revised.revise(plan)
   @adopt(revised)
+  if followed is some(id) { @select_id(id) }
 }
 
 // Edits the plan, in a way that can be undone. If the edit is refused, nothing changes.
-pub fn App.revise(edit self, change: fn(edit Plan) fails Refusal) {
+pub fn App.revise(
+  edit self,
+  change: fn(edit Plan) fails Refusal,
+  cursor: Cursor = :stays_in_place,
+) {
   claim identical(@production.filmed, old @production.filmed)
 
   before = Frozen.of(@production.plan)
   var plan = copy @production.plan
   change(edit plan)
   if plan == @production.plan { return }
-  @set_plan(plan)
+  @set_plan(plan, cursor)
   @history.push(before)
   if @history.size > undo_steps { _ = @history.remove(0) }
 }
@@ -197,9 +211,7 @@ pub fn App.undo(edit self) {
   }
 
   earlier = @history.pop() else fail Refusal { reason: "There's nothing to undo." }
-  followed = @selected().map(at => @schedule.order[at].id)
-  @set_plan(earlier)
-  if followed is some(id) { @select_id(id) }
+  @set_plan(earlier, :follows_scene)
   @notice = Notice { text: "Undone." }
 }
 
@@ -217,9 +229,7 @@ pub fn App.selected_in_plan(self) -> Size {
 
 pub fn App.move_to_day(edit self, day: Date?) {
   at = @selected_in_plan()
-  id = @production.plan.scenes[at].id
-  @revise((edit plan) => plan.move_scene(at, day))
-  @select_id(id)
+  @revise((edit plan) => plan.move_scene(at, day), cursor: :follows_scene)
 }
 
 // Moves the selected scene one lane to the left or the right, skipping the days that filming has

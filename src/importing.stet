@@ -111,9 +111,7 @@ fn apply(edit app: App, shown: Preview) {
     identical(app.production, old app.production)
   }
 
-  followed = app.selected().map(at => app.schedule.order[at].id)
-  app.revise((edit plan) => plan = shown.plan)
-  if followed is some(id) { app.select_id(id) }
+  app.revise((edit plan) => plan = shown.plan, cursor: :follows_scene)
   app.notice = Notice {
     text: if shown.has_changes {
       "Brought in the breakdown. Press u to undo that."
