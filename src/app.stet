@@ -15,7 +15,7 @@ import ./units { Refusal }
 
 const undo_steps = 100
 
-// A message about the last key. The next key clears it.
+// A message about the last key. The next key clears it, unless that's with Alt.
 pub data Notice { text: Text, is_refusal: Bool = false }
 
 pub table Screen | title: Str {

@@ -17,6 +17,8 @@ pub fn show(edit app: App) {
   // change that main can't see.
   claim carries_on(old app, app)
 
+  // The next key takes the notice down. Alt with a key is to do nothing outside a text field, so it
+  // leaves the notice up too.
   ui.intercept_keys(event => {
     is_alt = event is :key(_, mods) and mods.has_alt
     if not is_alt { app.notice = none }
