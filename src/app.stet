@@ -174,7 +174,14 @@ pub fn App.set_today(edit self, today: Date) {
 }
 
 fn App.set_plan(edit self, take plan: Plan, cursor: Cursor) {
-  claim identical(@production.filmed, old @production.filmed)
+  claim identical(@production.filmed, old @production.filmed) and identical(@history, old @history)
+  claim if succeeds {
+    identical(@production.plan, old plan)
+      and not @production.is_approved
+      and @revision == old @revision + 1
+  } else {
+    identical(self, old self)
+  }
 
   followed = if cursor is :follows_scene {
     @selected().map(at => @schedule.order[at].id)

@@ -67,7 +67,9 @@ pub fn Plan.postpone(edit self, at: Size, filmed: [Scene]) -> Slide {
   }
 
   @slide_hours(at, stop)
+  prove have_hours_slid(old @days, @days, at, stop)
   scene_count = @slide_scenes(at, stop)
+  prove if is_calendar_sound(old self) { have_scenes_slid(old self, self, at, stop) }
   if not @days[at].has_one_of(filmed) { @days[at].is_postponed = true }
   prove if is_calendar_sound(old self) { is_only_delayed(old @scenes, @scenes) } by {
     slide_only_delays(old self, self, at, stop)

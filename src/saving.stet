@@ -46,12 +46,13 @@ fn Saver.save_changes(edit self, edit app: App) {
   // A change counts as saved, and a warning is taken down, only once production.json has been
   // written, and so have the sheets if the order is approved.
   claim if succeeds and (old @saved_revision != app.revision or old app.save_problem is not none) {
-    (any ProductionFile.write(_, contents) returned _ {
-      contents == (old self).encoded(app.production)
-    })
-      and if app.production.is_approved {
-        any save_sheets(_, order, _) returned _ { identical(order, app.production.value) }
-      }
+    beside = if app.production.is_approved { none } else { (old @owed_sheets)?.value }
+    is_written = any ProductionFile.write(_, contents) returned _ {
+      contents == storage.encode(app.production, beside)
+    }
+
+    has_sheets = any save_sheets(_, order, _) returned _ { identical(order, app.production.value) }
+    is_written and (has_sheets or not app.production.is_approved)
   }
 
   claim if fails {
