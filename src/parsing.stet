@@ -20,13 +20,14 @@ pub fn minutes(label: Str, text: Str) -> Minutes {
   Minutes.of(integer(label, text)) else fail refusal(label, "from 0 to {minutes_per_day}")
 }
 
-// The two differ in what counts as leaving a name alone. A field opens with the name exactly as it
-// is, so any difference is the user's. A cell has been trimmed, and a spreadsheet may have changed
-// its Unicode form, so it only has to be the same once both are tidied.
+// Where a name was typed, which decides what counts as leaving it alone. A field opens with the
+// name exactly as it is, so any difference is the user's. A cell has been trimmed, and a
+// spreadsheet may have changed its Unicode form, so it only has to be the same once both are
+// tidied.
 pub type Source = field | cell
 
-// Returns the name tidied, unless it's the one that the thing `had`, since tidying that would be a
-// renaming.
+// Returns the name tidied, unless it's still the one that was `had` before, since tidying that
+// would be a renaming.
 pub fn name(label: Str, text: Str, had: Name?, source: Source) -> Name {
   entered = tidied(text)
   if had is some(kept) {

@@ -12,9 +12,11 @@ import ./main { tick }
 import ./plan { Plan }
 import ./storage
 
+// A step of the random test of the sheets, and what follows it.
 type Action = move_down | move_up | move_on | approve | film | block_a_sheet | unblock
 type Sequel = carry_on | quit | power_loss
 
+// What may become of production.json while the program is open.
 type Mishap = nothing | deleted | emptied | rolled_back | made_a_folder | folder_moved
 
 test "a save that fails is shown until it's been made" with scenarios {

@@ -1,9 +1,9 @@
 import ./driver {
   Driver, on_approved_flashback_day_1, on_approved_flashback_day_2, on_nothing, on_sample,
 }
+import ./fixtures { january }
 import ./production { Production }
 import ./sample
-import ./fixtures { january }
 
 test "a new scene gets the episode's next number, and joins the selected lane" {
   var user = on_sample()
